@@ -1,0 +1,39 @@
+# Notes
+
+## Open questions
+The brief is silent on these. Each has the answer that the app gives today.
+
+- **Which week is "the coming week"?** A week runs from Monday 00:00 to Sunday 24:00, Nairobi time. The app opens on next week, and what's left of this week can be used too. A pause can't run from a Sunday into the next Monday.
+- **Must a team use all its points?** Yes. Each has 1,000 a week, and can't save more or fewer.
+- **Can a pause be announced before every team has rated the week?** Yes, so that an absent lead can't block urgent work. That team's pain counts as nothing, the manager is warned, and the record says so.
+- **Must the manager announce the best window?** No, but to announce another they have to say why.
+- **Does a change to another week's points refuse an announcement?** No, since they aren't in its ranking. A change to just a reason does, and so does a change that's put back.
+- **Can a team have two leads?** Yes. They share the team's 1,000 points.
+
+## Rules that must always hold
+
+| Who | May see | May do |
+|-|-|-|
+| A visitor | Nothing | Join, and sign in |
+| A colleague, as everyone who joins is | When each announced pause is, its message, and whether it was called off | Nothing else |
+| A team's lead | That, and every team's points, the rankings, and what each announcement was based on | Spread their own team's points |
+| An operations manager | The same as a lead | Announce a pause, and call one off |
+| An admin | The same as a lead, and everyone's email address | Invite people, give roles and disable accounts |
+
+1. Every team that has rated a week has spent exactly 1,000 points on it, and each hour with points has a reason.
+2. Only a team's own lead changes its points. A manager or an admin can't.
+3. An hour that has begun keeps its points, so nobody spends them twice.
+4. The ranking has every unbroken window of the chosen length that hasn't begun, once each.
+5. Windows are ranked by the highest total that any one team suffers, then by the total across teams, then by earliest start.
+6. Only an operations manager announces a pause or calls one off.
+7. An announcement is refused if any of the week's points changed after its ranking was loaded.
+8. Nobody announces a pause that has already begun.
+9. A week has only one pause ahead at a time.
+10. An announcement is never rewritten or removed. It can be called off, once, until it ends.
+11. A colleague can't find out any team's points or reasons. They show when agents hold the most cash.
+
+## Other rules that a user would notice
+- Points can be changed, and pauses announced, only for this week and next week. Earlier weeks can still be read.
+- A pause starts on the hour, and lasts a whole number of hours.
+- Every time is Nairobi time, wherever the reader is.
+- Each person has one role, so nobody both rates the hours and picks the window.
