@@ -1,0 +1,33 @@
+// Weeks and their hours, in Nairobi time.
+import time
+
+pub const hours_per_week = 168
+
+// Kenya has no daylight saving, so its offset never changes, and every week is as long as the next.
+const nairobi_offset = 3h
+
+// A week is known by its Monday.
+pub type Week = time.Date where it.weekday() == 1, "A week starts on a Monday."
+
+// An hour of a week. The first starts on Monday at 00:00.
+pub type Hour = Int where 0 <= it < hours_per_week
+
+// Returns a moment whose date and time in UTC are what a clock in Nairobi shows at `moment`.
+pub fn on_nairobi_clock(moment: Moment) -> Moment { moment + nairobi_offset }
+
+pub fn week_of(moment: Moment) -> Week { time.date(on_nairobi_clock(moment)).monday() }
+
+// Returns the moment that's this many hours into the week.
+pub fn moment_at(week: time.Date, hour: Int) -> Moment {
+  week.start_of_day() - nairobi_offset + 1h * hour
+}
+
+pub fn week_after(week: Week) -> Week { week_of(moment_at(week, hours_per_week)) }
+
+// Returns how many of the week's hours have begun, which is also the first one that hasn't.
+pub fn hours_begun(week: time.Date, now: Moment) -> Int {
+  claim 0 <= result <= hours_per_week
+
+  start = moment_at(week, 0)
+  if now < start { 0 } else { min((now - start) / 1h + 1, hours_per_week) }
+}

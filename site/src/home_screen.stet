@@ -1,0 +1,20 @@
+// The first screen.
+import ../../src/points
+import ./layout { Layout }
+
+view HomeScreen() at "/" in Layout {
+  live rated = await Server.points.of_week(none)
+
+  <header>
+    <h1>"The week of {@rated.week}"</h1>
+    <button on.click={Server.sign_out("/")}>"Sign out"</button>
+  </header>
+  <ul class="list">
+    for entry in @rated.teams {
+      <li>
+        <p>{entry.team.label}</p>
+        if entry.saved is none { <span class="badge">"Not rated yet"</span> }
+      </li>
+    }
+  </ul>
+}

@@ -1,0 +1,12 @@
+import test_tabs { css }
+import server/scenarios
+import ./account { signed_in }
+import ./main { play }
+
+test "at first, no team has rated the coming week" with scenarios, test_tabs {
+  play(() => {
+    tab = signed_in("admin").open_tab("/")
+    expect tab.is_visible("The week of 2027-03-08")
+    expect tab.count(css("li"), showing: "Not rated yet") == 3
+  })
+}
