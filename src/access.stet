@@ -1,13 +1,45 @@
 // Who may see and do what. Queries and mutations get their rows from these functions, and don't
 // test the user themselves.
+import calls
 import server/backend { User }
-import server/private_rows
+import server/private_rows { Private }
 import ../share/teams { Team }
 import ../share/weeks { Week }
+import ./roles
 import ./state { Sheet, State }
 
+// The page is sent this, so that it offers only what the server would allow.
+pub data Rights { may_see_points: Bool, led_team: Team?, may_announce: Bool, may_give_roles: Bool }
+
+pub fn rights(user: User) -> Rights {
+  role = roles.with_rank(user.role)
+  Rights {
+    may_see_points: role != :colleague,
+    led_team: Team.all.first_where(team => roles.lead_of(team) == role),
+    may_announce: role == :manager,
+    may_give_roles: role == :admin,
+  }
+}
+
+// Someone who may see the teams' points. Only this module can make one, so a query can't skip the
+// check.
+pub check Insider {}
+
+pub fn insider(user: User) -> Insider {
+  claim succeeds == (roles.with_rank(user.role) != :colleague)
+
+  if not rights(user).may_see_points {
+    fail calls.forbidden("The teams' points are for leads and managers. Ask an admin for a role.")
+  }
+
+  Insider {}
+}
+
+pub fn open<T: Owned + Copy>(_insider: Insider, stored: Private<T>) -> T {
+  stored.read(private_rows.read_as(stored.owner)) else never
+}
+
 // Returns none if the team hasn't rated that week.
-pub fn sheet(db: State, _user: User, week: Week, team: Team) -> Sheet? {
-  stored = try db.sheets.get((week, team.name))
-  stored.read(private_rows.read_as(stored.owner))
+pub fn sheet(db: State, reader: Insider, week: Week, team: Team) -> Sheet? {
+  open(reader, try db.sheets.get((week, team.name)))
 }

@@ -1,13 +1,12 @@
 // The first screen.
 import ../../src/points
-import ./layout { Layout }
+import ./layout { Shell }
 
-view HomeScreen() at "/" in Layout {
+view HomeScreen() at "/" in Shell {
   live rated = await Server.points.of_week(none)
 
   <header>
     <h1>"The week of {@rated.week}"</h1>
-    <button on.click={Server.sign_out("/")}>"Sign out"</button>
   </header>
   <ul class="list">
     for entry in @rated.teams {
