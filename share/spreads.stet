@@ -1,5 +1,5 @@
 // How a team spreads its pain points over a week.
-import ./weeks { hours_per_week }
+import ./weeks { Hour, Length, hours_per_week }
 
 // Every team has the same number, so none can outshout the others.
 pub const budget = 1_000
@@ -9,12 +9,52 @@ pub type Reason = Text where it.char_count() <= 60, "Keep the reason to 60 chara
 
 // How much a pause in one hour would hurt, and why.
 pub data Rating { points: Points = 0, reason: Reason = "" }
-  where (points == 0) == reason.is_blank(), "Give a reason for each hour that has points."
+  where if points == 0 { reason == "" } else { not reason.is_blank() },
+    "Give a reason for each hour that has points."
 
-// A rating for each hour of a week.
-pub type Spread = List<Rating>
-  where it.size == hours_per_week and total(it) == budget, "Spread exactly 1,000 points."
+// A rating for each hour of a week, which may not add up yet.
+pub type Ratings = List<Rating> where it.size == hours_per_week, "Rate each hour of one week."
+
+// Ratings that spend the whole budget, and no more.
+pub type Spread = Ratings where total(it) == budget, "Spread exactly 1,000 points."
 
 pub fn total(ratings: [Rating]) -> Int { ratings.sum(rating => rating.points) }
 
-pub fn unrated() -> List<Rating> { List.filled(hours_per_week, Rating {}) }
+pub fn unrated() -> Ratings { List.filled(hours_per_week, Rating {}) }
+
+// Whether the two rate every hour before `hour` alike.
+pub fn agree_before(hour: Int, first: Ratings, second: Ratings) -> Bool {
+  require 0 <= hour <= hours_per_week
+  claim result == every earlier in 0..hour { first[earlier] == second[earlier] }
+
+  first[..hour] == second[..hour]
+}
+
+// Hours in a row that have the same rating. It's the short way to write a week's ratings.
+pub data Stretch { start: Hour, length: Length, rating: Rating }
+  where start + length <= hours_per_week, "Those hours run past the end of the week."
+
+// Leaves out the hours that have no points.
+pub fn to_stretches(ratings: Ratings) -> List<Stretch> {
+  var stretches = List<Stretch>(), start = 0
+  for hour, rating in ratings {
+    if ratings.get(hour + 1) == rating { continue }
+    if rating.points > 0 {
+      stretches.push(Stretch { start, length: hour + 1 - start, rating })
+    }
+
+    start = hour + 1
+  }
+
+  stretches
+}
+
+// Where two stretches overlap, the later one wins.
+pub fn from_stretches(stretches: [Stretch]) -> Ratings {
+  var ratings = unrated()
+  for stretch in stretches {
+    for hour in stretch.start..stretch.start + stretch.length { ratings[hour] = stretch.rating }
+  }
+
+  ratings
+}

@@ -12,6 +12,9 @@ pub type Week = time.Date where it.weekday() == 1, "A week starts on a Monday."
 // An hour of a week. The first starts on Monday at 00:00.
 pub type Hour = Int where 0 <= it < hours_per_week
 
+// A number of hours in a row.
+pub type Length = Int where 1 <= it <= hours_per_week, "Enter a number of hours from 1 to 168."
+
 // Returns a moment whose date and time in UTC are what a clock in Nairobi shows at `moment`.
 pub fn on_nairobi_clock(moment: Moment) -> Moment { moment + nairobi_offset }
 
@@ -30,4 +33,9 @@ pub fn hours_begun(week: time.Date, now: Moment) -> Int {
 
   start = moment_at(week, 0)
   if now < start { 0 } else { min((now - start) / 1h + 1, hours_per_week) }
+}
+
+// Points can be changed, and pauses announced, for this week and the next.
+pub fn is_open(week: Week, now: Moment) -> Bool {
+  week == week_of(now) or week == week_after(week_of(now))
 }

@@ -3,6 +3,7 @@
 import calls
 import server/backend { User }
 import server/private_rows { Private }
+import ../share/spreads { Ratings }
 import ../share/teams { Team }
 import ../share/weeks { Week }
 import ./roles
@@ -42,4 +43,19 @@ pub fn open<T: Owned + Copy>(_insider: Insider, stored: Private<T>) -> T {
 // Returns none if the team hasn't rated that week.
 pub fn sheet(db: State, reader: Insider, week: Week, team: Team) -> Sheet? {
   open(reader, try db.sheets.get((week, team.name)))
+}
+
+// A team that hasn't rated the week has no points on any hour.
+pub fn ratings(db: State, _reader: Insider, week: Week, team: Team) -> Ratings {
+  state.ratings_in(db.sheets.get((week, team.name)))
+}
+
+pub fn lead(user: User, team: Team) -> Insider {
+  claim succeeds == (user.role == roles.lead_of(team).rank)
+
+  if user.role != roles.lead_of(team).rank {
+    fail calls.forbidden("Only the {team.label} lead can change that team's points.")
+  }
+
+  Insider {}
 }

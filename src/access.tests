@@ -1,9 +1,12 @@
+import calls { Edit }
 import server/access_test { Customer }
-import server/scenarios { anonymous }
+import server/scenarios { Reply, TestClient, anonymous }
 import server/two_worlds
+import ../share/spreads
 import ./account { joined, signed_in }
 import ./main { play }
 import ./people { invited }
+import ./points { first_save, market_from, next_week, rate }
 
 // This fails if a colleague can see or change what's another's, or if a role can use an export that
 // isn't listed for it below. It finds each export by itself.
@@ -30,17 +33,42 @@ test "only an admin can tell what a member's email address is" with scenarios {
   })
 }
 
+test "a colleague can't tell where a team has put its points" with scenarios {
+  set_time_limit(5m)
+  two_worlds.run(play, worlds => {
+    ((ann, _), bo) = (invited("ann", :agents_lead), joined("bo"))
+    _ = worlds.secretly_either(
+      owner: ann,
+      outsiders: [bo, anonymous()],
+      () => ann.post_call(first_save(market_from(8))),
+      () => ann.post_call(first_save(market_from(128))),
+    )
+
+    // A right guess at what's saved mustn't get a different refusal from a wrong one.
+    guess = spreads.to_stretches(market_from(8))
+    saving = Server.points.save(next_week, :agents, Edit.of(guess, guess))
+    expect bo.send(saving) fails e and e.kind is :forbidden
+    expect anonymous().send(saving) fails e and e.kind is :signed_out
+  })
+}
+
 // This is called for each of two users, on one server.
 fn set_up_users(name: Str) -> Customer {
   (user, signed_out, admin) = (joined(name), joined("old-{name}"), signed_in("admin"))
   expect signed_out.post("/_calls/sign_out", "").status() == 204
   (manager, _) = invited("manager-{name}", :manager)
+  (lead, _) = invited("lead-{name}", :agents_lead)
   (leaver, leaver_id) = invited("left-{name}", :manager)
+  rate(lead, :agents, market_from(name.size))
   Customer {
     people: [user],
-    staff: [copy admin, copy manager],
+    staff: [copy admin, copy manager, copy lead],
     staff_only: ["/_calls/people/*", "/_calls/points/*"],
-    refused: [(signed_out, "/_calls/account/me"), (manager, "/_calls/people/*")],
+    refused: [
+      (signed_out, "/_calls/account/me"),
+      (manager, "/_calls/people/* /_calls/points/save"),
+      (lead, "/_calls/people/*"),
+    ],
     leavers: [(leaver, admin.new_call(Server.people.set_disabled(leaver_id, true)))],
   }
 }

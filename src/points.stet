@@ -1,11 +1,13 @@
 // Each team's pain points for a week.
-import server/backend { Now, User }
-import ../share/spreads { Spread }
+import calls { Edit }
+import server/backend { Now, Tx, User }
+import server/private_rows { Private }
+import ../share/spreads { Ratings, Spread, Stretch }
 import ../share/teams { Team }
 import ../share/weeks { Week }
 import ./access { Insider }
 import ./account
-import ./state { State }
+import ./state { Sheet, State }
 
 pub data SavedPoints { spread: Spread, saved_by: Text, saved_at: Moment }
 pub data TeamPoints { key team: Team, saved: SavedPoints? }
@@ -28,5 +30,51 @@ fn saved_points(db: State, reader: Insider, week: Week, team: Team) -> SavedPoin
     spread: sheet.spread,
     saved_by: account.name_of(db, sheet.saved_by),
     saved_at: sheet.saved_at,
+  }
+}
+
+// An Edit can't overwrite what another lead, or another device, has saved meanwhile.
+export mutation save(
+  user: User,
+  edit db: State,
+  edit tx: Tx,
+  week: Week,
+  team: Team,
+  change: Edit<List<Stretch>>,
+) -> List<Stretch> {
+  lead = access.lead(user, team)
+  if not weeks.is_open(week, tx.now) {
+    fail calls.invalid("Points can only be changed for this week and next week.")
+  }
+
+  saved = access.ratings(db, lead, week, team)
+  wanted = spreads.from_stretches(change.over(spreads.to_stretches(saved)))
+  spread = checked_spread(saved, wanted, weeks.hours_begun(week, tx.now))
+  if spread != saved {
+    sheet = Private(team.name, Sheet { spread, saved_by: user.id, saved_at: tx.now })
+
+    // The rule about hours that have begun compares the same ratings as checked_spread did.
+    prove state.ratings_in(sheet) == spread
+    prove state.ratings_in(db.sheets.row((week, team.name))) == saved
+    db.sheets.put((week, team.name), sheet)
+  }
+
+  spreads.to_stretches(spread)
+}
+
+// The rules would all hold if every save were refused, so this claims exactly when one is accepted.
+fn checked_spread(saved: Ratings, wanted: Ratings, hours_begun: Int) -> Spread {
+  require 0 <= hours_begun <= weeks.hours_per_week
+  claim succeeds
+    == (spreads.total(wanted) == 1_000 and spreads.agree_before(hours_begun, saved, wanted))
+  claim if succeeds { identical(result, wanted) }
+
+  if not spreads.agree_before(hours_begun, saved, wanted) {
+    fail calls.invalid("An hour that you changed has already begun, so it has to stay as it was.")
+  }
+
+  Spread.of(wanted) else {
+    spent = spreads.total(wanted).with_commas()
+    fail calls.invalid("Spread exactly 1,000 points. These add up to {spent}.")
   }
 }

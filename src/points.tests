@@ -1,7 +1,34 @@
+// A scene starts on Monday 1 March 2027, just after noon in Nairobi.
+import calls { ExportCall }
+import tasks
 import test_tabs { css }
-import server/scenarios
+import time
+import server/scenarios { TestClient, anonymous, kill, start, wait }
+import ../share/spreads { ratings_of }
 import ./account { joined, signed_in }
 import ./main { play }
+import ./people { invited }
+
+pub const this_week: Week = time.Date { year: 2027, month: 3, day: 1 }
+pub const next_week: Week = time.Date { year: 2027, month: 3, day: 8 }
+
+pub fn saved_ratings(reader: TestClient, team: Team, week: Week = next_week) -> Ratings {
+  reader.send(Server.points.of_week(week)).teams[Int(team)].saved?.spread else spreads.unrated()
+}
+
+// Saves these ratings over whatever the team has.
+pub fn rate(lead: TestClient, team: Team, ratings: Ratings, week: Week = next_week) {
+  saved = spreads.to_stretches(saved_ratings(lead, team, week))
+  _ = lead.send(Server.points.save(week, team, Edit.of(saved, spreads.to_stretches(ratings))))
+}
+
+// The call that the agents' lead makes to rate next week for the first time.
+pub fn first_save(ratings: Ratings) -> ExportCall<List<Stretch>> {
+  Server.points.save(next_week, :agents, Edit.of(List<Stretch>(), spreads.to_stretches(ratings)))
+}
+
+// All the points, on ten hours in a row.
+pub fn market_from(hour: Int) -> Ratings { ratings_of([(hour, 10, 100, "Market day")]) }
 
 test "at first, no team has rated the coming week" with scenarios, test_tabs {
   play(() => {
@@ -15,5 +42,78 @@ test "someone who has just joined is told why they can't see the points" with sc
   play(() => {
     expect joined("mal").send(Server.points.of_week(none)) fails e
       and e.message.contains("Ask an admin for a role.")
+  })
+}
+
+test "a lead's points last through a restart, for just their team and that week" with scenarios {
+  play(() => {
+    (ann, _) = invited("ann", :agents_lead)
+    rate(ann, :agents, market_from(128))
+    kill()
+    start([])
+    expect saved_ratings(ann, :agents) == market_from(128)
+    expect saved_ratings(ann, :merchants) == spreads.unrated()
+    expect saved_ratings(ann, :agents, this_week) == spreads.unrated()
+  })
+}
+
+test "nobody but its lead can save a team's points" with scenarios {
+  play(() => {
+    saving = first_save(market_from(8))
+    others = [
+      invited("bo", :merchants_lead).0,
+      invited("cy", :manager).0,
+      signed_in("admin"),
+      joined("mal"),
+    ]
+    for other in others {
+      expect other.send(saving) fails e
+        and e.message == "Only the Cash agents lead can change that team's points."
+    }
+
+    expect anonymous().send(saving) fails e and e.kind is :signed_out
+  })
+}
+
+test "a lead can't spend a point more or less than the budget" with scenarios {
+  play(() => {
+    (ann, _) = invited("ann", :agents_lead)
+    expect rate(ann, :agents, ratings_of([(8, 9, 111, "Market day")])) fails e
+      and e.message == "Spread exactly 1,000 points. These add up to 999."
+    expect rate(ann, :agents, ratings_of([(8, 7, 143, "Market day")])) fails e
+      and e.message == "Spread exactly 1,000 points. These add up to 1,001."
+  })
+}
+
+test "points on an hour that has begun can't be spent again" with scenarios {
+  play(() => {
+    (ann, _) = invited("ann", :agents_lead)
+    expect rate(ann, :agents, market_from(12), this_week) fails e and e.message.contains("begun")
+    rate(ann, :agents, market_from(13), this_week)
+    wait(1h)
+    expect rate(ann, :agents, market_from(14), this_week) fails e and e.message.contains("begun")
+    rate(ann, :agents, ratings_of([(13, 1, 100, "Market day"), (99, 1, 900, "Payday")]), this_week)
+  })
+}
+
+test "only this week and the next can be rated" with scenarios {
+  play(() => {
+    (ann, _) = invited("ann", :agents_lead)
+    for monday in ["0000-01-03", "2027-02-22", "2027-03-15", "9999-12-27"] {
+      week = Week.of(time.Date.parse(monday) else never) else never
+      expect rate(ann, :agents, market_from(8), week) fails e
+        and e.message == "Points can only be changed for this week and next week."
+    }
+  })
+}
+
+test "of a team's leads who save at once, one wins and the others are told" with scenarios {
+  play(() => {
+    leads = ["ann", "bo", "cy"].map(name => invited(name, :agents_lead).0)
+    replies = tasks.map_index(leads.size, i => { leads[i].post_call(first_save(market_from(i))) })
+
+    winner = replies.find_where(reply => reply.status() == 200) else panic("nobody won")
+    expect replies.count(reply => reply.contains("changed_elsewhere")) == 2
+    expect saved_ratings(leads[0], :agents) == market_from(winner)
   })
 }

@@ -5,7 +5,9 @@ import server/members
 import server/private_rows { Private }
 import server/saved_state
 import server/store
-import ../share/spreads { Spread }
+import ../share/spreads { Ratings, Spread }
+import ../share/teams { Team }
+import ../share/weeks
 import ./roles { Role }
 
 // A form shows the message that follows each `where`.
@@ -45,12 +47,33 @@ pub State is saved_state.Stored {
   // This runs after every change, whichever mutation, job or sign-up made it. If a rule is broken,
   // nothing is saved.
   fn rules(before: State, after: State, edit tx: saved_state.Tx) {
-    State { names, sheets: _ } = after
+    State { names, sheets } = after
 
     only_own_name = names.all_changes(before.names, (member_id, _, _) => member_id == tx.user_id)
     tx.guard_rule(
       "only an admin can set someone else's name",
       only_own_name or tx.role >= Role.admin.rank,
     )
+
+    only_own_points = sheets.all_changes(before.sheets, (key, _, _) => {
+      Team.all.any(team => team.name == key.1 and roles.lead_of(team).rank == tx.role)
+    })
+
+    kept_own_points = tx.keeps_rule("only a team's own lead changes its points", only_own_points)
+    proved require kept_own_points
+
+    past_is_fixed = sheets.all_changes(before.sheets, (key, old_sheet, new_sheet) => {
+      begun = weeks.hours_begun(key.0, tx.now)
+      spreads.agree_before(begun, ratings_in(old_sheet), ratings_in(new_sheet))
+    })
+
+    kept_past = tx.keeps_rule("an hour that has begun keeps its points", past_is_fixed)
+    proved require kept_past
   }
+}
+
+// The claim in main.stet lets only the rules and access.stet call this.
+pub fn ratings_in(sheet: Private<Sheet>?) -> Ratings {
+  stored = sheet else return spreads.unrated()
+  (stored.read(private_rows.read_as(stored.owner)) else never).spread
 }
