@@ -58,3 +58,25 @@ pub fn from_stretches(stretches: [Stretch]) -> Ratings {
 
   ratings
 }
+
+// A reason, and the points that it accounts for.
+pub data Cause { reason: Text, points: Int }
+
+// The reason with the most points comes first.
+pub fn causes(ratings: [Rating]) -> List<Cause> {
+  var totals = Map<Text, Int>()
+  for rating in ratings {
+    if rating.points > 0 { totals.get_or_insert(rating.reason, 0) += rating.points }
+  }
+
+  totals.map((reason, points) => Cause { reason, points }).sorted_by(cause => -cause.points)
+}
+
+pub fn hours_for(ratings: Ratings, reason: Str) -> List<Int> {
+  var hours = List<Int>()
+  for hour, rating in ratings {
+    if rating.points > 0 and rating.reason == reason { hours.push(hour) }
+  }
+
+  hours
+}

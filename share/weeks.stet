@@ -25,6 +25,7 @@ pub fn moment_at(week: time.Date, hour: Int) -> Moment {
   week.start_of_day() - nairobi_offset + 1h * hour
 }
 
+pub fn week_before(week: Week) -> Week { week_of(moment_at(week, -1)) }
 pub fn week_after(week: Week) -> Week { week_of(moment_at(week, hours_per_week)) }
 
 // Returns how many of the week's hours have begun, which is also the first one that hasn't.
@@ -35,7 +36,17 @@ pub fn hours_begun(week: time.Date, now: Moment) -> Int {
   if now < start { 0 } else { min((now - start) / 1h + 1, hours_per_week) }
 }
 
-// Points can be changed, and pauses announced, for this week and the next.
-pub fn is_open(week: Week, now: Moment) -> Bool {
-  week == week_of(now) or week == week_after(week_of(now))
+// Where a week stands at some moment.
+pub data Calendar { week: Week, weeks_ahead: Int, hours_begun: Int }
+  where 0 <= hours_begun <= hours_per_week
+
+// With no week, this gives the coming one.
+pub fn Calendar.new(wanted: Week?, now: Moment) -> Calendar {
+  this_week = week_of(now)
+  week = wanted else week_after(this_week)
+  weeks_ahead = time.days_between(this_week, week) / 7
+  Calendar { week, weeks_ahead, hours_begun: hours_begun(week, now) }
 }
+
+// Points can be changed, and pauses announced, for this week and the next.
+pub fn Calendar.is_open(self) -> Bool { 0 <= @weeks_ahead <= 1 }

@@ -9,6 +9,8 @@
 .me small { display: block; color: var(--muted-foreground) }
 
 .short-form { max-width: 26rem }
+.refusal { display: grid; justify-items: center; gap: 1.5rem; padding: 15vh 1.5rem; text-align: center }
+.refusal h1 { max-width: 32rem; font-size: 1.375rem }
 
 /* Signing in. */
 .doorway { display: grid; grid-template-columns: 1fr 1fr; min-height: 100dvh }
@@ -30,3 +32,11 @@ fieldset[name=code] { display: contents }
   .doorway > .stack { align-self: start }
   .pitch { font-size: 1rem }
 }
+
+/* Each team has a color, which still differs from the others for the color-blind. */
+.team-agents { --team: light-dark(#0e9384, #1fb5a2) }
+.team-merchants { --team: light-dark(#e08700, #d98b12) }
+.team-bills { --team: light-dark(#7a5af8, #9b8afb) }
+.team-name::before { content: ""; display: inline-block; width: 0.625rem; height: 0.625rem; margin-inline-end: 0.5rem; border-radius: 3px; background: var(--team) }
+.bar { display: block; height: 0.5rem; overflow: hidden; border-radius: 1rem; background: var(--secondary) }
+.bar > span { display: block; height: 100%; border-radius: inherit; background: var(--team); transition: width 150ms }

@@ -4,24 +4,22 @@ import server/backend { Now, Tx, User }
 import server/private_rows { Private }
 import ../share/spreads { Ratings, Spread, Stretch }
 import ../share/teams { Team }
-import ../share/weeks { Week }
+import ../share/weeks { Calendar, Week }
 import ./access { Insider }
 import ./account
 import ./state { Sheet, State }
 
 pub data SavedPoints { spread: Spread, saved_by: Text, saved_at: Moment }
 pub data TeamPoints { key team: Team, saved: SavedPoints? }
-pub data WeekPoints { week: Week, hours_begun: Int, teams: List<TeamPoints> }
+pub data WeekPoints { calendar: Calendar, teams: List<TeamPoints> }
 
 // With no week, this gives the coming one.
 export query of_week(user: User, db: State, now: Now, wanted: Week?) -> WeekPoints {
   reader = access.insider(user)
-  week = wanted else weeks.week_after(weeks.week_of(now))
-  WeekPoints {
-    week,
-    hours_begun: weeks.hours_begun(week, now),
-    teams: Team.all.map(team => TeamPoints { team, saved: saved_points(db, reader, week, team) }),
-  }
+  calendar = Calendar(wanted, now)
+  teams =
+    Team.all.map(team => TeamPoints { team, saved: saved_points(db, reader, calendar.week, team) })
+  WeekPoints { calendar, teams }
 }
 
 fn saved_points(db: State, reader: Insider, week: Week, team: Team) -> SavedPoints? {
@@ -43,7 +41,7 @@ export mutation save(
   change: Edit<List<Stretch>>,
 ) -> List<Stretch> {
   lead = access.lead(user, team)
-  if not weeks.is_open(week, tx.now) {
+  if not Calendar(week, tx.now).is_open() {
     fail calls.invalid("Points can only be changed for this week and next week.")
   }
 

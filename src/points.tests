@@ -1,7 +1,6 @@
 // A scene starts on Monday 1 March 2027, just after noon in Nairobi.
 import calls { ExportCall }
 import tasks
-import test_tabs { css }
 import time
 import server/scenarios { TestClient, anonymous, kill, start, wait }
 import ../share/spreads { ratings_of }
@@ -29,14 +28,6 @@ pub fn first_save(ratings: Ratings) -> ExportCall<List<Stretch>> {
 
 // All the points, on ten hours in a row.
 pub fn market_from(hour: Int) -> Ratings { ratings_of([(hour, 10, 100, "Market day")]) }
-
-test "at first, no team has rated the coming week" with scenarios, test_tabs {
-  play(() => {
-    tab = signed_in("admin").open_tab("/")
-    expect tab.is_visible("The week of 2027-03-08")
-    expect tab.count(css("li"), showing: "Not rated yet") == 3
-  })
-}
 
 test "someone who has just joined is told why they can't see the points" with scenarios {
   play(() => {

@@ -1,19 +1,12 @@
-// The first screen.
-import ../../src/points
+// Sends each person to the screen where their work is.
+import router
+import ../../src/account
 import ./layout { Shell }
 
 view HomeScreen() at "/" in Shell {
-  live rated = await Server.points.of_week(none)
+  live me = await Server.account.me()
 
-  <header>
-    <h1>"The week of {@rated.week}"</h1>
-  </header>
-  <ul class="list">
-    for entry in @rated.teams {
-      <li>
-        <p>{entry.team.label}</p>
-        if entry.saved is none { <span class="badge">"Not rated yet"</span> }
-      </li>
-    }
-  </ul>
+  task go_on {
+    router.replace(if @me.rights.may_see_points { "/points" } else { "/account" })
+  }
 }

@@ -3,26 +3,30 @@ import avatar { Avatar }
 import icons { Icon }
 import router
 import widgets/toasts
+import widgets/tooltips
 import ../../src/account
 import ./sign_in { SignInAgain }
 
 const app_name = "The Least Painful Outage"
 
 // Goes around every screen.
-view Layout(children: view()) {
+pub view Layout(children: view()) {
   <title>{app_name}</title>
   if Server.session_ended { <SignInAgain/> }
 
   // An invisible screen keeps its typing and its scroll position.
   <div class.signed-out={Server.session_ended}>children()</div>
   <toasts.ToastList/>
+  <tooltips.Tooltips/>
 
   // The last title wins, and the screen's may be private.
   if Server.session_ended { <title>"Sign in again"</title> }
 }
 
 // Goes around the screens that need no account.
-pub view Doorway(children: view()) in Layout {
+pub view Lobby(children: view()) in Layout { <Doorway>children()</Doorway> }
+
+pub view Doorway(children: view()) {
   <main class="doorway">
     <div class="pitch">
       <Icon name={icons.scale}/>
@@ -41,10 +45,22 @@ pub view Shell(children: view()) in Layout {
 
   task live { await Server.follow_changes() }
 
+  // Nothing is saved when an hour begins, but the answers change.
+  task follow_the_clock {
+    loop {
+      now = Clock.now()
+      await sleep(now.round_up(1h) - now + 5s)
+      Server.refresh()
+    }
+  }
+
   <div class="shell">
     <header>
       <a class="brand" href="/"><Icon name={icons.scale}/>"Least Painful Outage"</a>
       <nav>
+        if @me.rights.may_see_points {
+          <NavLink section="points"><Icon name={icons.flame}/>"Pain points"</NavLink>
+        }
         if @me.rights.may_give_roles {
           <NavLink section="people"><Icon name={icons.users}/>"People"</NavLink>
         }

@@ -1,0 +1,45 @@
+// Days and hours in words. These don't use the reader's zone, since every time is Nairobi's.
+import time
+import ../../share/weeks { Week }
+
+const day_names: [Str] = ["Mon", "Tue", "Wed", "Thu", "Fri", "Sat", "Sun"]
+
+// Days count from 0 for Monday.
+pub fn day_name(day: Int) -> Text { day_names[day] }
+
+pub fn clock(hour_of_day: Int) -> Text { "{hour_of_day.zero_pad(2)}:00" }
+
+pub fn date_of(week: Week, day: Int) -> time.Date { time.date(week.start_of_day() + 24h * day) }
+
+fn day_and_month(date: time.Date) -> Text {
+  "{date.day} {time.month_names[date.month - 1].first_bytes(3)}"
+}
+
+// As in "8 Mar – 14 Mar 2027".
+pub fn week_dates(week: Week) -> Text {
+  sunday = date_of(week, 6)
+  "{day_and_month(week)} – {day_and_month(sunday)} {sunday.year}"
+}
+
+// As in "Tue 02:00".
+pub fn hour_name(hour: Int) -> Text { "{day_name(hour / 24)} {clock(hour % 24)}" }
+
+// Describes some of a week's hours, as in "Mon–Fri 08:00–17:00; Sat 09:00–13:00".
+pub fn timetable(hours: [Int]) -> Text {
+  var days_by_times = Map<Text, List<Int>>(), from = 0
+  for hour in hours.sorted() {
+    if hour % 24 == 0 or not hours.has(hour - 1) { from = hour % 24 }
+    if hour % 24 == 23 or not hours.has(hour + 1) {
+      days_by_times.get_or_insert("{clock(from)}–{clock(hour % 24 + 1)}", []).push(hour / 24)
+    }
+  }
+
+  days_by_times.map((times, days) => "{some_days(days)} {times}").join("; ")
+}
+
+fn some_days(days: [Int]) -> Text {
+  (first, last) = (days[0], days[days.size - 1])
+  if days.size == 7 { return "Daily" }
+  if days.size > 2 and last - first == days.size - 1 { return "{day_name(first)}–{day_name(last)}" }
+  days.map(day_name).join(", ")
+}

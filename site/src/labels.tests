@@ -1,0 +1,11 @@
+test "a week's dates may cross into a new year" {
+  expect week_dates(time.Date { year: 2026, month: 12, day: 28 }) == "28 Dec – 3 Jan 2027"
+}
+
+test "a timetable gathers the days that have the same times" {
+  expect timetable([]) == ""
+  expect timetable([8, 9, 32, 33, 56, 57, 129]) == "Mon–Wed 08:00–10:00; Sat 09:00–10:00"
+  expect timetable([8, 32, 80]) == "Mon, Tue, Thu 08:00–09:00"
+  expect timetable([23, 47, 71, 95, 119, 143, 167]) == "Daily 23:00–24:00"
+  expect timetable([22, 23, 24]) == "Mon 22:00–24:00; Tue 00:00–01:00"
+}

@@ -1,0 +1,51 @@
+// Each team's points for a week.
+import widgets/relative_time { RelativeTime }
+import widgets/tabs
+import ../../share/spreads
+import ../../share/teams { Team }
+import ../../share/weeks { Week }
+import ../../src/account
+import ../../src/points { SavedPoints }
+import ./layout { Shell }
+import ./team_points { PointsViewer }
+import ./week_picker { WeekPicker }
+
+view PointsScreen(edit week: Week? = none, edit team: Team? = none) at "/points" in Shell {
+  live me = await Server.account.me()
+  live rated = await Server.points.of_week(@week)
+  live shown = @team else @me.rights.led_team else Team.agents
+  live saved = @rated.teams[Int(@shown)].saved
+  live ratings: spreads.Ratings = @saved?.spread else spreads.unrated()
+
+  <title>"{@shown.label}: pain points"</title>
+  <header>
+    <hgroup>
+      <h1>"Pain points"</h1>
+      <p>"Each team spreads 1,000 points over the hours when a pause would hurt it."</p>
+    </hgroup>
+    <WeekPicker calendar={@rated.calendar} on.pick={@week = value}/>
+  </header>
+  <tabs.Tabs
+    id="teams"
+    aria-label="Teams"
+    items={Team.all}
+    selected={@shown}
+    on.select={@team = value}
+  >
+    view label(tab) { <span class="team-name team-{tab.name}">{tab.label}</span> }
+  </tabs.Tabs>
+  <tabs.Panel id="teams" class="stack team-{@shown.name}">
+    <LastSaved saved={@saved}/>
+    <PointsViewer calendar={@rated.calendar} ratings={@ratings}/>
+  </tabs.Panel>
+}
+
+view LastSaved(saved: SavedPoints?) {
+  <p class="muted last-saved">
+    if saved is some(latest) {
+      "Saved by {latest.saved_by}, " <RelativeTime at={latest.saved_at} is_past={true}/> "."
+    } else {
+      "Not rated yet. Until it is, the ranking can't protect this team."
+    }
+  </p>
+}

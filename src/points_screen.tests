@@ -1,0 +1,60 @@
+// Reading the teams' points through the page.
+import test_tabs { css }
+import server/scenarios { wait }
+import ./account { signed_in }
+import ./main { play }
+import ./points { market_from, rate }
+import ./sample_week { crew_that_has_rated }
+
+with scenarios
+
+test "at first, no team has rated the coming week" with test_tabs {
+  play(() => {
+    tab = signed_in("admin").open_tab("/points")
+    expect tab.is_visible("Next week") and tab.is_visible("8 Mar – 14 Mar 2027")
+    expect tab.has_text(css(".last-saved"), "Not rated yet.") and tab.count(css(".heat")) == 0
+    expect tab.is_disabled("Later week")
+  })
+}
+
+test "a manager reads each team's hours and reasons, and sees them change" with test_tabs {
+  play(() => {
+    crew = crew_that_has_rated()
+    tab = crew.manager.open_tab("/points")
+    tab.click("Bill payments")
+    expect tab.has_text(css(".last-saved"), "Saved by Halima")
+    expect tab.texts(css(".reasons li")) == [
+      "Rent day Wed 07:00–18:00 396",
+      "Power tokens Daily 18:00–23:00 280",
+      "Biller settlement Daily 00:00–04:00 164",
+      "School fees Mon 08:00–16:00 160",
+    ]
+    expect tab.texts(css("#hour-55")) == ["36"]
+    expect tab.name_of(css("#hour-54")) == "Wed 06:00: no points"
+
+    tab.click("Wed 07:00: 36 points, Rent day")
+    expect tab.count(css(".hour[aria-pressed=true]")) == 11
+    rate(crew.bills, :bills, market_from(8))
+    wait(5s)
+    expect tab.texts(css(".reasons li")) == ["Market day Mon 08:00–18:00 1,000"]
+  })
+}
+
+test "this week's hours are marked as they begin" with test_tabs {
+  play(() => {
+    tab = signed_in("admin").open_tab("/points")
+    tab.click("Earlier week")
+    expect tab.is_visible("This week") and tab.count(css(".hour.begun")) == 13
+    wait(61m)
+    expect tab.count(css(".hour.begun")) == 14
+  })
+}
+
+test "the arrow keys move among the hours" with test_tabs {
+  play(() => {
+    tab = signed_in("admin").open_tab("/points")
+    tab.press_in(css("#hour-0"), "up")
+    for key in ["down", "right", "right", "left"] { tab.press(key) }
+    expect tab.is_focused(css("#hour-25"))
+  })
+}
