@@ -30,6 +30,13 @@ pub fn agree_before(hour: Int, first: Ratings, second: Ratings) -> Bool {
   first[..hour] == second[..hour]
 }
 
+// Takes the hours before `hour` from `earlier`, and the rest from `later`.
+pub fn spliced(earlier: Ratings, hour: Int, later: Ratings) -> Ratings {
+  require 0 <= hour <= hours_per_week
+
+  earlier[..hour] + later[hour..]
+}
+
 // Hours in a row that have the same rating. It's the short way to write a week's ratings.
 pub data Stretch { start: Hour, length: Length, rating: Rating }
   where start + length <= hours_per_week, "Those hours run past the end of the week."

@@ -7,6 +7,7 @@ import ../../share/weeks { Week }
 import ../../src/account
 import ../../src/points { SavedPoints }
 import ./layout { Shell }
+import ./points_editor { PointsEditor }
 import ./team_points { PointsViewer }
 import ./week_picker { WeekPicker }
 
@@ -36,7 +37,16 @@ view PointsScreen(edit week: Week? = none, edit team: Team? = none) at "/points"
   </tabs.Tabs>
   <tabs.Panel id="teams" class="stack team-{@shown.name}">
     <LastSaved saved={@saved}/>
-    <PointsViewer calendar={@rated.calendar} ratings={@ratings}/>
+    if @me.rights.led_team == @shown and @rated.calendar.is_open() {
+      <PointsEditor
+        key="{@rated.calendar.week} {@shown.name}"
+        calendar={@rated.calendar}
+        team={@shown}
+        saved={@ratings}
+      />
+    } else {
+      <PointsViewer calendar={@rated.calendar} ratings={@ratings}/>
+    }
   </tabs.Panel>
 }
 

@@ -2,3 +2,8 @@
 .reasons li { flex-wrap: nowrap; align-items: center; overflow-wrap: anywhere }
 .reasons .bar { flex: none; width: 25% }
 .reasons strong { flex: none; width: 3rem; text-align: end }
+.reasons small { white-space: normal }
+
+@media (width < 48rem) {
+  .reasons .bar { display: none }
+}

@@ -61,7 +61,7 @@ pub view ReasonList(ratings: Ratings) {
             {cause.reason}
             <small>{labels.timetable(spreads.hours_for(ratings, cause.reason))}</small>
           </div>
-          <span class="bar wide-only">
+          <span class="bar">
             <span style.width="{cause.points * 100 / spreads.budget}%"></span>
           </span>
           <strong class="number">{cause.points.with_commas()}</strong>

@@ -1,0 +1,95 @@
+// Where a lead spreads their own team's points. Nothing counts until they add up and are saved.
+import drafts
+import editing { Draft }
+import widgets/toasts
+import ../../share/spreads { Rating, Ratings, budget }
+import ../../share/teams { Team }
+import ../../share/weeks { Calendar }
+import ../../src/points
+import ./rating_form { RatingForm }
+import ./selection { Selection }
+import ./team_points { PointsGrid, ReasonList }
+
+pub view PointsEditor(calendar: Calendar, team: Team, saved: Ratings) {
+  var draft = Draft.of(spreads.to_stretches(saved))
+  var selected = Selection {}
+  var each_hour: spreads.Points? = 10
+  var reason = ""
+
+  // An hour that begins during an edit goes back to what was saved.
+  live ratings =
+    spreads.spliced(saved, calendar.hours_begun, spreads.from_stretches(@draft.value() else []))
+  live open_hours = @selected.hours().filter(hour => hour >= calendar.hours_begun)
+  live spent = spreads.total(@ratings)
+  live is_changed = @ratings != saved
+
+  fn show(next: Ratings) { @draft.set(spreads.to_stretches(next)) }
+
+  fn rate_selected(rating: Rating) {
+    var next = copy @ratings
+    for hour in @open_hours { next[hour] = rating }
+    show(next)
+  }
+
+  fn pick(hour: Int) {
+    @selected = selection.between(hour, hour)
+    if @ratings[hour].points > 0 {
+      (@each_hour, @reason) = (@ratings[hour].points, @ratings[hour].reason)
+    }
+  }
+
+  <form
+    class="budget"
+    edits={edit @draft}
+    key="{calendar.week} {team.name}"
+    on.submit={
+      show(@ratings)
+      await Server.points.save(calendar.week, team, form)
+      toasts.show("Your points are saved.", kind: :success)
+    }
+  >
+    <BudgetMeter spent={@spent} is_changed={@is_changed}/>
+    <div class="row">
+      <button type="button" class="ghost" disabled={not @is_changed} on.click={form.reset()}>
+        "Undo changes"
+      </button>
+      <button class="primary" disabled={not @is_changed or @spent != budget}>"Save points"</button>
+    </div>
+    <drafts.Autosave name="{team.label}, week of {calendar.week}"/>
+  </form>
+  <RatingForm
+    selection={edit @selected}
+    points={edit @each_hour}
+    reason={edit @reason}
+    hour_count={@open_hours.size}
+    used_reasons={spreads.causes(@ratings).map(cause => cause.reason)}
+    on.rate={rate_selected(value)}
+  />
+  <PointsGrid
+    calendar={calendar}
+    ratings={@ratings}
+    chosen={@open_hours}
+    on.pick={pick(value)}
+    on.sweep={@selected = selection.between(value.0, value.1)}
+  />
+  <ReasonList ratings={@ratings}/>
+}
+
+view BudgetMeter(spent: Int, is_changed: Bool) {
+  <div class="meter" class.over={spent > budget}>
+    <p role="status">
+      <strong>"{spent.with_commas()} of {budget.with_commas()} points"</strong>
+      " "
+      if spent < budget {
+        <span class="badge warning">"{(budget - spent).with_commas()} left to place"</span>
+      } else if spent > budget {
+        <span class="badge danger">"{(spent - budget).with_commas()} too many"</span>
+      } else if is_changed {
+        <span class="badge warning">"Not saved yet"</span>
+      } else {
+        <span class="badge success">"Saved"</span>
+      }
+    </p>
+    <span class="bar"><span style.width="{min(spent, budget) * 100 / budget}%"></span></span>
+  </div>
+}

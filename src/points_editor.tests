@@ -1,0 +1,120 @@
+// A lead spreads their points through the page.
+import test_tabs { BrowserTab, css }
+import server/scenarios { wait }
+import ../share/spreads { ratings_of }
+import ./main { play }
+import ./people { invited }
+import ./points { market_from, rate, saved_ratings, this_week }
+
+with scenarios
+
+// Selects the hours between two corners, and rates them.
+fn paint(tab: BrowserTab, first: Int, last: Int, points: Int, reason: Str) {
+  tab.click(css("#hour-{first}"))
+  tab.key_down("shift")
+  tab.click(css("#hour-{last}"))
+  tab.key_up("shift")
+  tab.type("Points an hour", "{points}")
+  tab.type("Reason", reason)
+  tab.click("Set points")
+}
+
+fn meter(tab: BrowserTab) -> Text { tab.texts(css(".meter"))[0] }
+
+test "a lead can save once their points add up to 1,000" with test_tabs {
+  play(() => {
+    (ann, _) = invited("ann", :bills_lead)
+    tab = ann.open_tab("/")
+    for day in ["Mon", "Wed"] { tab.click(day) }
+    tab.type("From", "22:00")
+    tab.type("Until", "02:00")
+    tab.type("Points an hour", "50")
+    tab.type("Reason", " Settlement ")
+    expect tab.is_visible("8 hours × 50 = 400")
+    tab.click("Set points")
+    expect meter(tab) == "400 of 1,000 points 600 left to place" and tab.is_disabled("Save points")
+
+    paint(tab, 104, 131, 100, "Rent day")
+    expect meter(tab) == "1,200 of 1,000 points 200 too many" and tab.is_disabled("Save points")
+    tab.type("From", "11:00")
+    tab.click("Clear these hours")
+    expect meter(tab) == "1,000 of 1,000 points Not saved yet"
+    tab.click("Save points")
+    expect meter(tab) == "1,000 of 1,000 points Saved"
+    expect saved_ratings(ann, :bills) == ratings_of([
+      (22, 4, 50, "Settlement"),
+      (70, 4, 50, "Settlement"),
+      (104, 3, 100, "Rent day"),
+      (128, 3, 100, "Rent day"),
+    ])
+  })
+}
+
+test "dragging selects a block of hours, until the button is let go" with test_tabs {
+  play(() => {
+    tab = invited("ann", :agents_lead).0.open_tab("/points")
+    tab.hover(css("#hour-8"))
+    tab.pointer_down()
+    tab.hover(css("#hour-34"))
+    tab.pointer_up()
+    tab.hover(css("#hour-100"))
+    expect tab.count(css(".hour[aria-pressed=true]")) == 6 and tab.is_visible("6 hours × 10 = 60")
+  })
+}
+
+test "points need a reason" with test_tabs {
+  play(() => {
+    tab = invited("ann", :agents_lead).0.open_tab("/points")
+    paint(tab, 8, 9, 10, " ")
+    expect tab.is_visible("Give a reason, such as market day or rent day.")
+    expect tab.count(css(".heat")) == 0
+  })
+}
+
+test "a lead can't edit another team, or a week that's over" with test_tabs {
+  play(() => {
+    (ann, _) = invited("ann", :agents_lead)
+    tab = ann.open_tab(each("/points?team=bills", "/points?week=2027-02-22"))
+    expect tab.is_visible("Reasons") and not tab.is_visible("Save points")
+  })
+}
+
+test "unsaved points last through a reload, until they're discarded" with test_tabs {
+  play(() => {
+    tab = invited("ann", :agents_lead).0.open_tab("/points")
+    paint(tab, 8, 9, 10, "Payday")
+    wait(2s)
+    tab.reload()
+    expect tab.texts(css(".reasons li")) == ["Payday Mon 08:00–10:00 20"]
+    tab.click("Undo changes")
+    expect meter(tab) == "0 of 1,000 points 1,000 left to place"
+  })
+}
+
+test "an hour that begins during an edit goes back to what was saved" with test_tabs {
+  play(() => {
+    (ann, _) = invited("ann", :agents_lead)
+    rate(ann, :agents, market_from(13), this_week)
+    wait(59m)
+    tab = ann.open_tab("/points?week={this_week}")
+    paint(tab, 13, 14, 100, "Payday")
+    wait(2m)
+    tab.click("Save points")
+    expect saved_ratings(ann, :agents, this_week)
+      == ratings_of([(13, 10, 100, "Market day"), (14, 1, 100, "Payday")])
+  })
+}
+
+test "a lead is asked before they overwrite what their deputy has just saved" with test_tabs {
+  play(() => {
+    ((ann, _), (bo, _)) = (invited("ann", :agents_lead), invited("bo", :agents_lead))
+    tab = ann.open_tab("/points")
+    paint(tab, 8, 17, 100, "Market day")
+    rate(bo, :agents, market_from(128))
+    tab.click("Save points")
+    expect saved_ratings(ann, :agents) == market_from(128)
+    tab.click("Keep mine")
+    tab.click("Save points")
+    expect saved_ratings(ann, :agents) == market_from(8)
+  })
+}
