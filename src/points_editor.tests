@@ -62,6 +62,32 @@ test "dragging selects a block of hours, until the button is let go" with test_t
   })
 }
 
+test "rough points are scaled to fit" with test_tabs {
+  play(() => {
+    tab = invited("ann", :agents_lead).0.open_tab("/points")
+    paint(tab, 8, 9, 30, "Payday")
+    paint(tab, 32, 35, 5, "Market day")
+    tab.click("Scale to 1,000")
+    expect tab.texts(css(".reasons li"))
+      == ["Payday Mon 08:00–10:00 750", "Market day Tue 08:00–12:00 250"]
+    expect tab.is_enabled("Save points")
+  })
+}
+
+test "a new week starts from the one before, and is saved though a reply is lost" with test_tabs {
+  play(() => {
+    (ann, _) = invited("ann", :merchants_lead)
+    rate(ann, :merchants, market_from(128), this_week)
+    tab = ann.open_tab("/points")
+    tab.click("Copy the week before")
+    tab.set_network(:lost_reply(1))
+    tab.click("Save points")
+    wait(45s)
+    expect meter(tab) == "1,000 of 1,000 points Saved" and not tab.is_visible("Keep mine")
+    expect saved_ratings(ann, :merchants) == market_from(128)
+  })
+}
+
 test "points need a reason" with test_tabs {
   play(() => {
     tab = invited("ann", :agents_lead).0.open_tab("/points")

@@ -2,6 +2,7 @@
 import drafts
 import editing { Draft }
 import widgets/toasts
+import ../../share/scaling
 import ../../share/spreads { Rating, Ratings, budget }
 import ../../share/teams { Team }
 import ../../share/weeks { Calendar }
@@ -22,6 +23,8 @@ pub view PointsEditor(calendar: Calendar, team: Team, saved: Ratings) {
   live open_hours = @selected.hours().filter(hour => hour >= calendar.hours_begun)
   live spent = spreads.total(@ratings)
   live is_changed = @ratings != saved
+  live scaled = scaling.to_budget(@ratings, calendar.hours_begun)
+  live week_before = Server.points.of_week(weeks.week_before(calendar.week))
 
   fn show(next: Ratings) { @draft.set(spreads.to_stretches(next)) }
 
@@ -50,6 +53,20 @@ pub view PointsEditor(calendar: Calendar, team: Team, saved: Ratings) {
   >
     <BudgetMeter spent={@spent} is_changed={@is_changed}/>
     <div class="row">
+      if @spent == 0
+          and @week_before is some(earlier)
+          and earlier.teams[Int(team)].saved is some(sheet) {
+        <button type="button" on.click={show(sheet.spread)}>"Copy the week before"</button>
+      }
+      if @spent != budget and @scaled is some(scaled) {
+        <button
+          type="button"
+          data-tip="Grows or shrinks every hour in proportion"
+          on.click={show(scaled)}
+        >
+          "Scale to 1,000"
+        </button>
+      }
       <button type="button" class="ghost" disabled={not @is_changed} on.click={form.reset()}>
         "Undo changes"
       </button>
