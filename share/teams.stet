@@ -4,3 +4,17 @@ pub table Team | label: Str {
   merchants    | "Merchants"
   bills        | "Bill payments"
 }
+
+pub data ByTeam<T> { agents: T, merchants: T, bills: T }
+
+pub fn for_each<T: Owned>(value_for: fn(Team) -> T) -> ByTeam<T> {
+  ByTeam { agents: value_for(:agents), merchants: value_for(:merchants), bills: value_for(:bills) }
+}
+
+pub fn ByTeam.get(self, team: Team) -> read T {
+  match team {
+    :agents => @agents
+    :merchants => @merchants
+    :bills => @bills
+  }
+}
