@@ -21,6 +21,8 @@ pub type Spread = Ratings where total(it) == budget, "Spread exactly 1,000 point
 pub fn total(ratings: [Rating]) -> Int { ratings.sum(rating => rating.points) }
 
 pub fn unrated() -> Ratings { List.filled(hours_per_week, Rating {}) }
+pub fn is_rated(ratings: Ratings) -> Bool { ratings.any(rating => rating.points > 0) }
+pub fn or_unrated(spread: Spread?) -> Ratings { spread else unrated() }
 
 // Whether the two rate every hour before `hour` alike.
 pub fn agree_before(hour: Int, first: Ratings, second: Ratings) -> Bool {

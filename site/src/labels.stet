@@ -43,3 +43,11 @@ fn some_days(days: [Int]) -> Text {
   if days.size > 2 and last - first == days.size - 1 { return "{day_name(first)}–{day_name(last)}" }
   days.map(day_name).join(", ")
 }
+
+// As in "Tue 9 Mar, 02:00–06:00" or "Tue 9 Mar, 23:00 – Wed 03:00".
+pub fn window(week: Week, start: Int, length: Int) -> Text {
+  (day, last_day) = (start / 24, (start + length - 1) / 24)
+  until = clock(start + length - last_day * 24)
+  from = "{day_name(day)} {day_and_month(date_of(week, day))}, {clock(start % 24)}"
+  if last_day == day { "{from}–{until}" } else { "{from} – {day_name(last_day)} {until}" }
+}

@@ -9,3 +9,9 @@ test "a timetable gathers the days that have the same times" {
   expect timetable([23, 47, 71, 95, 119, 143, 167]) == "Daily 23:00–24:00"
   expect timetable([22, 23, 24]) == "Mon 22:00–24:00; Tue 00:00–01:00"
 }
+
+test "a window names a second day only if it runs past midnight" {
+  week: Week = time.Date { year: 2027, month: 3, day: 29 }
+  expect window(week, 23, 4) == "Mon 29 Mar, 23:00 – Tue 03:00"
+  expect window(week, 164, 4) == "Sun 4 Apr, 20:00–24:00"
+}

@@ -59,6 +59,7 @@ pub view Shell(children: view()) in Layout {
       <a class="brand" href="/"><Icon name={icons.scale}/>"Least Painful Outage"</a>
       <nav>
         if @me.rights.may_see_points {
+          <NavLink section="ranking"><Icon name={icons.list_ordered}/>"Ranking"</NavLink>
           <NavLink section="points"><Icon name={icons.flame}/>"Pain points"</NavLink>
         }
         if @me.rights.may_give_roles {

@@ -16,7 +16,7 @@ view PointsScreen(edit week: Week? = none, edit team: Team? = none) at "/points"
   live rated = await Server.points.of_week(@week)
   live shown = @team else @me.rights.led_team else Team.agents
   live saved = @rated.teams[Int(@shown)].saved
-  live ratings: spreads.Ratings = @saved?.spread else spreads.unrated()
+  live ratings = spreads.or_unrated(@saved?.spread)
 
   <title>"{@shown.label}: pain points"</title>
   <header>

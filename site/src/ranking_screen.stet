@@ -1,0 +1,101 @@
+// Ranks the windows for a pause of some length. The page works the ranking out from one reading of
+// the points, so it follows the length at once.
+import widgets/relative_time { RelativeTime }
+import ../../share/assessments
+import ../../share/ranking
+import ../../share/spreads
+import ../../share/teams
+import ../../share/weeks { Length, Week }
+import ../../src/points { WeekPoints }
+import ./layout { Shell }
+import ./pain_map { PainMap }
+import ./ranking_table { RankingTable }
+import ./week_picker { WeekPicker }
+import ./window_card { WindowCard }
+
+view RankingScreen(edit week: Week? = none, edit hours: Length = 4) at "/ranking" in Shell {
+  live rated = await Server.points.of_week(@week)
+
+  <title>"Find a window"</title>
+  <header>
+    <hgroup>
+      <h1>"Find a window"</h1>
+      <p>"The best one is easiest on whichever team it hurts most. All times are Nairobi time."</p>
+    </hgroup>
+    <div class="row">
+      <label class="length">
+        "Hours to pause"
+        <input type="number" min="1" max="168" value={edit @hours}/>
+      </label>
+      <WeekPicker calendar={@rated.calendar} on.pick={@week = value}/>
+    </div>
+  </header>
+  <Readiness rated={@rated}/>
+  <Ranking key={@rated.calendar.week} rated={@rated} length={@hours}/>
+}
+
+view Readiness(rated: WeekPoints) {
+  <ul class="readiness">
+    for entry in rated.teams {
+      <li class="team-{entry.team.name}">
+        <a class="team-name" href="/points?team={entry.team.name}&week={rated.calendar.week}">
+          {entry.team.label}
+        </a>
+        if entry.saved is some(saved) {
+          <small>
+            "Rated by {saved.saved_by}, " <RelativeTime at={saved.saved_at} is_past={true}/>
+          </small>
+        } else {
+          <span class="badge warning">"Not rated yet"</span>
+        }
+      </li>
+    }
+  </ul>
+}
+
+view Ranking(rated: WeekPoints, length: Length) {
+  // The start and the length of a window that was picked. A new length goes back to its best one.
+  var picked: (Int, Int)? = none
+
+  live ratings = teams.for_each(team => spreads.or_unrated(rated.teams[Int(team)].saved?.spread))
+  live ranked = ranking.rank(@ratings, length, rated.calendar.hours_begun)
+  live place = @ranked.find_where(window => @picked == (window.start, length)) else 0
+
+  fn pick(start: Int) {
+    @picked = (start.clamp(rated.calendar.hours_begun, weeks.hours_per_week - length), length)
+  }
+
+  if @ranked.get(@place) is some(chosen) {
+    <div class="ranking">
+      <aside id="chosen-window" tabindex="-1">
+        <WindowCard
+          week={rated.calendar.week}
+          length={length}
+          assessment={assessments.assess(@ratings, length, @ranked, @place)}
+          on.reset={@picked = none}
+        />
+      </aside>
+      <PainMap
+        calendar={rated.calendar}
+        ratings={@ratings}
+        start={chosen.start}
+        length={length}
+        on.pick={pick(value)}
+      />
+      <RankingTable
+        key={length}
+        week={rated.calendar.week}
+        ranked={@ranked}
+        ratings={@ratings}
+        length={length}
+        chosen_start={chosen.start}
+        on.pick={
+          pick(value)
+          Window.focus("chosen-window")
+        }
+      />
+    </div>
+  } else {
+    <p class="empty">"No {length}-hour window is left in this week."</p>
+  }
+}

@@ -1,0 +1,107 @@
+// Every window, in the ranking's order.
+import fields
+import extra/data_table { Query }
+import ../../share/ranking { Candidate }
+import ../../share/spreads { Ratings }
+import ../../share/teams { ByTeam, Team }
+import ../../share/weeks { Week }
+import ./labels
+
+// `window` is the start as text, which sorts in the same order but isn't aligned as a number.
+data Row {
+  rank: Int,
+  start: Int,
+  window: Text,
+  day: Text,
+  agents: Int,
+  merchants: Int,
+  bills: Int,
+  worst: Int,
+  total: Int,
+}
+
+Row is fields.Fields
+
+fn Row.new(rank: Int, window: Candidate) -> Row {
+  ByTeam { agents, merchants, bills } = window.pain
+  (start, worst, total) = (window.start, window.worst(), window.total())
+  Row {
+    rank,
+    start,
+    window: start.zero_pad(3),
+    day: labels.day_name(start / 24),
+    agents,
+    merchants,
+    bills,
+    worst,
+    total,
+  }
+}
+
+fn columns() -> List<data_table.Column> {
+  days = List
+    .filled_by(7, day => labels.day_name(day))
+    .map(name => data_table.FilterOption { value: name, label: name })
+  [
+    data_table.column("rank", "Rank", cell_class: "card-top"),
+    data_table.column("window", "Window", cell_class: "card-top"),
+    data_table.column("day", "Day", options: days, hidden: true),
+    data_table.column("agents", Team.agents.label),
+    data_table.column("merchants", Team.merchants.label),
+    data_table.column("bills", Team.bills.label),
+    data_table.column("worst", "Worst"),
+    data_table.column("total", "Total"),
+  ]
+}
+
+pub view RankingTable(
+  week: Week,
+  ranked: [Candidate],
+  ratings: ByTeam<Ratings>,
+  length: Int,
+  chosen_start: Int,
+  on.pick: Int,
+) {
+  var query = Query { page_size: 10 }
+  live rows = List.filled_by(ranked.size, i => Row(i + 1, ranked[i]))
+  live table = data_table.table(
+    @rows,
+    row => "{row.start}",
+    columns(),
+    @query,
+    default_sort: "rank",
+    on.query: @query = value,
+  )
+
+  <section class="stack">
+    <div class="row">
+      <hgroup>
+        <h2>"Every {length}-hour window"</h2>
+        <p>"Ranked by the worst-hit team, then by the total, then by the earliest start."</p>
+      </hgroup>
+      <div class="end"><data_table.Filter table={@table} field="day"/></div>
+    </div>
+    <data_table.Table table={@table} label="Windows">
+      view cell(row, field) {
+        text = @table.cell_text(row, field)
+        if field == "window" {
+          <button
+            class="plain row-link"
+            aria-current={row.start == chosen_start}
+            on.click={on.pick(row.start)}
+          >
+            {labels.window(week, row.start, length)}
+          </button>
+        } else if Team.from_name(field) is some(team) {
+          pain = ranked[row.rank - 1].pain.get(team)
+          <span class="pain team-{team.name}" class.worst={pain > 0 and pain == row.worst}>
+            if spreads.is_rated(ratings.get(team)) { {text} } else { "–" }
+          </span>
+        } else {
+          {text}
+        }
+      }
+    </data_table.Table>
+    <data_table.Footer table={@table}/>
+  </section>
+}
