@@ -59,3 +59,13 @@ pub fn lead(user: User, team: Team) -> Insider {
 
   Insider {}
 }
+
+pub fn manager(user: User) -> Insider {
+  claim succeeds == (user.role == roles.Role.manager.rank)
+
+  if not rights(user).may_announce {
+    fail calls.forbidden("Only an operations manager can announce a pause or call one off.")
+  }
+
+  Insider {}
+}

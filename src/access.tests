@@ -4,9 +4,10 @@ import server/scenarios { Reply, TestClient, anonymous }
 import server/two_worlds
 import ../share/spreads
 import ./account { joined, signed_in }
+import ./announcing { announcement, loaded }
 import ./main { play }
 import ./people { invited }
-import ./points { first_save, market_from, next_week, rate }
+import ./points { first_save, market_from, next_week, rate, this_week }
 
 // This fails if a colleague can see or change what's another's, or if a role can use an export that
 // isn't listed for it below. It finds each export by itself.
@@ -59,15 +60,20 @@ fn set_up_users(name: Str) -> Customer {
   (manager, _) = invited("manager-{name}", :manager)
   (lead, _) = invited("lead-{name}", :agents_lead)
   (leaver, leaver_id) = invited("left-{name}", :manager)
-  rate(lead, :agents, market_from(name.size))
+
+  // A week has room for one pause, so each set-up takes a different week.
+  week = if name == access_test.names[0] { this_week } else { next_week }
+  rate(lead, :agents, market_from(128), week)
+  manager.send(announcement(loaded(manager, 99, week)))
   Customer {
     people: [user],
     staff: [copy admin, copy manager, copy lead],
-    staff_only: ["/_calls/people/*", "/_calls/points/*"],
+    staff_only: ["/_calls/people/*", "/_calls/points/*", "/_calls/announcing/*"],
     refused: [
       (signed_out, "/_calls/account/me"),
       (manager, "/_calls/people/* /_calls/points/save"),
-      (lead, "/_calls/people/*"),
+      (lead, "/_calls/people/* /_calls/announcing/*"),
+      (copy admin, "/_calls/points/save /_calls/announcing/*"),
     ],
     leavers: [(leaver, admin.new_call(Server.people.set_disabled(leaver_id, true)))],
   }

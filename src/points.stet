@@ -11,7 +11,9 @@ import ./state { Sheet, State }
 
 pub data SavedPoints { spread: Spread, saved_by: Text, saved_at: Moment }
 pub data TeamPoints { key team: Team, saved: SavedPoints? }
-pub data WeekPoints { calendar: Calendar, teams: List<TeamPoints> }
+
+// An announcement has to bring back the `revision` of the points that it was ranked by.
+pub data WeekPoints { calendar: Calendar, revision: Int, teams: List<TeamPoints> }
 
 // With no week, this gives the coming one.
 export query of_week(user: User, db: State, now: Now, wanted: Week?) -> WeekPoints {
@@ -19,7 +21,7 @@ export query of_week(user: User, db: State, now: Now, wanted: Week?) -> WeekPoin
   calendar = Calendar(wanted, now)
   teams =
     Team.all.map(team => TeamPoints { team, saved: saved_points(db, reader, calendar.week, team) })
-  WeekPoints { calendar, teams }
+  WeekPoints { calendar, revision: db.revision(calendar.week), teams }
 }
 
 fn saved_points(db: State, reader: Insider, week: Week, team: Team) -> SavedPoints? {
@@ -55,6 +57,7 @@ export mutation save(
     prove state.ratings_in(sheet) == spread
     prove state.ratings_in(db.sheets.row((week, team.name))) == saved
     db.sheets.put((week, team.name), sheet)
+    db.revisions.put(week, db.revision(week) + 1)
   }
 
   spreads.to_stretches(spread)

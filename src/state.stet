@@ -1,13 +1,16 @@
 // What the server saves, and the rules that it follows. Rows are held in memory, and each change is
 // synced to a log on disk before the reply is sent.
+part rules
+
 import time
 import server/members
 import server/private_rows { Private }
 import server/saved_state
 import server/store
+import ../share/assessments { Assessment }
 import ../share/spreads { Ratings, Spread }
 import ../share/teams { Team }
-import ../share/weeks
+import ../share/weeks { Hour, Length, hours_per_week }
 import ./roles { Role }
 
 // A form shows the message that follows each `where`.
@@ -17,15 +20,44 @@ pub type UserName = Text
 // A team's points for one week, and who last saved them.
 pub data Sheet { spread: Spread, saved_by: Text, saved_at: Moment }
 
+pub type Note = Text where it.char_count() <= 300, "Keep this to 300 characters."
+
+// What an announcement was based on, as it stood at the time.
+pub data Decision { made_by: Text, assessment: Assessment, why_not_best: Note }
+
+// `revision` is that of the points in the ranking that the manager had loaded.
+pub data Pause {
+  start: Hour,
+  length: Length,
+  revision: Int,
+  message: Note,
+  announced_at: Moment,
+  decision: Private<Decision>,
+} where start + length <= hours_per_week
+
 pub type State {
   // By user id. Show these to others, and not email addresses.
   pub names: store.Table<Text, UserName> = store.Table(),
 
   // By the week and the team's name, which is also the row's owner.
   pub sheets: store.Table<(time.Date, Text), Private<Sheet>> = store.Table(),
+
+  // How many times each week's points have changed.
+  pub revisions: store.Table<time.Date, Int> = store.Table(),
+
+  // By the week, and a number that counts its announcements from 1.
+  pub pauses: store.Table<(time.Date, Int), Pause> = store.Table(),
 }
 
 pub State is store.Tables
+
+pub fn State.revision(self, week: time.Date) -> Int { @revisions.get(week) else 0 }
+
+// Whether there's such a pause, and it hasn't ended.
+pub fn State.is_ahead(self, week: time.Date, number: Int, now: Moment) -> Bool {
+  pause = @pauses.get((week, number)) else return false
+  now < weeks.moment_at(week, pause.start + pause.length)
+}
 
 pub const database = saved_state.Database<State>.new()
 
@@ -47,7 +79,7 @@ pub State is saved_state.Stored {
   // This runs after every change, whichever mutation, job or sign-up made it. If a rule is broken,
   // nothing is saved.
   fn rules(before: State, after: State, edit tx: saved_state.Tx) {
-    State { names, sheets } = after
+    State { names, sheets: _, revisions: _, pauses: _ } = after
 
     only_own_name = names.all_changes(before.names, (member_id, _, _) => member_id == tx.user_id)
     tx.guard_rule(
@@ -55,20 +87,47 @@ pub State is saved_state.Stored {
       only_own_name or tx.role >= Role.admin.rank,
     )
 
-    only_own_points = sheets.all_changes(before.sheets, (key, _, _) => {
-      Team.all.any(team => team.name == key.1 and roles.lead_of(team).rank == tx.role)
-    })
-
-    kept_own_points = tx.keeps_rule("only a team's own lead changes its points", only_own_points)
+    kept_own_points = tx.keeps_rule(
+      "only a team's own lead changes its points",
+      only_own_points(before, after, tx.role),
+    )
     proved require kept_own_points
 
-    past_is_fixed = sheets.all_changes(before.sheets, (key, old_sheet, new_sheet) => {
-      begun = weeks.hours_begun(key.0, tx.now)
-      spreads.agree_before(begun, ratings_in(old_sheet), ratings_in(new_sheet))
-    })
-
-    kept_past = tx.keeps_rule("an hour that has begun keeps its points", past_is_fixed)
+    kept_past =
+      tx.keeps_rule("an hour that has begun keeps its points", past_is_fixed(before, after, tx.now))
     proved require kept_past
+
+    kept_count = tx.keeps_rule(
+      "every change to a week's points is counted",
+      changes_are_counted(before, after),
+    )
+    proved require kept_count
+
+    kept_managers = tx.keeps_rule(
+      "only a manager announces or calls off a pause",
+      only_by_managers(before, after, tx.role),
+    )
+    proved require kept_managers
+
+    kept_latest = tx.keeps_rule(
+      "an announcement is made from the latest points",
+      from_latest_points(before, after),
+    )
+    proved require kept_latest
+
+    kept_in_time = tx.keeps_rule(
+      "nobody announces a pause that has begun",
+      announced_in_time(before, after, tx.now),
+    )
+    proved require kept_in_time
+
+    kept_one_ahead =
+      tx.keeps_rule("a week has one pause ahead at a time", one_at_a_time(before, after, tx.now))
+    proved require kept_one_ahead
+
+    kept_record =
+      tx.keeps_rule("an announcement is never rewritten or removed", record_is_fixed(before, after))
+    proved require kept_record
   }
 }
 

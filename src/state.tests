@@ -1,5 +1,6 @@
 // These tests break each rule in `State.rules` on purpose. The mutations never do, so nothing else
 // would notice if a rule were weakened or removed.
+import ../share/ranking
 import ../share/spreads { ratings_of }
 
 const week = time.Date { year: 2027, month: 3, day: 8 }
@@ -7,10 +8,11 @@ const week = time.Date { year: 2027, month: 3, day: 8 }
 // It's Tuesday at 09:30, so the last hour that has begun is number 33.
 fn sample_time() -> Moment { weeks.moment_at(week, 33) + 30m }
 
-// The agents have put all their points on Saturday at noon.
-fn sample_state() -> State {
+// The agents have put all their points on Saturday at noon, and one pause has been announced.
+fn sample_state(pause_start: Hour) -> State {
   var sample = State {}
   put_points(edit sample, :agents, 132)
+  put_pause(edit sample, 1, pause_start)
   sample
 }
 
@@ -18,11 +20,21 @@ fn put_points(edit current: State, team: Team, hour: Int) {
   spread = Spread.of(ratings_of([(hour, 1, 1_000, "Market day")])) else never
   sheet = Sheet { spread, saved_by: "ann", saved_at: sample_time() }
   current.sheets.put((week, team.name), Private(team.name, sheet))
+  current.revisions.put(week, current.revision(week) + 1)
+}
+
+// Records a two-hour pause, without any of the mutation's checks.
+fn put_pause(edit current: State, number: Int, start: Hour, revision: Int = 1) {
+  nothing = teams.for_each(_ => spreads.unrated())
+  assessment = assessments.assess(nothing, 2, ranking.rank(nothing, 2, start), 0)
+  decision = Private("ann", Decision { made_by: "ann", assessment, why_not_best: "" })
+  pause = Pause { start, length: 2, revision, message: "", announced_at: sample_time(), decision }
+  current.pauses.put((week, number), pause)
 }
 
 // Returns whether the rules let Ann make this edit, if she has this role.
-fn is_allowed(role: Role, make_edit: fn(edit State)) -> Bool {
-  before = sample_state()
+fn is_allowed(role: Role, pause_start: Hour = 2, make_edit: fn(edit State)) -> Bool {
+  before = sample_state(pause_start)
   var after = copy before, tx = saved_state.fake_tx("ann", sample_time(), role.rank)
   make_edit(edit after)
   saved_state.run_rules(before, after, edit tx)
@@ -42,12 +54,50 @@ test "only a team's own lead changes its points" {
   expect is_allowed(role, current => put_points(edit current, :merchants, 50))
     == (role == :merchants_lead)
   expect is_allowed(role, current => put_points(edit current, :bills, 50)) == (role == :bills_lead)
-  expect is_allowed(role, current => current.sheets.remove((week, "agents")))
-    == (role == :agents_lead)
+  expect is_allowed(role, current => {
+    current.sheets.remove((week, "agents"))
+    current.revisions.put(week, 2)
+  }) == (role == :agents_lead)
 }
 
 test "an hour that has begun keeps its points" {
   expect is_allowed(:agents_lead, current => put_points(edit current, :agents, 34))
   expect not is_allowed(:agents_lead, current => put_points(edit current, :agents, 33))
   expect not is_allowed(:bills_lead, current => put_points(edit current, :bills, 0))
+}
+
+test "every change to a week's points is counted" {
+  expect not is_allowed(:agents_lead, current => current.revisions.remove(week))
+  expect not is_allowed(:agents_lead, current => {
+    put_points(edit current, :agents, 50)
+    current.revisions.put(week, 1)
+  })
+}
+
+test "only a manager announces a pause" {
+  role = each(Role.all)
+  expect is_allowed(role, current => put_pause(edit current, 2, 50)) == (role == :manager)
+}
+
+test "an announcement is made from the latest points" {
+  expect not is_allowed(:manager, current => put_pause(edit current, 2, 50, revision: each(0, 2)))
+}
+
+test "nobody announces a pause that has begun" {
+  expect is_allowed(:manager, current => put_pause(edit current, 2, 34))
+  expect not is_allowed(:manager, current => put_pause(edit current, 2, 33))
+}
+
+test "a week has one pause ahead at a time" {
+  expect is_allowed(:manager, pause_start: 31, current => put_pause(edit current, 2, 50))
+  expect not is_allowed(
+    :manager,
+    pause_start: each(32, 99),
+    current => put_pause(edit current, each(0, 2, 3), 50),
+  )
+}
+
+test "an announcement is never rewritten or removed" {
+  expect not is_allowed(:manager, pause_start: 99, current => put_pause(edit current, 1, 50))
+  expect not is_allowed(:manager, pause_start: 99, current => current.pauses.remove((week, 1)))
 }

@@ -1,0 +1,95 @@
+// Announcing a pause.
+import calls
+import server/backend { Tx, User }
+import server/private_rows { Private }
+import ../share/assessments { Assessment }
+import ../share/ranking
+import ../share/teams
+import ../share/weeks { Calendar, Hour, Length, Week, hours_per_week }
+import ./access { Insider }
+import ./state { Decision, Note, Pause, State }
+
+// A window in a ranking. `revision` is that of the points that the ranking was made from.
+pub data Choice { week: Week, revision: Int, start: Hour, length: Length }
+  where start + length <= hours_per_week, "That window runs past the end of the week."
+
+export mutation announce(
+  user: User,
+  edit db: State,
+  edit tx: Tx,
+  choice: Choice,
+  message: Note,
+  why_not_best: Note,
+) {
+  manager = access.manager(user)
+  calendar = Calendar(choice.week, tx.now)
+  number = db.pauses.count_under(choice.week) + 1
+  check_choice(
+    choice,
+    calendar,
+    db.revision(choice.week),
+    db.is_ahead(choice.week, number - 1, tx.now),
+  )
+
+  // The figures on record are the server's own, and never the page's.
+  assessment =
+    assess(db, manager, calendar, choice.start, choice.length) else panic("it hasn't begun")
+  if assessment.rank > 1 and why_not_best.is_blank() {
+    fail calls.invalid("Say why the least painful window won't do.", field: "why_not_best")
+  }
+
+  decision = Decision { made_by: user.id, assessment, why_not_best }
+  db.pauses.insert((choice.week, number), Pause {
+    start: choice.start,
+    length: choice.length,
+    revision: choice.revision,
+    message,
+    announced_at: tx.now,
+    decision: Private(user.id, decision),
+  })
+}
+
+// The rules would all hold if every choice were refused, so this claims exactly when one passes.
+fn check_choice(choice: Choice, calendar: Calendar, revision: Int, has_pause_ahead: Bool) {
+  claim succeeds
+    == (calendar.is_open()
+      and choice.start >= calendar.hours_begun
+      and choice.revision == revision
+      and not has_pause_ahead)
+
+  if choice.start < calendar.hours_begun {
+    fail calls.invalid("That window has already begun. Choose a later one.")
+  }
+
+  if not calendar.is_open() {
+    fail calls.invalid("A pause can only be announced for this week or next week.")
+  }
+
+  if has_pause_ahead {
+    fail calls.invalid("A pause has already been announced for that week. Call it off first.")
+  }
+
+  if choice.revision != revision {
+    fail calls.invalid(
+      "Nothing was announced, because points changed after this ranking was loaded."
+    )
+  }
+}
+
+// Assesses a window by the points as they're saved now. Returns none if it has begun.
+pub fn assess(
+  db: State,
+  reader: Insider,
+  calendar: Calendar,
+  start: Hour,
+  length: Length,
+) -> Assessment? {
+  ratings = teams.for_each(team => access.ratings(db, reader, calendar.week, team))
+  ranked = ranking.rank(ratings, length, calendar.hours_begun)
+  assessments.assess(
+    ratings,
+    length,
+    ranked,
+    try ranked.find_where(window => window.start == start),
+  )
+}

@@ -1,0 +1,132 @@
+// These scenes call the server directly, as anyone could.
+import calls { ExportCall }
+import tasks
+import server/scenarios { TestClient, anonymous, kill, start, stored_rows, wait }
+import ../share/spreads { ratings_of }
+import ./account { joined, signed_in }
+import ./main { play }
+import ./people { invited }
+import ./points { market_from, next_week, rate, this_week }
+import ./sample_week { Crew, crew_that_has_rated, new_crew }
+
+with scenarios
+
+// Loads the ranking, and chooses four hours from it.
+pub fn loaded(reader: TestClient, hour: Hour, week: Week = next_week) -> Choice {
+  Choice {
+    week,
+    revision: reader.send(Server.points.of_week(week)).revision,
+    start: hour,
+    length: 4,
+  }
+}
+
+pub fn announcement(choice: Choice) -> ExportCall<()> {
+  Server.announcing.announce(choice, "Database upgrade.", "The vendor is only free then.")
+}
+
+const stale = "Nothing was announced, because points changed after this ranking was loaded."
+
+test "an announcement is refused after any change to the points, even across a restart" {
+  play(() => {
+    Crew { agents, bills, manager, .. } = new_crew()
+    rate(agents, :agents, market_from(8))
+    choice = loaded(manager, 0)
+    match each("first rating", "moved", "new reason", "put back") {
+      "first rating" => rate(bills, :bills, market_from(100))
+      "moved" => rate(agents, :agents, market_from(9))
+      "new reason" => rate(agents, :agents, ratings_of([(8, 10, 100, "Payday")]))
+      else => {
+        for hour in [9, 8] { rate(agents, :agents, market_from(hour)) }
+      }
+    }
+
+    kill()
+    start([])
+    expect manager.send(announcement(choice)) fails e and e.message == stale
+    expect stored_rows("pauses").is_empty()
+    manager.send(announcement(loaded(manager, 0)))
+  })
+}
+
+test "saving the same points, or another week's, doesn't refuse an announcement" {
+  play(() => {
+    Crew { agents, manager, .. } = new_crew()
+    rate(agents, :agents, market_from(8))
+    choice = loaded(manager, 0)
+    rate(agents, :agents, market_from(8))
+    rate(agents, :agents, market_from(100), this_week)
+    manager.send(announcement(choice))
+  })
+}
+
+test "nobody but a manager can announce" {
+  play(() => {
+    crew = new_crew()
+    call = announcement(loaded(crew.manager, 0))
+    for other in [crew.bills, signed_in("admin"), joined("mal")] {
+      expect other.send(call) fails e and e.message.starts_with("Only an operations manager")
+    }
+
+    expect anonymous().send(call) fails e and e.kind is :signed_out
+  })
+}
+
+test "any window but the best needs a reason" {
+  play(() => {
+    manager = crew_that_has_rated().manager
+    expect manager.send(Server.announcing.announce(loaded(manager, 75), "", " ")) fails e
+      and e.message == "Say why the least painful window won't do."
+    manager.send(Server.announcing.announce(loaded(manager, 74), "", ""))
+  })
+}
+
+test "a window can't be announced once it has begun, or too far ahead" {
+  play(() => {
+    (manager, _) = invited("ann", :manager)
+    choice = loaded(manager, 13, this_week)
+    wait(1h)
+    for late in [choice, loaded(manager, 99, weeks.week_before(this_week))] {
+      expect manager.send(announcement(late)) fails e and e.message.contains("already begun")
+    }
+
+    expect manager.send(announcement(loaded(manager, 0, weeks.week_after(next_week)))) fails e
+      and e.message == "A pause can only be announced for this week or next week."
+  })
+}
+
+test "a week can have a second pause once the first has ended" {
+  play(() => {
+    (manager, _) = invited("ann", :manager)
+    manager.send(announcement(loaded(manager, 13, this_week)))
+    second = announcement(loaded(manager, 99, this_week))
+    wait(4h)
+    expect manager.send(second) fails e and e.message.contains("already been announced")
+    wait(1h)
+    manager.send(second)
+  })
+}
+
+test "of three managers who announce at once, one succeeds" {
+  play(() => {
+    managers = ["ann", "bo", "cy"].map(name => invited(name, :manager).0)
+    choices = List.filled_by(3, i => loaded(managers[i], i * 24))
+    replies = simulate(
+      only: [],
+      () => tasks.map_index(3, i => managers[i].post_call(announcement(choices[i]))),
+    )
+    expect replies.count(reply => reply.status() == 200) == 1
+    expect replies.count(reply => reply.contains("already been announced")) == 2
+  })
+}
+
+test "an announcement is recorded once, even if the server crashes or its disk fails" {
+  play(() => {
+    (manager, _) = invited("ann", :manager)
+    call = announcement(loaded(manager, 0))
+    same_call = manager.with_header("idempotency-key", "first-announcement")
+    _ = simulate(() => same_call.post_call(call))
+    same_call.send(call)
+    expect stored_rows("pauses").size == 1
+  })
+}

@@ -1,0 +1,60 @@
+// The rules that `State.rules` puts to every change. Each compares the State before and after.
+part of state
+
+// ## Points
+
+fn only_own_points(before: State, after: State, role: Int) -> Bool {
+  after.sheets.all_changes(before.sheets, (key, _, _) => {
+    Team.all.any(team => team.name == key.1 and roles.lead_of(team).rank == role)
+  })
+}
+
+fn past_is_fixed(before: State, after: State, now: Moment) -> Bool {
+  after.sheets.all_changes(before.sheets, (key, old_sheet, new_sheet) => {
+    begun = weeks.hours_begun(key.0, now)
+    spreads.agree_before(begun, ratings_in(old_sheet), ratings_in(new_sheet))
+  })
+}
+
+// A revision never comes back, so if it's the same as before, no points have changed in between.
+fn changes_are_counted(before: State, after: State) -> Bool {
+  after.sheets.all_changes(
+    before.sheets,
+    (key, _, _) => after.revision(key.0) > before.revision(key.0),
+  )
+    and after.revisions.all_changes(
+      before.revisions,
+      (_, earlier, later) => (later else 0) > (earlier else 0),
+    )
+}
+
+// ## Pauses
+
+fn only_by_managers(before: State, after: State, role: Int) -> Bool {
+  after.pauses.all_changes(before.pauses, (_, _, _) => role == Role.manager.rank)
+}
+
+fn from_latest_points(before: State, after: State) -> Bool {
+  after.pauses.all_changes(before.pauses, (key, old_pause, new_pause) => {
+    old_pause is not none or new_pause?.revision == after.revision(key.0)
+  })
+}
+
+fn announced_in_time(before: State, after: State, now: Moment) -> Bool {
+  after.pauses.all_changes(before.pauses, (key, old_pause, new_pause) => {
+    old_pause is not none
+      or (new_pause is some(pause) and now < weeks.moment_at(key.0, pause.start))
+  })
+}
+
+// A week's pauses are numbered in order, and each waits until the one before is out of the way.
+fn one_at_a_time(before: State, after: State, now: Moment) -> Bool {
+  after.pauses.all_changes(before.pauses, (key, old_pause, _) => {
+    count = before.pauses.count_under(key.0)
+    old_pause is not none or (key.1 == count + 1 and not after.is_ahead(key.0, count, now))
+  })
+}
+
+fn record_is_fixed(before: State, after: State) -> Bool {
+  after.pauses.all_old_rows(before.pauses, _ => false)
+}
