@@ -26,14 +26,18 @@ pub fn rights(user: User) -> Rights {
 // check.
 pub check Insider {}
 
+pub fn as_insider(user: User) -> Insider? {
+  claim (result is none) == (roles.with_rank(user.role) == :colleague)
+
+  if rights(user).may_see_points { Insider {} } else { none }
+}
+
 pub fn insider(user: User) -> Insider {
   claim succeeds == (roles.with_rank(user.role) != :colleague)
 
-  if not rights(user).may_see_points {
-    fail calls.forbidden("The teams' points are for leads and managers. Ask an admin for a role.")
-  }
-
-  Insider {}
+  as_insider(user) else fail calls.forbidden(
+    "The teams' points are for leads and managers. Ask an admin for a role."
+  )
 }
 
 pub fn open<T: Owned + Copy>(_insider: Insider, stored: Private<T>) -> T {

@@ -16,6 +16,7 @@ test "each route keeps users apart" with scenarios {
   access_test.run(play, set_up_users, [
     :shared("/_calls/account/join"),
     :shared("/_calls/reset/*"),
+    :shared_reply("/_calls/notices/list"),
   ])
 }
 
@@ -44,6 +45,12 @@ test "a colleague can't tell where a team has put its points" with scenarios {
       () => ann.post_call(first_save(market_from(8))),
       () => ann.post_call(first_save(market_from(128))),
     )
+
+    (manager, _) = invited("cy", :manager)
+    choice = loaded(manager, 8)
+    expect bo.send(announcement(choice)) fails e and e.kind is :forbidden
+    expect anonymous().send(announcement(choice)) fails e and e.kind is :signed_out
+    manager.send(announcement(choice))
 
     // A right guess at what's saved mustn't get a different refusal from a wrong one.
     guess = spreads.to_stretches(market_from(8))

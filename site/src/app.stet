@@ -4,6 +4,7 @@ import site
 import ./layout { Doorway, Layout }
 import ./account_screen
 import ./home_screen
+import ./notices_screen
 import ./people_screen
 import ./points_screen
 import ./ranking_screen

@@ -13,5 +13,5 @@ view HomeScreen() at "/" in Shell {
 fn first_screen(rights: Rights) -> Href {
   if rights.led_team is not none { return "/points" }
   if rights.may_announce { return "/ranking" }
-  if rights.may_give_roles { "/people" } else { "/account" }
+  if rights.may_give_roles { "/people" } else { "/announcements" }
 }

@@ -51,3 +51,10 @@ pub fn window(week: Week, start: Int, length: Int) -> Text {
   from = "{day_name(day)} {day_and_month(date_of(week, day))}, {clock(start % 24)}"
   if last_day == day { "{from}–{until}" } else { "{from} – {day_name(last_day)} {until}" }
 }
+
+// As in "1 Mar 2027 at 12:05".
+pub fn moment(at: Moment) -> Text {
+  local = weeks.on_nairobi_clock(at)
+  (date, time_of_day) = (time.date(local), time.time_of_day(local))
+  "{day_and_month(date)} {date.year} at {time_of_day.hour.zero_pad(2)}:{time_of_day.minute.zero_pad(2)}"
+}

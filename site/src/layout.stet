@@ -62,6 +62,7 @@ pub view Shell(children: view()) in Layout {
           <NavLink section="ranking"><Icon name={icons.list_ordered}/>"Ranking"</NavLink>
           <NavLink section="points"><Icon name={icons.flame}/>"Pain points"</NavLink>
         }
+        <NavLink section="announcements"><Icon name={icons.megaphone}/>"Announcements"</NavLink>
         if @me.rights.may_give_roles {
           <NavLink section="people"><Icon name={icons.users}/>"People"</NavLink>
         }

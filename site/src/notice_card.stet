@@ -1,0 +1,74 @@
+// One announcement, and what it was based on.
+import icons { Icon }
+import widgets/relative_time { RelativeTime }
+import widgets/toasts
+import ../../share/weeks
+import ../../src/notices { Grounds, Notice }
+import ./labels
+import ./window_card { RankBadge, TeamPains }
+
+pub fn is_current(notice: Notice) -> Bool { notice.stage is :ahead | :under_way }
+
+pub fn title(notice: Notice) -> Text { labels.window(notice.week, notice.start, notice.length) }
+
+pub view NoticeCard(notice: Notice) {
+  <article class="card stack notice">
+    <div class="row">
+      <hgroup>
+        <h2>{title(notice)}</h2>
+        <p>
+          "Lasts {notice.length.with_noun("hour", "hours")}. Announced"
+          if notice.grounds is some(grounds) { " by {grounds.made_by}" }
+          " on {labels.moment(notice.announced_at)}."
+        </p>
+      </hgroup>
+      <StageBadge notice={notice}/>
+    </div>
+    if not notice.message.is_blank() { <p class="message">{notice.message}</p> }
+    if notice.grounds is some(grounds) { <GroundsPanel grounds={grounds}/> }
+    if is_current(notice) {
+      <div class="row">
+        <button on.click={await copy_for_customers(notice)}>
+          <Icon name={icons.clipboard}/>"Copy the notice"
+        </button>
+      </div>
+    }
+  </article>
+}
+
+view StageBadge(notice: Notice) {
+  match notice.stage {
+    :ahead => <span class="status success stage">
+      <span>"Starts " <RelativeTime at={weeks.moment_at(notice.week, notice.start)}/></span>
+    </span>
+    :under_way => <span class="status warning stage">"Under way"</span>
+    :over => <span class="status stage">"Over"</span>
+  }
+}
+
+view GroundsPanel(grounds: Grounds) {
+  <div class="stack grounds">
+    <div class="row">
+      <RankBadge assessment={grounds.assessment}/>
+      <span class="muted">{window_card.verdict(grounds.assessment)}</span>
+    </div>
+    if not grounds.why_not_best.is_blank() {
+      <p><strong>"Why not the best: "</strong>{grounds.why_not_best}</p>
+    }
+    <TeamPains assessment={grounds.assessment}/>
+  </div>
+  if grounds.reassessment is some(latest) {
+    <p class="alert" class.warning={latest.rank > grounds.assessment.rank}>
+      "Points have changed since. This window now ranks {latest.rank} of {latest.window_count}, and its worst-hit team takes {latest.window.worst()}."
+    </p>
+  }
+}
+
+fn copy_for_customers(notice: Notice) {
+  text = "Our service will be paused for maintenance on {title(notice)} EAT. {notice.message}"
+  if await Clipboard.write(text.trim()) {
+    toasts.show("The notice is copied.", kind: :success)
+  } else {
+    toasts.show("Your browser didn't allow the copy.", kind: :error)
+  }
+}

@@ -1,0 +1,61 @@
+// Reading the announcements through the page.
+import test_tabs { css }
+import server/scenarios { kill, start, wait }
+import ./account { joined }
+import ./announcing { announcement, loaded }
+import ./main { play }
+import ./points { market_from, rate, this_week }
+import ./sample_week { crew_that_has_rated, new_crew }
+
+with scenarios
+
+test "an announcement keeps its figures when the points change, and says what's new"
+    with test_tabs {
+  play(() => {
+    crew = crew_that_has_rated()
+    crew.manager.send(announcement(loaded(crew.manager, 75)))
+    rate(crew.merchants, :merchants, market_from(72))
+    kill()
+    start([])
+
+    tab = crew.agents.open_tab("/announcements")
+    expect tab.is_visible("Thu 11 Mar, 03:00–07:00") and tab.is_visible("Ranked 2 of 165")
+    expect tab.is_visible("Lasts 4 hours. Announced by Wanjiru on 1 Mar 2027 at 12:00.")
+    expect tab.is_visible("Why not the best: The vendor is only free then.")
+    expect tab.texts(css(".pains strong")) == ["12", "4", "5"]
+
+    // Seven windows now cost the merchants 400, and this one is the first of those.
+    expect tab.has_text(css(".alert"), "now ranks 159 of 165, and its worst-hit team takes 400.")
+  })
+}
+
+test "a colleague sees when the pause is, but not what it was based on" with test_tabs {
+  play(() => {
+    tab = joined("mal").open_tab("/")
+    expect tab.is_visible("No pause is planned.")
+    manager = crew_that_has_rated().manager
+    manager.send(announcement(loaded(manager, 75)))
+    wait(5s)
+    tab.click("Copy the notice")
+    expect tab.copied()
+      == "Our service will be paused for maintenance on Thu 11 Mar, 03:00–07:00 EAT. Database upgrade."
+    for secret in ["Float top-ups", "vendor", "Wanjiru"] {
+      expect not tab.received_text().contains(secret)
+    }
+  })
+}
+
+test "the soonest pause comes first, until it's over" with test_tabs {
+  play(() => {
+    manager = new_crew().manager
+    manager.send(announcement(loaded(manager, 0)))
+    manager.send(announcement(loaded(manager, 13, this_week)))
+    tab = manager.open_tab("/announcements")
+    wait(61m)
+    expect tab.texts(css(".notice h2")) == ["Mon 1 Mar, 13:00–17:00", "Mon 8 Mar, 00:00–04:00"]
+    expect tab.texts(css(".stage"))[0] == "Under way"
+    wait(4h)
+    expect tab.texts(css(".notice h2")) == ["Mon 8 Mar, 00:00–04:00", "Mon 1 Mar, 13:00–17:00"]
+    expect tab.texts(css(".stage"))[1] == "Over" and tab.count(css(".alert")) == 0
+  })
+}
