@@ -6,8 +6,12 @@ import ../../share/ranking
 import ../../share/spreads
 import ../../share/teams
 import ../../share/weeks { Length, Week }
+import ../../src/account
+import ../../src/notices
 import ../../src/points { WeekPoints }
+import ./announcer { Announcer }
 import ./layout { Shell }
+import ./notice_card
 import ./pain_map { PainMap }
 import ./ranking_table { RankingTable }
 import ./week_picker { WeekPicker }
@@ -15,6 +19,10 @@ import ./window_card { WindowCard }
 
 view RankingScreen(edit week: Week? = none, edit hours: Length = 4) at "/ranking" in Shell {
   live rated = await Server.points.of_week(@week)
+  live me = await Server.account.me()
+  live announced = await Server.notices.list()
+  live planned =
+    @announced.first_where(it => it.week == @rated.calendar.week and notice_card.is_current(it))
 
   <title>"Find a window"</title>
   <header>
@@ -31,7 +39,20 @@ view RankingScreen(edit week: Week? = none, edit hours: Length = 4) at "/ranking
     </div>
   </header>
   <Readiness rated={@rated}/>
-  <Ranking key={@rated.calendar.week} rated={@rated} length={@hours}/>
+  if @planned is some(notice) {
+    <p class="alert success planned">
+      <span>
+        "A pause is planned for " <a href="/announcements">{notice_card.title(notice)}</a> "."
+      </span>
+    </p>
+  }
+  <Ranking
+    key={@rated.calendar.week}
+    rated={@rated}
+    length={@hours}
+    may_announce={@me.rights.may_announce}
+    has_pause={@planned is not none}
+  />
 }
 
 view Readiness(rated: WeekPoints) {
@@ -53,7 +74,7 @@ view Readiness(rated: WeekPoints) {
   </ul>
 }
 
-view Ranking(rated: WeekPoints, length: Length) {
+view Ranking(rated: WeekPoints, length: Length, may_announce: Bool, has_pause: Bool) {
   // The start and the length of a window that was picked. A new length goes back to its best one.
   var picked: (Int, Int)? = none
 
@@ -66,14 +87,19 @@ view Ranking(rated: WeekPoints, length: Length) {
   }
 
   if @ranked.get(@place) is some(chosen) {
+    assessment = assessments.assess(@ratings, length, @ranked, @place)
     <div class="ranking">
       <aside id="chosen-window" tabindex="-1">
         <WindowCard
           week={rated.calendar.week}
           length={length}
-          assessment={assessments.assess(@ratings, length, @ranked, @place)}
+          assessment={assessment}
           on.reset={@picked = none}
-        />
+        >
+          if may_announce and rated.calendar.is_open() {
+            <Announcer rated={rated} length={length} assessment={assessment} has_pause={has_pause}/>
+          }
+        </WindowCard>
       </aside>
       <PainMap
         calendar={rated.calendar}

@@ -5,7 +5,7 @@ import ../../share/teams { Team }
 import ../../share/weeks { Week }
 import ./labels
 
-pub view WindowCard(week: Week, length: Int, assessment: Assessment, on.reset) {
+pub view WindowCard(week: Week, length: Int, assessment: Assessment, on.reset, children: view()) {
   <div class="card stack window">
     <div class="row">
       <RankBadge assessment={assessment}/>
@@ -16,6 +16,7 @@ pub view WindowCard(week: Week, length: Int, assessment: Assessment, on.reset) {
     <h2>{labels.window(week, assessment.window.start, length)}</h2>
     <TeamPains assessment={assessment}/>
     <p class="verdict">{verdict(assessment)}</p>
+    children()
   </div>
 }
 

@@ -1,0 +1,101 @@
+// Where a manager announces the window that they've chosen.
+import icons { Icon }
+import router
+import widgets/dialog
+import widgets/toasts
+import ../../share/assessments { Assessment }
+import ../../share/teams { Team }
+import ../../share/weeks { Length }
+import ../../src/announcing { Choice }
+import ../../src/points { WeekPoints }
+import ./labels
+import ./window_card { RankBadge, TeamPains }
+
+// What the manager was looking at when they pressed the button. It doesn't follow later changes, so
+// they can't announce something other than what they read.
+data Proposal { choice: Choice, assessment: Assessment }
+
+pub view Announcer(rated: WeekPoints, length: Length, assessment: Assessment, has_pause: Bool) {
+  // The ranking follows the leads' changes by itself, which the manager may not notice. So it only
+  // counts as loaded again once they say that they've seen it.
+  var loaded_revision = rated.revision
+  var proposal: Proposal? = none
+
+  fn propose() {
+    (week, start) = (rated.calendar.week, assessment.window.start)
+    @proposal = Proposal {
+      choice: Choice { week, revision: @loaded_revision, start, length },
+      assessment,
+    }
+  }
+
+  if has_pause {
+    <p class="muted">"To announce another window in this week, call off the one that's planned."</p>
+  } else if @loaded_revision != rated.revision {
+    <p class="alert warning" role="alert">
+      "{last_to_save(rated)} changed their points after you loaded this ranking, so it has been worked out again."
+    </p>
+    <button on.click={@loaded_revision = rated.revision}>"Use the new ranking"</button>
+  } else {
+    <button class="primary" on.click={propose()}>
+      <Icon name={icons.megaphone}/>"Announce this window"
+    </button>
+  }
+  if @proposal is some(proposal) {
+    <AnnounceDialog
+      proposal={proposal}
+      is_stale={proposal.choice.revision != rated.revision}
+      on.close={@proposal = none}
+    />
+  }
+}
+
+fn last_to_save(rated: WeekPoints) -> Text {
+  rated.teams.max_by(entry => entry.saved?.saved_at else Moment.epoch())?.team.label else "A team"
+}
+
+view AnnounceDialog(proposal: Proposal, is_stale: Bool, on.close) {
+  live choice = proposal.choice
+  live assessment = proposal.assessment
+  live unrated = Team.all.filter(team => @assessment.causes.get(team) is none)
+
+  <dialog.AlertDialog aria-label="Announce a pause" on.close={on.close()}>
+    <form
+      on.submit={
+        await Server.announcing.announce(@choice, form)
+        toasts.show("The pause is announced.", kind: :success)
+        router.push("/announcements")
+      }
+    >
+      <hgroup>
+        <h2>"Pause on {labels.window(@choice.week, @choice.start, @choice.length)}?"</h2>
+        <p><RankBadge assessment={@assessment}/></p>
+      </hgroup>
+      <TeamPains assessment={@assessment}/>
+      if not @unrated.is_empty() {
+        <p class="alert warning">
+          "No points yet from: {@unrated.map(team => team.label).join(", ")}. This window may hurt them badly."
+        </p>
+      }
+      <label hidden={@assessment.rank == 1}>
+        "Why not the least painful window?"
+        <textarea name="why_not_best" placeholder="The leads will see this"></textarea>
+      </label>
+      <label>
+        "Message for everyone (optional)"
+        <textarea name="message" placeholder="Such as what the work is for"></textarea>
+      </label>
+      if is_stale {
+        <p class="alert warning" role="alert">
+          "Points have just changed, so this ranking is out of date."
+        </p>
+      }
+      <footer>
+        <button class="primary" disabled={is_stale}>"Announce"</button>
+        <button type="button" on.click={on.close()}>
+          if is_stale { "See the new ranking" } else { "Cancel" }
+        </button>
+      </footer>
+    </form>
+  </dialog.AlertDialog>
+}
