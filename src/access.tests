@@ -72,6 +72,7 @@ fn set_up_users(name: Str) -> Customer {
   week = if name == access_test.names[0] { this_week } else { next_week }
   rate(lead, :agents, market_from(128), week)
   manager.send(announcement(loaded(manager, 99, week)))
+  manager.send(Server.announcing.call_off(week, 1, "Not ready."))
   Customer {
     people: [user],
     staff: [copy admin, copy manager, copy lead],

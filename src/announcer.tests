@@ -1,5 +1,5 @@
 // A manager announces a pause through the page.
-import test_tabs { css }
+import test_tabs { css, role }
 import server/scenarios { wait }
 import ./account { signed_in }
 import ./announcing { announcement, loaded }
@@ -94,5 +94,26 @@ test "a lead or an admin sees the ranking, with no button to announce" with test
       tab = reader.open_tab("/ranking")
       expect tab.is_visible("Least painful of 165") and not tab.is_visible("Announce this window")
     }
+  })
+}
+
+test "a manager calls a pause off, which stays on record, and announces another" with test_tabs {
+  play(() => {
+    crew = new_crew()
+    crew.manager.send(announcement(loaded(crew.manager, 22)))
+    (tab, leads_tab) =
+      (crew.manager.open_tab("/announcements"), crew.bills.open_tab("/announcements"))
+    expect not leads_tab.is_visible(role(:button, "Call off"))
+    tab.click("Call off")
+    tab.click("Call it off")
+    expect tab.is_visible("Say why it's being called off.")
+    tab.type("Why?", "Not ready.")
+    tab.click("Call it off")
+
+    for step in ["Ranking", "Announce this window", "Announce"] { tab.click(step) }
+    wait(5s)
+    expect leads_tab.texts(css(".notice h2"))
+      == ["Mon 8 Mar, 00:00–04:00", "Mon 8 Mar, 22:00 – Tue 02:00"]
+    expect leads_tab.is_visible("Called off by Wanjiru on 1 Mar 2027 at 12:00: Not ready.")
   })
 }

@@ -1,4 +1,4 @@
-// Announcing a pause.
+// Announcing a pause, and calling one off.
 import calls
 import server/backend { Tx, User }
 import server/private_rows { Private }
@@ -7,7 +7,7 @@ import ../share/ranking
 import ../share/teams
 import ../share/weeks { Calendar, Hour, Length, Week, hours_per_week }
 import ./access { Insider }
-import ./state { Decision, Note, Pause, State }
+import ./state { CallOff, Decision, Note, Pause, State }
 
 // A window in a ranking. `revision` is that of the points that the ranking was made from.
 pub data Choice { week: Week, revision: Int, start: Hour, length: Length }
@@ -92,4 +92,31 @@ pub fn assess(
     ranked,
     try ranked.find_where(window => window.start == start),
   )
+}
+
+// An announcement never changes and its number is never reused, so that's enough to say which one
+// the manager saw.
+export mutation call_off(
+  user: User,
+  edit db: State,
+  edit tx: Tx,
+  week: Week,
+  number: Int,
+  reason: Note,
+) {
+  _ = access.manager(user)
+  pause = db.pauses.get((week, number)) else fail calls.not_found("There's no such announcement.")
+  if pause.call_off is not none {
+    fail calls.invalid("That pause has already been called off.")
+  }
+
+  if not db.is_ahead(week, number, tx.now) { fail calls.invalid("That pause is already over.") }
+  if reason.is_blank() {
+    fail calls.invalid("Say why it's being called off.", field: "reason")
+  }
+
+  db.pauses.put((week, number), Pause {
+    ..pause,
+    call_off: CallOff { made_by: user.id, at: tx.now, reason },
+  })
 }

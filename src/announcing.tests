@@ -107,6 +107,24 @@ test "a week can have a second pause once the first has ended" {
   })
 }
 
+test "only a manager can call off a pause, once, and before it's over" {
+  play(() => {
+    Crew { bills, manager, .. } = new_crew()
+    for week in [this_week, next_week] { manager.send(announcement(loaded(manager, 13, week))) }
+    calling_off = Server.announcing.call_off(next_week, 1, "Not ready.")
+    for other in [bills, signed_in("admin"), joined("mal")] {
+      expect other.send(calling_off) fails e and e.kind is :forbidden
+    }
+
+    manager.send(calling_off)
+    expect manager.send(calling_off) fails e
+      and e.message == "That pause has already been called off."
+    wait(5h)
+    expect manager.send(Server.announcing.call_off(this_week, 1, "Not ready.")) fails e
+      and e.message == "That pause is already over."
+  })
+}
+
 test "of three managers who announce at once, one succeeds" {
   play(() => {
     managers = ["ann", "bo", "cy"].map(name => invited(name, :manager).0)

@@ -7,7 +7,7 @@ import ./account
 import ./announcing
 import ./state { Pause, State }
 
-pub type Stage = ahead | under_way | over
+pub type Stage = ahead | under_way | over | called_off(at: Moment, reason: Text)
 
 // This much is for everyone who has an account. A colleague gets no `grounds`.
 pub data Notice {
@@ -21,9 +21,10 @@ pub data Notice {
   grounds: Grounds?,
 }
 
-// `reassessment` is there if points have changed since, and the pause hasn't begun.
+// `reassessment` is there if points have changed since, and the pause is still to come.
 pub data Grounds {
   made_by: Text,
+  called_off_by: Text?,
   assessment: Assessment,
   why_not_best: Text,
   reassessment: Assessment?,
@@ -49,15 +50,17 @@ export query list(user: User, db: State, now: Now) -> List<Notice> {
 }
 
 fn stage_of(week: Week, pause: Pause, now: Moment) -> Stage {
+  if pause.call_off is some(call_off) { return :called_off(call_off.at, call_off.reason) }
   if now < weeks.moment_at(week, pause.start) { return :ahead }
   if now < weeks.moment_at(week, pause.start + pause.length) { :under_way } else { :over }
 }
 
 fn grounds_for(db: State, reader: Insider, calendar: Calendar, pause: Pause) -> Grounds {
   decision = access.open(reader, pause.decision)
-  is_outdated = pause.revision != db.revision(calendar.week)
+  is_outdated = pause.call_off is none and pause.revision != db.revision(calendar.week)
   Grounds {
     made_by: account.name_of(db, decision.made_by),
+    called_off_by: pause.call_off.map(call_off => account.name_of(db, call_off.made_by)),
     assessment: decision.assessment,
     why_not_best: decision.why_not_best,
     reassessment: if is_outdated {

@@ -55,6 +55,11 @@ fn one_at_a_time(before: State, after: State, now: Moment) -> Bool {
   })
 }
 
-fn record_is_fixed(before: State, after: State) -> Bool {
-  after.pauses.all_old_rows(before.pauses, _ => false)
+// All that can happen to a pause is that it's called off, while it's still ahead.
+fn record_is_fixed(before: State, after: State, now: Moment) -> Bool {
+  after.pauses.all_changes(before.pauses, (key, old_pause, new_pause) => {
+    announced = old_pause else return true
+    changed = new_pause else return false
+    before.is_ahead(key.0, key.1, now) and Pause { ..changed, call_off: none } == announced
+  })
 }

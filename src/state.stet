@@ -25,6 +25,8 @@ pub type Note = Text where it.char_count() <= 300, "Keep this to 300 characters.
 // What an announcement was based on, as it stood at the time.
 pub data Decision { made_by: Text, assessment: Assessment, why_not_best: Note }
 
+pub data CallOff { made_by: Text, at: Moment, reason: Note }
+
 // `revision` is that of the points in the ranking that the manager had loaded.
 pub data Pause {
   start: Hour,
@@ -33,6 +35,7 @@ pub data Pause {
   message: Note,
   announced_at: Moment,
   decision: Private<Decision>,
+  call_off: CallOff? = none,
 } where start + length <= hours_per_week
 
 pub type State {
@@ -53,10 +56,10 @@ pub State is store.Tables
 
 pub fn State.revision(self, week: time.Date) -> Int { @revisions.get(week) else 0 }
 
-// Whether there's such a pause, and it hasn't ended.
+// Whether there's such a pause, and it hasn't ended or been called off.
 pub fn State.is_ahead(self, week: time.Date, number: Int, now: Moment) -> Bool {
   pause = @pauses.get((week, number)) else return false
-  now < weeks.moment_at(week, pause.start + pause.length)
+  pause.call_off is none and now < weeks.moment_at(week, pause.start + pause.length)
 }
 
 pub const database = saved_state.Database<State>.new()
@@ -125,8 +128,10 @@ pub State is saved_state.Stored {
       tx.keeps_rule("a week has one pause ahead at a time", one_at_a_time(before, after, tx.now))
     proved require kept_one_ahead
 
-    kept_record =
-      tx.keeps_rule("an announcement is never rewritten or removed", record_is_fixed(before, after))
+    kept_record = tx.keeps_rule(
+      "an announcement is never rewritten or removed",
+      record_is_fixed(before, after, tx.now),
+    )
     proved require kept_record
   }
 }

@@ -32,6 +32,12 @@ fn put_pause(edit current: State, number: Int, start: Hour, revision: Int = 1) {
   current.pauses.put((week, number), pause)
 }
 
+fn call_off(edit current: State) {
+  _ = current.pauses.update((week, 1), pause => {
+    pause.call_off = CallOff { made_by: "ann", at: sample_time(), reason: "Not ready." }
+  })
+}
+
 // Returns whether the rules let Ann make this edit, if she has this role.
 fn is_allowed(role: Role, pause_start: Hour = 2, make_edit: fn(edit State)) -> Bool {
   before = sample_state(pause_start)
@@ -100,4 +106,10 @@ test "a week has one pause ahead at a time" {
 test "an announcement is never rewritten or removed" {
   expect not is_allowed(:manager, pause_start: 99, current => put_pause(edit current, 1, 50))
   expect not is_allowed(:manager, pause_start: 99, current => current.pauses.remove((week, 1)))
+}
+
+test "only a manager calls off a pause, and not once it has ended" {
+  role = each(Role.all)
+  expect is_allowed(role, pause_start: 32, call_off) == (role == :manager)
+  expect not is_allowed(role, pause_start: 31, call_off)
 }

@@ -1,8 +1,10 @@
 // One announcement, and what it was based on.
 import icons { Icon }
+import widgets/dialog
 import widgets/relative_time { RelativeTime }
 import widgets/toasts
 import ../../share/weeks
+import ../../src/announcing
 import ../../src/notices { Grounds, Notice }
 import ./labels
 import ./window_card { RankBadge, TeamPains }
@@ -11,8 +13,10 @@ pub fn is_current(notice: Notice) -> Bool { notice.stage is :ahead | :under_way 
 
 pub fn title(notice: Notice) -> Text { labels.window(notice.week, notice.start, notice.length) }
 
-pub view NoticeCard(notice: Notice) {
-  <article class="card stack notice">
+pub view NoticeCard(notice: Notice, may_call_off: Bool = false) {
+  var is_calling_off = false
+
+  <article class="card stack notice" class.called-off={notice.stage is :called_off(_, _)}>
     <div class="row">
       <hgroup>
         <h2>{title(notice)}</h2>
@@ -25,15 +29,49 @@ pub view NoticeCard(notice: Notice) {
       <StageBadge notice={notice}/>
     </div>
     if not notice.message.is_blank() { <p class="message">{notice.message}</p> }
-    if notice.grounds is some(grounds) { <GroundsPanel grounds={grounds}/> }
+    if notice.stage is :called_off(at, reason) {
+      <p class="alert">
+        "Called off"
+        if notice.grounds?.called_off_by is some(name) { " by {name}" }
+        " on {labels.moment(at)}: {reason}"
+      </p>
+    }
+    if notice.grounds is some(grounds) {
+      if is_current(notice) {
+        <GroundsPanel grounds={grounds}/>
+      } else {
+        <details>
+          <summary>"What it was based on"</summary><GroundsPanel grounds={grounds}/>
+        </details>
+      }
+    }
     if is_current(notice) {
       <div class="row">
         <button on.click={await copy_for_customers(notice)}>
           <Icon name={icons.clipboard}/>"Copy the notice"
         </button>
+        if may_call_off {
+          <button class="ghost" on.click={@is_calling_off = true}>"Call off"</button>
+        }
       </div>
     }
+    if @is_calling_off {
+      <CallOffDialog notice={notice} on.close={@is_calling_off = false}/>
+    }
   </article>
+}
+
+view CallOffDialog(notice: Notice, on.close) {
+  <dialog.AlertDialog aria-label="Call off a pause" on.close={on.close()}>
+    <form on.submit={await Server.announcing.call_off(notice.week, notice.number, form)}>
+      <hgroup><h2>"Call off this pause?"</h2><p>{title(notice)}</p></hgroup>
+      <label>"Why?" <textarea name="reason" placeholder="Everyone will see this"></textarea></label>
+      <footer>
+        <button class="danger">"Call it off"</button>
+        <button type="button" on.click={on.close()}>"Keep it"</button>
+      </footer>
+    </form>
+  </dialog.AlertDialog>
 }
 
 view StageBadge(notice: Notice) {
@@ -42,6 +80,7 @@ view StageBadge(notice: Notice) {
       <span>"Starts " <RelativeTime at={weeks.moment_at(notice.week, notice.start)}/></span>
     </span>
     :under_way => <span class="status warning stage">"Under way"</span>
+    :called_off(_, _) => <span class="status danger stage">"Called off"</span>
     :over => <span class="status stage">"Over"</span>
   }
 }

@@ -24,7 +24,9 @@ view NoticesScreen() at "/announcements" in Shell {
   if @coming.is_empty() {
     <div class="empty"><Icon name={icons.calendar_check}/><p>"No pause is planned."</p></div>
   }
-  for notice in @coming key "{notice.week} {notice.number}" { <NoticeCard notice={notice}/> }
+  for notice in @coming key "{notice.week} {notice.number}" {
+    <NoticeCard notice={notice} may_call_off={@me.rights.may_announce}/>
+  }
   if not @earlier.is_empty() {
     <section class="stack">
       <h2>"Earlier announcements"</h2>
