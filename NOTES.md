@@ -37,3 +37,4 @@ The brief is silent on these. Each has the answer that the app gives today.
 - A pause starts on the hour, and lasts a whole number of hours.
 - Every time is Nairobi time, wherever the reader is.
 - Each person has one role, so nobody both rates the hours and picks the window.
+- Each lead is mailed when a pause is announced or called off. Calling one off needs a reason, which everyone can read.

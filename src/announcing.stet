@@ -7,6 +7,7 @@ import ../share/ranking
 import ../share/teams
 import ../share/weeks { Calendar, Hour, Length, Week, hours_per_week }
 import ./access { Insider }
+import ./notice_mail
 import ./state { CallOff, Decision, Note, Pause, State }
 
 // A window in a ranking. `revision` is that of the points that the ranking was made from.
@@ -47,6 +48,8 @@ export mutation announce(
     announced_at: tx.now,
     decision: Private(user.id, decision),
   })
+
+  notice_mail.tell_leads(edit tx, choice.week, number)
 }
 
 // The rules would all hold if every choice were refused, so this claims exactly when one passes.
@@ -119,4 +122,6 @@ export mutation call_off(
     ..pause,
     call_off: CallOff { made_by: user.id, at: tx.now, reason },
   })
+
+  notice_mail.tell_leads(edit tx, week, number)
 }

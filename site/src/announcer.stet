@@ -4,11 +4,11 @@ import router
 import widgets/dialog
 import widgets/toasts
 import ../../share/assessments { Assessment }
+import ../../share/labels
 import ../../share/teams { Team }
 import ../../share/weeks { Length }
 import ../../src/announcing { Choice }
 import ../../src/points { WeekPoints }
-import ./labels
 import ./window_card { RankBadge, TeamPains }
 
 // What the manager was looking at when they pressed the button. It doesn't follow later changes, so

@@ -3,10 +3,10 @@ import icons { Icon }
 import widgets/dialog
 import widgets/relative_time { RelativeTime }
 import widgets/toasts
+import ../../share/labels
 import ../../share/weeks
 import ../../src/announcing
 import ../../src/notices { Grounds, Notice }
-import ./labels
 import ./window_card { RankBadge, TeamPains }
 
 pub fn is_current(notice: Notice) -> Bool { notice.stage is :ahead | :under_way }

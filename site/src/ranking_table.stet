@@ -1,11 +1,11 @@
 // Every window, in the ranking's order.
 import fields
 import extra/data_table { Query }
+import ../../share/labels
 import ../../share/ranking { Candidate }
 import ../../share/spreads { Ratings }
 import ../../share/teams { ByTeam, Team }
 import ../../share/weeks { Week }
-import ./labels
 
 // `window` is the start as text, which sorts in the same order but isn't aligned as a number.
 data Row {

@@ -2,8 +2,8 @@
 import calls
 import text_search
 import widgets/combobox
+import ../../share/labels
 import ../../share/spreads { Rating }
-import ./labels
 import ./selection { Selection }
 
 const common_reasons: [Str] = ["Market day", "Rent day", "Payday", "School fees", "Everyday trade"]

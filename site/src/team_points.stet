@@ -1,7 +1,7 @@
 // Draws one team's ratings.
+import ../../share/labels
 import ../../share/spreads { Rating, Ratings }
 import ../../share/weeks { Calendar }
-import ./labels
 import ./week_grid { WeekGrid }
 
 // For someone who can't change them. Picking an hour marks the others that have its reason.

@@ -1,6 +1,6 @@
 // A week's 168 hours as buttons. Each day is a row, or on a phone a column.
+import ../../share/labels
 import ../../share/weeks { Calendar, Hour }
-import ./labels
 
 // `descriptions` has what to say about each hour, and `content` draws what's in one. `on.sweep` has
 // the two corners of a drag, or of a click with Shift held.

@@ -1,7 +1,7 @@
 // Shows which week a screen is about, and moves to another.
 import icons { Icon }
+import ../../share/labels
 import ../../share/weeks { Calendar, Week }
-import ./labels
 
 pub view WeekPicker(calendar: Calendar, on.pick: Week) {
   <div class="week-picker" role="group" aria-label="Week">

@@ -1,9 +1,9 @@
 // One window, with what it costs each team and why.
 import ../../share/assessments { Assessment }
+import ../../share/labels
 import ../../share/spreads { Cause }
 import ../../share/teams { Team }
 import ../../share/weeks { Week }
-import ./labels
 
 pub view WindowCard(week: Week, length: Int, assessment: Assessment, on.reset, children: view()) {
   <div class="card stack window">

@@ -1,6 +1,6 @@
 // Days and hours in words. These don't use the reader's zone, since every time is Nairobi's.
 import time
-import ../../share/weeks { Week }
+import ./weeks { Week }
 
 const day_names: [Str] = ["Mon", "Tue", "Wed", "Thu", "Fri", "Sat", "Sun"]
 

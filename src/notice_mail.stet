@@ -1,0 +1,66 @@
+// Mails the leads when a pause is announced or called off, so that they can warn their teams.
+import error
+import json { Json }
+import smtp
+import server/backend { Tx }
+import server/jobs
+import server/mail
+import ../share/labels
+import ../share/teams { Team }
+import ../share/weeks { Week }
+import ./mail_settings
+import ./roles
+import ./state { Pause, database }
+
+data Delivery { member_id: Text, week: Week, number: Int }
+
+Delivery is Json { is_saved = true }
+
+data Deliveries {}
+
+Deliveries is jobs.Queue {
+  name = "notice_mail"
+  Value = Delivery
+}
+
+// The jobs are saved in the same change as the announcement, so a crash can't lose them.
+pub fn tell_leads(edit tx: Tx, week: Week, number: Int) {
+  for member in tx.members.list().items {
+    if Team.all.any(team => roles.lead_of(team).rank == member.role) and not member.disabled {
+      Deliveries {}.add(edit tx, member.id, Delivery { member_id: member.id, week, number })
+    }
+  }
+}
+
+// Runs until the server stops.
+pub fn send_all() {
+  Deliveries {}.run_calls(database, :one_peer, job => send(job.value))
+}
+
+// This reads the pause at each try, so a late mail can't announce one that has been called off.
+fn send(delivery: Delivery) {
+  member = database.members().get(delivery.member_id) else return
+  pause = database.state().pauses.get((delivery.week, delivery.number)) else return
+  address =
+    smtp.Address.parse_international(member.name) else fail jobs.give_up(error.other("bad address"))
+
+  mailer = mail_settings.mailer()
+  (subject, detail) = wording(delivery.week, pause)
+  link: Href = "{mail_settings.site_url()}/announcements"
+  message = smtp.Mail {
+    sender: smtp.Mailbox { name: "", address: mailer.sender },
+    to: [smtp.Mailbox { name: "", address }],
+    subject,
+    text: "{subject}, Nairobi time. {detail}\n\n{link}\n",
+  }
+
+  with mail.Transport = mailer.relay { jobs.require_sent(mail.try_send("", message)) }
+}
+
+fn wording(week: Week, pause: Pause) -> (Text, Text) {
+  window = labels.window(week, pause.start, pause.length)
+  match pause.call_off {
+    some(call_off) => ("Pause called off: {window}", call_off.reason)
+    none => ("Pause announced: {window}", pause.message)
+  }
+}
