@@ -25,12 +25,14 @@ pub fn moment_at(week: time.Date, hour: Int) -> Moment {
   week.start_of_day() - nairobi_offset + 1h * hour
 }
 
-pub fn week_before(week: Week) -> Week { week_of(moment_at(week, -1)) }
-pub fn week_after(week: Week) -> Week { week_of(moment_at(week, hours_per_week)) }
+// These stop at the ends of the calendar.
+pub fn week_before(week: Week) -> Week { week.plus_days(-7) else week }
+pub fn week_after(week: Week) -> Week { week.plus_days(7) else week }
 
 // Returns how many of the week's hours have begun, which is also the first one that hasn't.
 pub fn hours_begun(week: time.Date, now: Moment) -> Int {
   claim 0 <= result <= hours_per_week
+  claim every hour in 0..hours_per_week { (hour < result) == (moment_at(week, hour) <= now) }
 
   start = moment_at(week, 0)
   if now < start { 0 } else { min((now - start) / 1h + 1, hours_per_week) }

@@ -90,3 +90,37 @@ test "a colleague who follows a link to the ranking is told why they can't see i
     expect joined("mal").open_tab("/ranking").has_text(css("h1"), "Ask an admin for a role.")
   })
 }
+
+test "a length that can't be ranked is pointed out" with test_tabs {
+  play(() => {
+    tab = new_crew().manager.open_tab("/ranking")
+    for typed in ["", "0", "169", "2.5"] {
+      tab.type("Hours to pause", typed)
+      expect tab.has_text(css(".alert"), "Enter a whole number of hours, from 1 to 168.")
+    }
+
+    tab.type("Hours to pause", "168")
+    expect rows(tab) == ["1 Mon 8 Mar, 00:00 – Sun 24:00 – – – 0 0"]
+      and tab.count(css(".alert")) == 0
+    tab.click("Ranking")
+    expect tab.value("Hours to pause") == "4"
+  })
+}
+
+test "the first and the last week of the calendar can be opened" with test_tabs {
+  play(() => {
+    tab = new_crew().agents
+      .open_tab("/{each("ranking", "points")}?week={each("0000-01-03", "9999-12-27")}")
+    tab.click("Earlier week")
+    expect tab.is_visible("Earlier week") and not tab.is_visible("Save points")
+  })
+}
+
+test "the windows can be narrowed to one day, and keep their ranks" with test_tabs {
+  play(() => {
+    tab = crew_that_has_rated().manager.open_tab("/ranking")
+    tab.click(css("button", text: "Day"))
+    tab.click(css("[role=menuitemcheckbox], label", showing: "Sun"))
+    expect rows(tab)[0] == "8 Sun 14 Mar, 03:00–07:00 12 4 6 12 22"
+  })
+}

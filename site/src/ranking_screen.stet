@@ -24,21 +24,41 @@ view RankingScreen(edit week: Week? = none, edit hours: Length = 4) at "/ranking
   live planned =
     @announced.first_where(it => it.week == @rated.calendar.week and notice_card.is_current(it))
 
+  // This is none while the field holds something that isn't a length.
+  var typed_hours: Length? = @hours
+
+  task follow_address {
+    restart on @hours
+
+    @typed_hours = @hours
+  }
+
   <title>"Find a window"</title>
   <header>
     <hgroup>
       <h1>"Find a window"</h1>
       <p>"The best one is easiest on whichever team it hurts most. All times are Nairobi time."</p>
     </hgroup>
-    <div class="row">
+    <div class="row controls">
       <label class="length">
         "Hours to pause"
-        <input type="number" min="1" max="168" value={edit @hours}/>
+        <input
+          type="number"
+          min="1"
+          max="168"
+          value={edit @typed_hours}
+          on.input={@hours = @typed_hours else @hours}
+        />
       </label>
       <WeekPicker calendar={@rated.calendar} on.pick={@week = value}/>
     </div>
   </header>
   <Readiness rated={@rated}/>
+  if @typed_hours is none {
+    <p class="alert warning" role="alert">
+      "Enter a whole number of hours, from 1 to 168. This ranking is still for {@hours}."
+    </p>
+  }
   if @planned is some(notice) {
     <p class="alert success planned">
       <span>

@@ -21,7 +21,7 @@ pub view RatingForm(
     used_reasons + common_reasons.map(it => Text(it)).filter(it => not used_reasons.has(it))
 
   fn rate() {
-    each_hour = @points else fail calls.invalid("Enter the points for each hour.")
+    each_hour = @points else fail calls.invalid("Enter the points for each hour, from 0 to 1,000.")
     if each_hour == 0 { return on.rate(Rating {}) }
     why = spreads.Reason.of(@reason.trim())
       else fail calls.invalid("Keep the reason to 60 characters.")
