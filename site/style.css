@@ -8,6 +8,15 @@
 .me { display: flex; align-items: center; gap: 0.5rem; color: inherit; line-height: 1.2; text-decoration: none }
 .me small { display: block; color: var(--muted-foreground) }
 
+@media (width < 64rem) {
+  .me .who { display: none }
+}
+
+/* The screens. */
+.stack > p { margin-block: 0 }
+.alert { max-width: none }
+.people { column-gap: 2.5rem; margin-block-start: 1.5rem }
+.people li { align-items: center; gap: 0.75rem }
 .short-form { max-width: 26rem }
 .refusal { display: grid; justify-items: center; gap: 1.5rem; padding: 15vh 1.5rem; text-align: center }
 .refusal h1 { max-width: 32rem; font-size: 1.375rem }
@@ -17,7 +26,7 @@
 .doorway > .stack { place-self: center; width: min(27rem, 100%); padding: 1.5rem }
 .pitch { display: grid; align-content: center; gap: 1rem; padding: clamp(1.5rem, 6vw, 5rem); background: #0d3b24; color: #d5eadc; font-size: 1.125rem }
 .pitch svg { width: 3rem; height: 3rem; color: #f2b544 }
-.pitch p { max-width: 28rem }
+.pitch p { margin: 0; max-width: 28rem }
 .pitch .name { color: white; font-size: clamp(1.75rem, 4vw, 3rem); font-weight: 700; letter-spacing: -0.02em; line-height: 1.1 }
 .sign-in { width: 100%; max-width: 24rem; margin-inline: auto }
 .signed-out { visibility: hidden }

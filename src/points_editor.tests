@@ -125,6 +125,8 @@ test "an hour that begins during an edit goes back to what was saved" with test_
     tab = ann.open_tab("/points?week={this_week}")
     paint(tab, 13, 14, 100, "Payday")
     wait(2m)
+    tab.click(css("#hour-13"))
+    expect tab.is_visible("Those hours have begun, so they can't be changed.")
     tab.click("Save points")
     expect saved_ratings(ann, :agents, this_week)
       == ratings_of([(13, 10, 100, "Market day"), (14, 1, 100, "Payday")])

@@ -24,7 +24,7 @@ pub view PainMap(
       descriptions={List.filled_by(hours_per_week, hour => describe(ratings, hour))}
       chosen={List.filled_by(length, i => start + i)}
       on.pick={on.pick(value)}
-      on.sweep={on.pick(value.1)}
+      on.sweep={}
     >
       view content(hour) {
         <span class="bars">

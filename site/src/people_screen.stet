@@ -23,7 +23,7 @@ view PeopleScreen() at "/people" in Shell {
   if not @vacant.is_empty() {
     <p class="alert warning">"Roles to fill: {@vacant.map(role => role.label).join(", ")}."</p>
   }
-  <div class="columns">
+  <div class="columns people">
     <ul class="list wide">
       for person in @everyone { <PersonRow person={person}/> }
     </ul>

@@ -22,21 +22,25 @@ view PointsScreen(edit week: Week? = none, edit team: Team? = none) at "/points"
   <header>
     <hgroup>
       <h1>"Pain points"</h1>
-      <p>"Each team spreads 1,000 points over the hours when a pause would hurt it."</p>
+      <p>
+        "Each team spreads 1,000 points over the hours when a pause would hurt it, in Nairobi time."
+      </p>
     </hgroup>
     <WeekPicker calendar={@rated.calendar} on.pick={@week = value}/>
   </header>
-  <tabs.Tabs
-    id="teams"
-    aria-label="Teams"
-    items={Team.all}
-    selected={@shown}
-    on.select={@team = value}
-  >
-    view label(tab) { <span class="team-name team-{tab.name}">{tab.label}</span> }
-  </tabs.Tabs>
-  <tabs.Panel id="teams" class="stack team-{@shown.name}">
+  <div class="team-tabs">
+    <tabs.Tabs
+      id="teams"
+      aria-label="Teams"
+      items={Team.all}
+      selected={@shown}
+      on.select={@team = value}
+    >
+      view label(tab) { <span class="team-name team-{tab.name}">{tab.label}</span> }
+    </tabs.Tabs>
     <LastSaved saved={@saved}/>
+  </div>
+  <tabs.Panel id="teams" class="stack team-{@shown.name}">
     if @me.rights.led_team == @shown and @rated.calendar.is_open() {
       <PointsEditor
         key="{@rated.calendar.week} {@shown.name}"

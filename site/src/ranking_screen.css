@@ -14,3 +14,9 @@ aside { outline: none; scroll-margin: 4.5rem }
   .ranking { grid-template-columns: 21rem minmax(0, 1fr) }
   aside { position: sticky; top: 4.5rem; grid-row: span 2; align-self: start }
 }
+
+@media (width < 48rem) {
+  .controls { flex: 1 1 100%; align-items: end; justify-content: space-between }
+  .length { display: grid; gap: 0.25rem; font-size: 0.8125rem }
+  .length input { width: 6rem }
+}

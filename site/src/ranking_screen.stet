@@ -126,7 +126,10 @@ view Ranking(rated: WeekPoints, length: Length, may_announce: Bool, has_pause: B
         ratings={@ratings}
         start={chosen.start}
         length={length}
-        on.pick={pick(value)}
+        on.pick={
+          pick(value)
+          Window.scroll_into_view("chosen-window")
+        }
       />
       <RankingTable
         key={length}

@@ -44,7 +44,7 @@ fn columns() -> List<data_table.Column> {
     .map(name => data_table.FilterOption { value: name, label: name })
   [
     data_table.column("rank", "Rank", cell_class: "card-top"),
-    data_table.column("window", "Window", cell_class: "card-top"),
+    data_table.column("window", "Window", cell_class: "card-top when"),
     data_table.column("day", "Day", options: days, hidden: true),
     data_table.column("agents", Team.agents.label),
     data_table.column("merchants", Team.merchants.label),

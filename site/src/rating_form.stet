@@ -55,8 +55,10 @@ pub view RatingForm(
         "Clear these hours"
       </button>
       <p class="muted sum">
-        if hour_count == 0 {
-          "Choose some days, or pick hours on the grid."
+        if @selection.days.is_empty() {
+          "Choose some days, or pick or drag over hours on the grid."
+        } else if hour_count == 0 {
+          "Those hours have begun, so they can't be changed."
         } else if @points is some(each_hour) {
           "{hour_count.with_noun("hour", "hours")} × {each_hour} = {(hour_count * each_hour).with_commas()}"
         }

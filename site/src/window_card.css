@@ -1,6 +1,7 @@
 .window h2 { font-size: 1.25rem; letter-spacing: -0.02em }
-.verdict { padding-block-start: 1rem; border-block-start: 1px solid var(--border); color: var(--muted-foreground) }
-.pains { display: grid; grid-template-columns: repeat(auto-fit, minmax(min(15rem, 100%), 1fr)); gap: 1rem 2rem; max-width: none; padding: 0; list-style: none }
+.window > :global(button) { width: 100%; min-height: 2.5rem }
+.verdict { max-width: none; padding-block-start: 1rem; border-block-start: 1px solid var(--border); color: var(--muted-foreground) }
+.pains { display: grid; grid-template-columns: repeat(auto-fit, minmax(min(13rem, 100%), 1fr)); gap: 1rem 2rem; max-width: none; padding: 0; list-style: none }
 .pains li { display: grid; align-content: start; gap: 0.3rem; margin: 0 }
 .pains div { display: flex; align-items: baseline; gap: 0.5rem }
 .pains strong { margin-inline-start: auto; font-size: 1.25rem; font-variant-numeric: tabular-nums }
