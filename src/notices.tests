@@ -4,7 +4,7 @@ import server/scenarios { kill, start, wait }
 import ./account { joined }
 import ./announcing { announcement, loaded }
 import ./main { play }
-import ./points { market_from, rate, this_week }
+import ./points { market_from, next_week, rate, this_week }
 import ./sample_week { crew_that_has_rated, new_crew }
 
 with scenarios
@@ -25,7 +25,13 @@ test "an announcement keeps its figures when the points change, and says what's 
     expect tab.texts(css(".pains strong")) == ["12", "4", "5"]
 
     // Seven windows now cost the merchants 400, and this one is the first of those.
-    expect tab.has_text(css(".alert"), "now ranks 159 of 165, and its worst-hit team takes 400.")
+    expect tab.has_text(
+      css(".alert.warning"),
+      "now ranks 159 of 165, and its worst-hit team takes 400.",
+    )
+    crew.manager.send(Server.announcing.call_off(next_week, 1, "It's market day."))
+    wait(5s)
+    expect tab.count(css(".alert.warning")) == 0
   })
 }
 
@@ -51,7 +57,11 @@ test "the soonest pause comes first, until it's over" with test_tabs {
     manager.send(announcement(loaded(manager, 0)))
     manager.send(announcement(loaded(manager, 13, this_week)))
     tab = manager.open_tab("/announcements")
-    wait(61m)
+    wait(30m)
+    tab.reload()
+    expect tab.texts(css(".stage"))[0] == "Starts in 29 minutes"  // It's just after 12:30.
+    expect not tab.has_text(css(".grounds"), "Why not the best")
+    wait(31m)
     expect tab.texts(css(".notice h2")) == ["Mon 1 Mar, 13:00–17:00", "Mon 8 Mar, 00:00–04:00"]
     expect tab.texts(css(".stage"))[0] == "Under way"
     wait(4h)

@@ -42,6 +42,16 @@ test "an admin invites another, demotes them, and disables them" with scenarios,
   })
 }
 
+test "an admin is shown which roles nobody holds" with scenarios, test_tabs {
+  play(() => {
+    (_, _, (_, leaver_id)) =
+      (invited("ann", :manager), invited("bo", :agents_lead), invited("cy", :bills_lead))
+    admin = signed_in("admin")
+    admin.send(Server.people.set_disabled(leaver_id, true))
+    expect admin.open_tab("/").is_visible("Roles to fill: Merchants lead, Bill payments lead.")
+  })
+}
+
 test "only an admin can invite someone, give a role or disable an account" with scenarios {
   play(() => {
     ((ann, ann_id), (_, bo_id)) =

@@ -108,3 +108,38 @@ test "of a team's leads who save at once, one wins and the others are told" with
     expect saved_ratings(leads[0], :agents) == market_from(winner)
   })
 }
+
+test "every hour can have its own reason, of the greatest length" with scenarios {
+  play(() => {
+    (ann, _) = invited("ann", :agents_lead)
+    for letter in ["🌽", "🍅"] {
+      var ratings = spreads.unrated()
+      for hour in 0..168 {
+        points = if hour < 160 { 6 } else { 5 }
+        ratings[hour] = spreads.Rating { points, reason: "{hour.zero_pad(3)}{letter.repeat(57)}" }
+      }
+
+      rate(ann, :agents, ratings)
+      expect saved_ratings(ann, :agents) == ratings
+    }
+  })
+}
+
+test "a hand-written request can't get round a rating's limits" with scenarios {
+  play(() => {
+    (ann, _) = invited("ann", :agents_lead)
+    honest =
+      ann.new_call(first_save(ratings_of([(8, 1, 400, "Rent day"), (166, 2, 300, "Payday")]))).body
+    forgeries = [
+      honest.replace("400", "-400").replace("300", "700"),
+      honest.replace("Rent day", " "),
+      honest.replace("166", "167"),
+      honest.replace("2027-03-08", "2027-03-09"),
+    ]
+    for forged in forgeries {
+      expect ann.post("/_calls/points/save", forged).status() == 400
+    }
+
+    expect ann.post("/_calls/points/save", honest).status() == 200
+  })
+}

@@ -88,6 +88,16 @@ test "a new week starts from the one before, and is saved though a reply is lost
   })
 }
 
+test "picking an hour fills the form with its rating" with test_tabs {
+  play(() => {
+    (ann, _) = invited("ann", :agents_lead)
+    rate(ann, :agents, market_from(8))
+    tab = ann.open_tab("/points")
+    tab.click(css("#hour-9"))
+    expect tab.value("Points an hour") == "100" and tab.value("Reason") == "Market day"
+  })
+}
+
 test "points need a reason" with test_tabs {
   play(() => {
     tab = invited("ann", :agents_lead).0.open_tab("/points")

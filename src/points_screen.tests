@@ -13,6 +13,7 @@ test "at first, no team has rated the coming week" with test_tabs {
     tab = signed_in("admin").open_tab("/points")
     expect tab.is_visible("Next week") and tab.is_visible("8 Mar – 14 Mar 2027")
     expect tab.has_text(css(".last-saved"), "Not rated yet.") and tab.count(css(".heat")) == 0
+    expect tab.texts(css(".day small")) == ["8", "9", "10", "11", "12", "13", "14"]
     expect tab.is_disabled("Later week")
   })
 }
@@ -30,6 +31,8 @@ test "a manager reads each team's hours and reasons, and sees them change" with 
       "School fees Mon 08:00–16:00 160",
     ]
     expect tab.texts(css("#hour-55")) == ["36"]
+    expect tab.attribute(css("#hour-55 .heat"), "style")?.contains("70%") == true
+    expect tab.attribute(css("#hour-0 .heat"), "style")?.contains("21%") == true
     expect tab.name_of(css("#hour-54")) == "Wed 06:00: no points"
 
     tab.click("Wed 07:00: 36 points, Rent day")

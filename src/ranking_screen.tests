@@ -61,6 +61,18 @@ test "another window is compared with the best" with test_tabs {
   })
 }
 
+test "a window that ties on the worst hit is told apart by its total or its start" with test_tabs {
+  play(() => {
+    tab = crew_that_has_rated().manager.open_tab("/ranking?hours=3")
+    expect rows(tab)[0] == "1 Thu 11 Mar, 03:00–06:00 8 3 5 8 16"
+    tab.click("Mon 8 Mar, 03:00–06:00")
+    expect verdict(tab).ends_with("but the total is 17, against 16.")
+    tab.type("Hours to pause", "1")
+    tab.click("Mon 8 Mar, 05:00–06:00")
+    expect verdict(tab) == "It ties with the best window, which starts earlier."
+  })
+}
+
 test "a team that hasn't rated is marked, and the ranking follows its points" with test_tabs {
   play(() => {
     crew = new_crew()

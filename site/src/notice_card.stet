@@ -91,7 +91,7 @@ view GroundsPanel(grounds: Grounds) {
       <RankBadge assessment={grounds.assessment}/>
       <span class="muted">{window_card.verdict(grounds.assessment)}</span>
     </div>
-    if not grounds.why_not_best.is_blank() {
+    if grounds.assessment.rank > 1 {
       <p><strong>"Why not the best: "</strong>{grounds.why_not_best}</p>
     }
     <TeamPains assessment={grounds.assessment}/>
