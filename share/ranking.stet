@@ -23,9 +23,9 @@ pub fn rank(ratings: ByTeam<Ratings>, length: Length, first_start: Int) -> List<
 
   // Each has every team's true pain, and they're in the brief's order.
   claim every window in result {
-    every team: Team {
-      window.pain.get(team) == true_pain(ratings.get(team), window.start, length)
-    }
+    window.pain.agents == true_pain(ratings.agents, window.start, length)
+      and window.pain.merchants == true_pain(ratings.merchants, window.start, length)
+      and window.pain.bills == true_pain(ratings.bills, window.start, length)
   }
 
   claim every later in 0..result.size {

@@ -54,7 +54,12 @@ pub type State {
 
 pub State is store.Tables
 
-pub fn State.revision(self, week: time.Date) -> Int { @revisions.get(week) else 0 }
+pub fn State.revision(self, week: time.Date) -> Int {
+  // The rules and the mutations both call this, so only this claim would notice a mistake in it.
+  claim if @revisions.row(week) is some(count) { result == count } else { result == 0 }
+
+  @revisions.get(week) else 0
+}
 
 // Whether there's such a pause, and it hasn't ended or been called off.
 pub fn State.is_ahead(self, week: time.Date, number: Int, now: Moment) -> Bool {
