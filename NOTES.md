@@ -34,7 +34,10 @@ The brief is silent on these. Each has the answer that the app gives today.
 
 ## Other rules that a user would notice
 - Points can be changed, and pauses announced, only for this week and next week. Earlier weeks can still be read.
-- A pause starts on the hour, and lasts a whole number of hours.
+- A pause starts on the hour, and lasts a whole number of hours, up to the week's 168.
+- An hour has one reason for each team, of up to 60 characters. A manager's notes can have 300.
+- The ranking follows the leads' changes by itself, but the manager has to accept the new one before announcing.
+- Leads can still change their points after an announcement. It keeps its figures, and shows where its window now ranks.
 - Every time is Nairobi time, wherever the reader is.
 - Each person has one role, so nobody both rates the hours and picks the window.
 - Each lead is mailed when a pause is announced or called off. Calling one off needs a reason, which everyone can read.
