@@ -17,3 +17,11 @@ test "an hour has begun from its first instant" {
   expect hours_begun(week, at("2027-03-09T07:00:00Z")) == 35
   expect hours_begun(week, at("9999-01-01T00:00:00Z")) == 168
 }
+
+test "a week opens when the one before it starts, and closes when it ends" {
+  week = week_of(at("2027-03-08T12:00:00Z"))
+  expect not Calendar(week, at("2027-02-28T20:59:59.999Z")).is_open()
+  expect Calendar(week, at("2027-02-28T21:00:00Z")).is_open()
+  expect Calendar(week, at("2027-03-14T20:59:59.999Z")).is_open()
+  expect not Calendar(week, at("2027-03-14T21:00:00Z")).is_open()
+}

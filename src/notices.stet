@@ -50,6 +50,11 @@ export query list(user: User, db: State, now: Now) -> List<Notice> {
 }
 
 fn stage_of(week: Week, pause: Pause, now: Moment) -> Stage {
+  claim (result is :ahead | :under_way) == pause.is_pending(week, now)
+  claim (result is :called_off(_, _)) == (pause.call_off is not none)
+  claim (result is :ahead)
+    == (pause.call_off is none and not weeks.has_come(week, pause.start, now))
+
   if pause.call_off is some(call_off) { return :called_off(call_off.at, call_off.reason) }
   if now < weeks.moment_at(week, pause.start) { return :ahead }
   if now < weeks.moment_at(week, pause.start + pause.length) { :under_way } else { :over }

@@ -38,6 +38,11 @@ pub data Pause {
   call_off: CallOff? = none,
 } where start + length <= hours_per_week
 
+// What claims mean by a pause that's ahead. They don't use the code's `is_ahead`.
+pub spec fn Pause.is_pending(self, week: time.Date, now: Moment) -> Bool {
+  @call_off is none and not weeks.has_come(week, @start + @length, now)
+}
+
 pub type State {
   // By user id. Show these to others, and not email addresses.
   pub names: store.Table<Text, UserName> = store.Table(),
@@ -63,6 +68,8 @@ pub fn State.revision(self, week: time.Date) -> Int {
 
 // Whether there's such a pause, and it hasn't ended or been called off.
 pub fn State.is_ahead(self, week: time.Date, number: Int, now: Moment) -> Bool {
+  claim result == (@pauses.row((week, number)) is some(pause) and pause.is_pending(week, now))
+
   pause = @pauses.get((week, number)) else return false
   pause.call_off is none and now < weeks.moment_at(week, pause.start + pause.length)
 }
