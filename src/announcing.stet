@@ -25,12 +25,7 @@ export mutation announce(
   manager = access.manager(user)
   calendar = Calendar(choice.week, tx.now)
   number = db.pauses.count_under(choice.week) + 1
-  check_choice(
-    choice,
-    calendar,
-    db.revision(choice.week),
-    db.is_ahead(choice.week, number - 1, tx.now),
-  )
+  check_choice(choice, calendar, db.revision(choice.week), db.has_pause_ahead(choice.week, tx.now))
 
   // The figures on record are the server's own, and never the page's.
   assessment =

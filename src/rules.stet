@@ -47,11 +47,12 @@ fn announced_in_time(before: State, after: State, now: Moment) -> Bool {
   })
 }
 
-// A week's pauses are numbered in order, and each waits until the one before is out of the way.
+// A week's pauses are numbered in order, and each waits until all the earlier ones are out of the
+// way.
 fn one_at_a_time(before: State, after: State, now: Moment) -> Bool {
   after.pauses.all_changes(before.pauses, (key, old_pause, _) => {
     count = before.pauses.count_under(key.0)
-    old_pause is not none or (key.1 == count + 1 and not after.is_ahead(key.0, count, now))
+    old_pause is not none or (key.1 == count + 1 and not before.has_pause_ahead(key.0, now))
   })
 }
 

@@ -74,6 +74,15 @@ pub fn State.is_ahead(self, week: time.Date, number: Int, now: Moment) -> Bool {
   pause.call_off is none and now < weeks.moment_at(week, pause.start + pause.length)
 }
 
+// Whether any of the week's pauses is ahead. It needn't be the last, since a clock can be set back.
+pub fn State.has_pause_ahead(self, week: time.Date, now: Moment) -> Bool {
+  claim result == any number: Int {
+    @pauses.row((week, number)) is some(pause) and pause.is_pending(week, now)
+  }
+
+  @pauses.keys_in(:under(week)).any(key => @is_ahead(week, key.1, now))
+}
+
 pub const database = saved_state.Database<State>.new()
 
 // Users sign in with an email address that they've shown is theirs. Their session is in a cookie.

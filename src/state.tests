@@ -32,15 +32,18 @@ fn put_pause(edit current: State, number: Int, start: Hour, revision: Int = 1) {
   current.pauses.put((week, number), pause)
 }
 
-fn call_off(edit current: State) {
-  _ = current.pauses.update((week, 1), pause => {
+fn call_off(edit current: State, number: Int) {
+  _ = current.pauses.update((week, number), pause => {
     pause.call_off = CallOff { made_by: "ann", at: sample_time(), reason: "Not ready." }
   })
 }
 
 // Returns whether the rules let Ann make this edit, if she has this role.
 fn is_allowed(role: Role, pause_start: Hour = 2, make_edit: fn(edit State)) -> Bool {
-  before = sample_state(pause_start)
+  is_allowed_from(sample_state(pause_start), role, make_edit)
+}
+
+fn is_allowed_from(before: State, role: Role, make_edit: fn(edit State)) -> Bool {
   var after = copy before, tx = saved_state.fake_tx("ann", sample_time(), role.rank)
   make_edit(edit after)
   saved_state.run_rules(before, after, edit tx)
@@ -110,6 +113,34 @@ test "an announcement is never rewritten or removed" {
 
 test "only a manager calls off a pause, and not once it has ended" {
   role = each(Role.all)
-  expect is_allowed(role, pause_start: 32, call_off) == (role == :manager)
-  expect not is_allowed(role, pause_start: 31, call_off)
+  expect is_allowed(role, pause_start: 32, current => call_off(edit current, 1))
+    == (role == :manager)
+  expect not is_allowed(role, pause_start: 31, current => call_off(edit current, 1))
+}
+
+test "an earlier pause that's still ahead counts, and not just the week's last one" {
+  // The first pause is ahead again if the clock is set back after the second is called off.
+  var before = sample_state(32)
+  put_pause(edit before, 2, 99)
+  call_off(edit before, 2)
+  expect not is_allowed_from(before, :manager, current => put_pause(edit current, 3, 50))
+  call_off(edit before, 1)
+  expect is_allowed_from(before, :manager, current => put_pause(edit current, 3, 50))
+}
+
+test "one change can't announce two pauses, or skip a number" {
+  expect not is_allowed(:manager, current => put_pause(edit current, 3, 50))
+  expect not is_allowed(:manager, current => {
+    put_pause(edit current, 2, 50)
+    put_pause(edit current, 3, 99)
+  })
+}
+
+test "a pause is called off only once, and stays called off" {
+  var before = sample_state(99)
+  call_off(edit before, 1)
+  replacement = each(none, some(CallOff { made_by: "bo", at: sample_time(), reason: "No need." }))
+  expect not is_allowed_from(before, :manager, current => {
+    _ = current.pauses.update((week, 1), pause => { pause.call_off = replacement })
+  })
 }
