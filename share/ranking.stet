@@ -22,14 +22,14 @@ pub fn rank(ratings: ByTeam<Ratings>, length: Length, first_start: Int) -> List<
   claim every window in result { first_start <= window.start <= 168 - length }
 
   // Each has every team's true pain, and they're in the brief's order.
-  claim every window in result {
-    window.pain.agents == true_pain(ratings.agents, window.start, length)
-      and window.pain.merchants == true_pain(ratings.merchants, window.start, length)
-      and window.pain.bills == true_pain(ratings.bills, window.start, length)
-  }
-
+  claim every window in result { window.has_true_pain(ratings, length) }
   claim every later in 0..result.size {
     every i in 0..later { is_no_worse(result[i], result[later]) }
+  }
+
+  // So a window's place is the number of windows that beat it.
+  claim every place, window in result {
+    place == count_better(ratings, length, first_start, window.start)
   }
 
   // No team suffers in the best window more than some team would have to in any other.
@@ -41,7 +41,9 @@ pub fn rank(ratings: ByTeam<Ratings>, length: Length, first_start: Int) -> List<
 
   count = max(0, hours_per_week - length - first_start + 1)
   var windows = List.filled_by(count, i => candidate(ratings, first_start + i, length))
+  spec unsorted = windows
   windows.sort_by(window => (window.worst(), window.total(), window.start))
+  proof places_count_better(ratings, length, first_start, unsorted, windows)
   windows
 }
 
@@ -53,6 +55,38 @@ fn candidate(ratings: ByTeam<Ratings>, start: Hour, length: Length) -> Candidate
 }
 
 // The claims use these and not the code above, so that one slip can't change both.
+
+pub spec fn Candidate.has_true_pain(self, ratings: ByTeam<Ratings>, length: Int) -> Bool {
+  @start + length <= 168
+    and @pain.agents == true_pain(ratings.agents, @start, length)
+    and @pain.merchants == true_pain(ratings.merchants, @start, length)
+    and @pain.bills == true_pain(ratings.bills, @start, length)
+}
+
+// How many of the windows from `first_start` on beat the one at `start`.
+pub spec fn count_better(
+  ratings: ByTeam<Ratings>,
+  length: Int,
+  first_start: Int,
+  start: Int,
+) -> Int {
+  range_list(first_start, 169 - length).count(other => beats(ratings, length, other, start))
+}
+
+// Whether the brief puts the window that starts at `a` before the one that starts at `b`.
+pub spec fn beats(ratings: ByTeam<Ratings>, length: Int, a: Int, b: Int) -> Bool {
+  length >= 1
+    and 0 <= a <= 168 - length
+    and 0 <= b <= 168 - length
+    and merit(ratings, length, a) < merit(ratings, length, b)
+}
+
+spec fn merit(ratings: ByTeam<Ratings>, length: Int, start: Int) -> (Int, Int, Int) {
+  agents = true_pain(ratings.agents, start, length)
+  merchants = true_pain(ratings.merchants, start, length)
+  bills = true_pain(ratings.bills, start, length)
+  (max(max(agents, merchants), bills), agents + merchants + bills, start)
+}
 
 spec fn true_pain(ratings: Ratings, start: Int, length: Int) -> Int {
   ratings[start..start + length].sum(rating => rating.points)
@@ -67,3 +101,57 @@ spec fn is_no_worse(a: Candidate, b: Candidate) -> Bool {
 
 spec fn highest(pain: ByTeam<Int>) -> Int { max(max(pain.agents, pain.merchants), pain.bills) }
 spec fn combined(pain: ByTeam<Int>) -> Int { pain.agents + pain.merchants + pain.bills }
+
+proof fn places_count_better(
+  ratings: ByTeam<Ratings>,
+  length: Length,
+  first_start: Int,
+  unsorted: [Candidate],
+  ranked: [Candidate],
+) {
+  require first_start >= 0 and unsorted.size == max(0, 169 - length - first_start)
+  require every i, window in unsorted {
+    window.start == first_start + i and window.has_true_pain(ratings, length)
+  }
+
+  require is_permutation(ranked, unsorted)
+  require every later in 0..ranked.size {
+    every i in 0..later { is_no_worse(ranked[i], ranked[later]) }
+  }
+
+  claim every place, window in ranked {
+    place == count_better(ratings, length, first_start, window.start)
+  }
+
+  starts = ranked.map(window => Int(window.start))
+  all_starts = range_list(first_start, 169 - length)
+  permutation_map(ranked, unsorted, window => Int(window.start))
+  prove unsorted.map(window => Int(window.start)) == all_starts
+  prove is_permutation(starts, all_starts)
+  prove every later in 0..starts.size {
+    every i in 0..later { starts[i] != starts[later] }
+  }
+
+  prove every window in ranked { window.has_true_pain(ratings, length) }
+  prove every later in 0..starts.size {
+    every i in 0..later { beats(ratings, length, starts[i], starts[later]) }
+  }
+
+  prove every place, start in starts {
+    place == count_better(ratings, length, first_start, start)
+  } by {
+    prove every i, other in starts { beats(ratings, length, other, start) == (i < place) }
+    count_of_prefix(starts, all_starts, place, other => beats(ratings, length, other, start))
+  }
+}
+
+proof fn count_of_prefix(sorted: [Int], unsorted: [Int], place: Int, passes: fn(Int) -> Bool) {
+  require is_permutation(sorted, unsorted) and 0 <= place <= sorted.size
+  require every i, item in sorted { passes(item) == (i < place) }
+  claim unsorted.count(passes) == place
+
+  count_join(sorted[..place], sorted[place..], passes)
+  prove sorted[..place].count(passes) == place
+  prove sorted[place..].count(passes) == 0
+  prove sorted[..place] + sorted[place..] == sorted
+}

@@ -71,10 +71,34 @@ pub fn from_stretches(stretches: [Stretch]) -> Ratings {
 // A reason, and the points that it accounts for.
 pub data Cause { reason: Text, points: Int }
 
+// Whether the causes have each reason that's given in the ratings, once, with all of its points.
+pub spec fn account_for(causes: [Cause], ratings: [Rating]) -> Bool {
+  causes.all_distinct(cause => cause.reason)
+    and every rating in ratings {
+      rating.points == 0 or any cause in causes { cause.reason == rating.reason }
+    }
+    and every cause in causes {
+      cause.points > 0 and cause.points == points_for(ratings, cause.reason)
+    }
+}
+
+spec fn points_for(ratings: [Rating], reason: Str) -> Int {
+  ratings.sum(rating => if rating.reason == reason { rating.points } else { 0 })
+}
+
 // The reason with the most points comes first.
 pub fn causes(ratings: [Rating]) -> List<Cause> {
+  claim account_for(result, ratings)
+
   var totals = Map<Text, Int>()
-  for rating in ratings {
+  for done, rating in ratings {
+    invariant every reason: Text {
+      (totals.get(reason) else 0) == points_for(ratings[..done], reason)
+    }
+
+    invariant every _, points in totals { points > 0 }
+    invariant every earlier in ratings[..done] { earlier.points == 0 or totals.has(earlier.reason) }
+
     if rating.points > 0 { totals.get_or_insert(rating.reason, 0) += rating.points }
   }
 

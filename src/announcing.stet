@@ -3,7 +3,6 @@ import calls
 import server/backend { Tx, User }
 import server/private_rows { Private }
 import ../share/assessments { Assessment }
-import ../share/ranking
 import ../share/teams
 import ../share/weeks { Calendar, Hour, Length, Week, hours_per_week }
 import ./access { Insider }
@@ -83,13 +82,7 @@ pub fn assess(
   length: Length,
 ) -> Assessment? {
   ratings = teams.for_each(team => access.ratings(db, reader, calendar.week, team))
-  ranked = ranking.rank(ratings, length, calendar.hours_begun)
-  assessments.assess(
-    ratings,
-    length,
-    ranked,
-    try ranked.find_where(window => window.start == start),
-  )
+  assessments.of_window(ratings, length, calendar.hours_begun, start)
 }
 
 // An announcement never changes and its number is never reused, so that's enough to say which one
