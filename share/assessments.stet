@@ -28,6 +28,7 @@ pub spec fn Assessment.is_true(
     and @best.start >= first_start
     and @best.has_true_pain(ratings, length)
     and ranking.count_better(ratings, length, first_start, @best.start) == 0
+    and (@rank > 1) == (@best.start != start)
     and every team: Team {
       are_true_causes(@causes.get(team), ratings.get(team), start, length)
     }

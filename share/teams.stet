@@ -12,6 +12,11 @@ pub fn for_each<T: Owned>(value_for: fn(Team) -> T) -> ByTeam<T> {
 }
 
 pub fn ByTeam.get(self, team: Team) -> read T {
+  // Claims and code both call this, so only these would notice if two teams were swapped.
+  claim if team == :agents { identical(result, @agents) }
+  claim if team == :merchants { identical(result, @merchants) }
+  claim if team == :bills { identical(result, @bills) }
+
   match team {
     :agents => @agents
     :merchants => @merchants

@@ -4,7 +4,7 @@ import calls
 import server/backend { User }
 import server/private_rows { Private }
 import ../share/spreads { Ratings }
-import ../share/teams { Team }
+import ../share/teams { ByTeam, Team }
 import ../share/weeks { Week }
 import ./roles
 import ./state { Sheet, State }
@@ -52,6 +52,10 @@ pub fn sheet(db: State, reader: Insider, week: Week, team: Team) -> Sheet? {
 // A team that hasn't rated the week has no points on any hour.
 pub fn ratings(db: State, _reader: Insider, week: Week, team: Team) -> Ratings {
   state.ratings_in(db.sheets.get((week, team.name)))
+}
+
+pub fn week_ratings(db: State, _reader: Insider, week: Week) -> ByTeam<Ratings> {
+  state.week_ratings(db.sheets, week)
 }
 
 pub fn lead(user: User, team: Team) -> Insider {

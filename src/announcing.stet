@@ -1,9 +1,7 @@
 // Announcing a pause, and calling one off.
 import calls
 import server/backend { Tx, User }
-import server/private_rows { Private }
 import ../share/assessments { Assessment }
-import ../share/teams
 import ../share/weeks { Calendar, Hour, Length, Week, hours_per_week }
 import ./access { Insider }
 import ./notice_mail
@@ -40,7 +38,7 @@ export mutation announce(
     revision: choice.revision,
     message,
     announced_at: tx.now,
-    decision: Private(user.id, decision),
+    decision: state.sealed(user.id, decision),
   })
 
   notice_mail.tell_leads(edit tx, choice.week, number)
@@ -81,7 +79,7 @@ pub fn assess(
   start: Hour,
   length: Length,
 ) -> Assessment? {
-  ratings = teams.for_each(team => access.ratings(db, reader, calendar.week, team))
+  ratings = access.week_ratings(db, reader, calendar.week)
   assessments.of_window(ratings, length, calendar.hours_begun, start)
 }
 

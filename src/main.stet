@@ -18,7 +18,12 @@ import ./routes
 import ./state { database }
 
 // No export can look inside a team's points without an `Insider`.
-claim never uses private_rows.read_as except [access.open, access.ratings, state.State.rules]
+claim never uses private_rows.read_as except [
+  access.open,
+  access.ratings,
+  access.week_ratings,
+  state.State.rules,
+]
 
 fn main() {
   system.private_file_modes()  // so that this machine's other users can't read what it saves

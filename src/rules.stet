@@ -56,6 +56,29 @@ fn one_at_a_time(before: State, after: State, now: Moment) -> Bool {
   })
 }
 
+// `of_window` claims what each of the figures means.
+fn figures_are_true(before: State, after: State, now: Moment) -> Bool {
+  after.pauses.all_changes(before.pauses, (key, old_pause, new_pause) => {
+    (none, some(pause)) = (old_pause, new_pause) else return true
+    ratings = week_ratings(after.sheets, key.0)
+    begun = weeks.hours_begun(key.0, now)
+    assessments.of_window(ratings, pause.length, begun, pause.start)
+      == decision_for(pause).assessment
+  })
+}
+
+fn passing_over_is_explained(before: State, after: State) -> Bool {
+  after.pauses.all_changes(before.pauses, (_, old_pause, new_pause) => {
+    (none, some(pause)) = (old_pause, new_pause) else return true
+    decision = decision_for(pause)
+    decision.assessment.best.start == pause.start or not decision.why_not_best.is_blank()
+  })
+}
+
+fn decision_for(pause: Pause) -> Decision {
+  pause.decision.read(private_rows.read_as(pause.decision.owner)) else never
+}
+
 // All that can happen to a pause is that it's called off, while it's still ahead.
 fn record_is_fixed(before: State, after: State, now: Moment) -> Bool {
   after.pauses.all_changes(before.pauses, (key, old_pause, new_pause) => {

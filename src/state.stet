@@ -9,7 +9,7 @@ import server/saved_state
 import server/store
 import ../share/assessments { Assessment }
 import ../share/spreads { Ratings, Spread }
-import ../share/teams { Team }
+import ../share/teams { ByTeam, Team }
 import ../share/weeks { Hour, Length, hours_per_week }
 import ./roles { Role }
 
@@ -149,6 +149,18 @@ pub State is saved_state.Stored {
       tx.keeps_rule("a week has one pause ahead at a time", one_at_a_time(before, after, tx.now))
     proved require kept_one_ahead
 
+    kept_figures = tx.keeps_rule(
+      "an announcement's figures come from the saved points",
+      figures_are_true(before, after, tx.now),
+    )
+    proved require kept_figures
+
+    kept_explained = tx.keeps_rule(
+      "any window but the best has a reason",
+      passing_over_is_explained(before, after),
+    )
+    proved require kept_explained
+
     kept_record = tx.keeps_rule(
       "an announcement is never rewritten or removed",
       record_is_fixed(before, after, tx.now),
@@ -157,8 +169,36 @@ pub State is saved_state.Stored {
   }
 }
 
-// The claim in main.stet lets only the rules and access.stet call this.
+// The claim in main.stet lets only the rules and access.stet call these two.
+pub fn week_ratings(
+  sheets: store.Table<(time.Date, Text), Private<Sheet>>,
+  week: time.Date,
+) -> ByTeam<Ratings> {
+  claim every team: Team { has_ratings(sheets.row((week, team.name)), result.get(team)) }
+
+  teams.for_each(team => ratings_in(sheets.get((week, team.name))))
+}
+
 pub fn ratings_in(sheet: Private<Sheet>?) -> Ratings {
+  claim has_ratings(sheet, result)
+
   stored = sheet else return spreads.unrated()
   (stored.read(private_rows.read_as(stored.owner)) else never).spread
+}
+
+// A team that has no sheet has no points on any hour.
+pub spec fn has_ratings(sheet: Private<Sheet>?, ratings: Ratings) -> Bool {
+  saved = sheet else return every rating in ratings { rating.points == 0 }
+  identical(ratings, inside(saved).spread)
+}
+
+pub fn sealed<T: Owned + Copy>(owner: Str, take row: T) -> Private<T> {
+  claim identical(inside(result), old row)
+
+  Private(owner, row)
+}
+
+// Claims may look inside any private row, since they never run.
+pub spec fn inside<T>(stored: Private<T>) -> T {
+  stored.read(private_rows.read_as(stored.owner)) else never
 }

@@ -1,6 +1,5 @@
 // These tests break each rule in `State.rules` on purpose. The mutations never do, so nothing else
 // would notice if a rule were weakened or removed.
-import ../share/ranking
 import ../share/spreads { ratings_of }
 
 const week = time.Date { year: 2027, month: 3, day: 8 }
@@ -25,11 +24,25 @@ fn put_points(edit current: State, team: Team, hour: Int) {
 
 // Records a two-hour pause, without any of the mutation's checks.
 fn put_pause(edit current: State, number: Int, start: Hour, revision: Int = 1) {
-  nothing = teams.for_each(_ => spreads.unrated())
-  assessment = assessments.assess(nothing, 2, ranking.rank(nothing, 2, start), 0)
-  decision = Private("ann", Decision { made_by: "ann", assessment, why_not_best: "" })
-  pause = Pause { start, length: 2, revision, message: "", announced_at: sample_time(), decision }
+  pause = pause_for(start, true_decision(current, start), revision)
   current.pauses.put((week, number), pause)
+}
+
+fn true_decision(current: State, start: Hour) -> Decision {
+  ratings = week_ratings(current.sheets, week)
+  assessment = assessments.of_window(ratings, 2, min(start, 34), start) else never
+  Decision { made_by: "ann", assessment, why_not_best: "The vendor is only free then." }
+}
+
+fn pause_for(start: Hour, decision: Decision, revision: Int = 1) -> Pause {
+  Pause {
+    start,
+    length: 2,
+    revision,
+    message: "",
+    announced_at: sample_time(),
+    decision: Private("ann", decision),
+  }
 }
 
 fn call_off(edit current: State, number: Int) {
@@ -44,10 +57,19 @@ fn is_allowed(role: Role, pause_start: Hour = 2, make_edit: fn(edit State)) -> B
 }
 
 fn is_allowed_from(before: State, role: Role, make_edit: fn(edit State)) -> Bool {
+  broken_rule(before, role, make_edit) is none
+}
+
+// Returns the name of the first rule that the edit breaks.
+fn broken_rule(before: State, role: Role, make_edit: fn(edit State)) -> Text? {
   var after = copy before, tx = saved_state.fake_tx("ann", sample_time(), role.rank)
   make_edit(edit after)
   saved_state.run_rules(before, after, edit tx)
-  tx.broken_rule is none  // It's an Error, whose text() is the rule's message, or else its name.
+  tx.broken_rule.map(error => Text(error.text()))
+}
+
+fn rule_broken_by(second: Pause) -> Text? {
+  broken_rule(sample_state(2), :manager, current => current.pauses.put((week, 2), second))
 }
 
 test "only an admin can set someone else's name" {
@@ -94,7 +116,35 @@ test "an announcement is made from the latest points" {
 
 test "nobody announces a pause that has begun" {
   expect is_allowed(:manager, current => put_pause(edit current, 2, 34))
-  expect not is_allowed(:manager, current => put_pause(edit current, 2, 33))
+  expect rule_broken_by(pause_for(33, true_decision(sample_state(2), 33)))
+    == "nobody announces a pause that has begun"
+}
+
+test "an announcement's figures come from the saved points" {
+  honest = true_decision(sample_state(2), 131)
+  expect rule_broken_by(pause_for(131, honest)) is none
+
+  var decision = copy honest, start: Hour = 131, length: Length = 2
+  match each("start", "length", "pain", "rank", "best", "count", "reasons") {
+    "start" => start = 132
+    "length" => length = 3
+    "pain" => decision.assessment.window.pain.agents = 0
+    "rank" => decision.assessment.rank = 1
+    "best" => decision.assessment.best.start = 35
+    "count" => decision.assessment.window_count += 1
+    else => decision.assessment.causes.agents = none
+  }
+
+  expect rule_broken_by(Pause { ..pause_for(start, decision), length })
+    == "an announcement's figures come from the saved points"
+}
+
+test "any window but the best has a reason" {
+  (best, second) = (true_decision(sample_state(2), 34), true_decision(sample_state(2), 35))
+  why_not_best = each("", " ")
+  expect rule_broken_by(pause_for(34, Decision { ..best, why_not_best })) is none
+  expect rule_broken_by(pause_for(35, Decision { ..second, why_not_best }))
+    == "any window but the best has a reason"
 }
 
 test "a week has one pause ahead at a time" {
