@@ -27,7 +27,9 @@ pub spec fn Assessment.is_true(
     and @window_count == 169 - length - first_start
     and @best.start >= first_start
     and @best.has_true_pain(ratings, length)
-    and ranking.count_better(ratings, length, first_start, @best.start) == 0
+    and every other in first_start..=168 - length {
+      not ranking.beats(ratings, length, other, @best.start)
+    }
     and (@rank > 1) == (@best.start != start)
     and every team: Team {
       are_true_causes(@causes.get(team), ratings.get(team), start, length)
@@ -49,6 +51,7 @@ pub fn of_window(
   require 0 <= first_start <= hours_per_week
   claim (result is not none) == (first_start <= start <= 168 - length)
   claim if result is some(assessment) { assessment.is_true(ratings, length, first_start, start) }
+  claim never panics
 
   ranked = ranking.rank(ratings, length, first_start)
   assess(ratings, length, ranked, try ranked.find_where(window => window.start == start))

@@ -43,6 +43,12 @@ pub fn rank(ratings: ByTeam<Ratings>, length: Length, first_start: Int) -> List<
   var windows = List.filled_by(count, i => candidate(ratings, first_start + i, length))
   spec unsorted = windows
   windows.sort_by(window => (window.worst(), window.total(), window.start))
+  prove every start in first_start..=168 - length {
+    any window in windows { window.start == start }
+  } by {
+    prove windows.has(unsorted[start - first_start])
+  }
+
   proof places_count_better(ratings, length, first_start, unsorted, windows)
   windows
 }
@@ -79,6 +85,10 @@ pub spec fn beats(ratings: ByTeam<Ratings>, length: Int, a: Int, b: Int) -> Bool
     and 0 <= a <= 168 - length
     and 0 <= b <= 168 - length
     and merit(ratings, length, a) < merit(ratings, length, b)
+}
+
+pub spec fn worst_hit(ratings: ByTeam<Ratings>, length: Int, start: Int) -> Int {
+  merit(ratings, length, start).0
 }
 
 spec fn merit(ratings: ByTeam<Ratings>, length: Int, start: Int) -> (Int, Int, Int) {

@@ -2,10 +2,12 @@
 import calls
 import server/backend { Tx, User }
 import ../share/assessments { Assessment }
+import ../share/ranking
 import ../share/weeks { Calendar, Hour, Length, Week, hours_per_week }
 import ./access { Insider }
 import ./notice_mail
-import ./state { CallOff, Decision, Note, Pause, State }
+import ./roles { Role }
+import ./state { CallOff, Decision, Note, Pause, State, inside }
 
 // A window in a ranking. `revision` is that of the points that the ranking was made from.
 pub data Choice { week: Week, revision: Int, start: Hour, length: Length }
@@ -19,14 +21,54 @@ export mutation announce(
   message: Note,
   why_not_best: Note,
 ) {
+  // The rules would all hold if every announcement were refused, so this says exactly when it
+  // isn't.
+  claim if weeks.is_on_calendar(old tx.now) {
+    succeeds
+      == (user.role == Role.manager.rank and is_good(old db, old tx.now, choice, why_not_best))
+  }
+
+  // The rules can't see the request, so these tie the record to it. Its revision is the manager's.
+  spec key = (choice.week, (old db).pauses.count_under(choice.week) + 1)
+  claim if succeeds { choice.revision == (old db).revision(choice.week) }
+  claim if succeeds {
+    db.pauses.row(key) is some(pause)
+      and (pause.start, pause.length, pause.revision)
+        == (choice.start, choice.length, choice.revision)
+      and pause.message == message
+      and pause.announced_at == old tx.now
+      and pause.call_off is none
+      and inside(pause.decision).made_by == user.id
+      and inside(pause.decision).why_not_best == why_not_best
+  }
+
+  claim if succeeds { db.pauses.differs_only_at(old db.pauses, key) }
+  claim if tx.saves_nothing() { (old tx).saves_nothing() }
+
+  // Its figures are true of that window, by the points that were saved when it was announced.
+  spec ratings = state.week_ratings(old db.sheets, choice.week)
+  spec first_start = weeks.hours_begun(choice.week, old tx.now)
+  claim if succeeds and db.pauses.row(key) is some(pause) {
+    inside(pause.decision).assessment.is_true(ratings, choice.length, first_start, choice.start)
+  }
+
+  // No team is hit harder than some team had to be, unless the leads are told why.
+  claim if succeeds and why_not_best.is_blank() {
+    every other in first_start..=168 - choice.length {
+      ranking.worst_hit(ratings, choice.length, choice.start)
+        <= ranking.worst_hit(ratings, choice.length, other)
+    }
+  }
+
   manager = access.manager(user)
   calendar = Calendar(choice.week, tx.now)
   number = db.pauses.count_under(choice.week) + 1
   check_choice(choice, calendar, db.revision(choice.week), db.has_pause_ahead(choice.week, tx.now))
 
   // The figures on record are the server's own, and never the page's.
-  assessment =
-    assess(db, manager, calendar, choice.start, choice.length) else panic("it hasn't begun")
+  assessed = assess(db, manager, calendar, choice.start, choice.length)
+  prove assessed is not none  // The claims say nothing of a call that panics.
+  assessment = assessed else never
   if assessment.rank > 1 and why_not_best.is_blank() {
     fail calls.invalid("Say why the least painful window won't do.", field: "why_not_best")
   }
@@ -44,7 +86,18 @@ export mutation announce(
   notice_mail.tell_leads(edit tx, choice.week, number)
 }
 
-// The rules would all hold if every choice were refused, so this claims exactly when one passes.
+// Whether a manager may announce this, by NOTES.md.
+spec fn is_good(db: State, now: Moment, choice: Choice, why_not_best: Str) -> Bool {
+  Choice { week, revision, start, length } = choice
+  ratings = state.week_ratings(db.sheets, week)
+  weeks.is_this_week_or_next(week, now)
+    and not weeks.has_come(week, start, now)
+    and not db.has_pause_ahead(week, now)
+    and revision == db.revision(week)
+    and (not why_not_best.is_blank()
+      or ranking.count_better(ratings, length, weeks.hours_begun(week, now), start) == 0)
+}
+
 fn check_choice(choice: Choice, calendar: Calendar, revision: Int, has_pause_ahead: Bool) {
   claim succeeds
     == (calendar.is_open()
@@ -93,6 +146,17 @@ export mutation call_off(
   number: Int,
   reason: Note,
 ) {
+  claim succeeds
+    == (user.role == Role.manager.rank
+      and (old db).is_ahead(week, number, old tx.now)
+      and not reason.is_blank())
+  claim if succeeds {
+    db.pauses.row((week, number))?.call_off == CallOff { made_by: user.id, at: old tx.now, reason }
+      and db.pauses.differs_only_at(old db.pauses, (week, number))
+  }
+
+  claim if tx.saves_nothing() { (old tx).saves_nothing() }
+
   _ = access.manager(user)
   pause = db.pauses.get((week, number)) else fail calls.not_found("There's no such announcement.")
   if pause.call_off is not none {
