@@ -20,6 +20,13 @@ pub type Spread = Ratings where total(it) == budget, "Spread exactly 1,000 point
 
 pub fn total(ratings: [Rating]) -> Int { ratings.sum(rating => rating.points) }
 
+// This is all that keeps NOTES.md's first rule, so it's claimed without the types' own helpers.
+claim every spread: Spread {
+  spread.size == 168 and spread.sum(rating => rating.points) == 1_000 and every rating in spread {
+    rating.points == 0 or (rating.points > 0 and not rating.reason.is_blank())
+  }
+}
+
 pub fn unrated() -> Ratings { List.filled(hours_per_week, Rating {}) }
 pub fn is_rated(ratings: Ratings) -> Bool { ratings.any(rating => rating.points > 0) }
 pub fn or_unrated(spread: Spread?) -> Ratings { spread else unrated() }
@@ -43,10 +50,25 @@ pub fn spliced(earlier: Ratings, hour: Int, later: Ratings) -> Ratings {
 pub data Stretch { start: Hour, length: Length, rating: Rating }
   where start + length <= hours_per_week, "Those hours run past the end of the week."
 
+// The rating that the last stretch to cover this hour gives it. With no such stretch, it has none.
+pub spec fn rating_at(stretches: [Stretch], hour: Int) -> Rating {
+  last = stretches.last() else return Rating {}
+  if last.start <= hour < last.start + last.length { return last.rating }
+  rating_at(stretches[..stretches.size - 1], hour)
+}
+
 // Leaves out the hours that have no points.
 pub fn to_stretches(ratings: Ratings) -> List<Stretch> {
+  claim every hour, rating in ratings { rating_at(result, hour) == rating }
+  claim never panics
+
   var stretches = List<Stretch>(), start = 0
   for hour, rating in ratings {
+    invariant 0 <= start <= hour and (hour < 168 or start == 168)
+    invariant every done in 0..start { rating_at(stretches, done) == ratings[done] }
+    invariant every later in start..168 { rating_at(stretches, later) == Rating {} }
+    invariant every alike in start..=min(hour, 167) { ratings[alike] == ratings[start] }
+
     if ratings.get(hour + 1) == rating { continue }
     if rating.points > 0 {
       stretches.push(Stretch { start, length: hour + 1 - start, rating })
@@ -60,6 +82,9 @@ pub fn to_stretches(ratings: Ratings) -> List<Stretch> {
 
 // Where two stretches overlap, the later one wins.
 pub fn from_stretches(stretches: [Stretch]) -> Ratings {
+  claim every hour, rating in result { rating == rating_at(stretches, hour) }
+  claim never panics
+
   var ratings = unrated()
   for stretch in stretches {
     for hour in stretch.start..stretch.start + stretch.length { ratings[hour] = stretch.rating }

@@ -1,12 +1,13 @@
 // Each team's pain points for a week.
 import calls { Edit }
+import time
 import server/backend { Now, Tx, User }
-import server/private_rows { Private }
 import ../share/spreads { Ratings, Spread, Stretch }
 import ../share/teams { Team }
 import ../share/weeks { Calendar, Week }
 import ./access { Insider }
 import ./account
+import ./roles
 import ./state { Sheet, State }
 
 pub data SavedPoints { spread: Spread, saved_by: Text, saved_at: Moment }
@@ -17,6 +18,21 @@ pub data WeekPoints { calendar: Calendar, revision: Int, teams: List<TeamPoints>
 
 // With no week, this gives the coming one.
 export query of_week(user: User, db: State, now: Now, wanted: Week?) -> WeekPoints {
+  claim succeeds == (roles.with_rank(user.role) != :colleague)
+
+  // The revision comes with just the points that it counts, each under its own team.
+  claim if succeeds {
+    result.calendar == Calendar(wanted, now)
+      and result.revision == db.revision(result.calendar.week)
+      and result.teams.size == 3
+      and every team: Team {
+        result.teams[Int(team)].team == team
+          and result.teams[Int(team)].saved?.spread
+            == db.sheets.row((result.calendar.week, team.name))
+              .map(sheet => state.inside(sheet).spread)
+      }
+  }
+
   reader = access.insider(user)
   calendar = Calendar(wanted, now)
   teams =
@@ -42,6 +58,37 @@ export mutation save(
   team: Team,
   change: Edit<List<Stretch>>,
 ) -> List<Stretch> {
+  spec key = (week, Text(team.name))
+  spec stored = state.ratings_in((old db).sheets.row(key))
+
+  // The rules would all hold if every save were refused, so this says exactly when it isn't. `over`
+  // returns what the lead sent, if their form began from what's stored.
+  claim if weeks.is_on_calendar(old tx.now) {
+    succeeds
+      == (user.role == roles.lead_of(team).rank
+        and change.over(spreads.to_stretches(stored)) returns sent
+        and is_good(week, old tx.now, stored, spreads.from_stretches(sent)))
+  }
+
+  // Each hour is saved and sent back as it came, and no other team's or week's points change.
+  claim if succeeds {
+    change.over(spreads.to_stretches(stored)) returns sent
+      and every hour, rating in state.ratings_in(db.sheets.row(key)) {
+        rating == spreads.rating_at(sent, hour) and rating == spreads.rating_at(result, hour)
+      }
+  }
+
+  claim identical(db.sheets, old db.sheets) or db.sheets.differs_only_at(old db.sheets, key)
+
+  // A ranking goes stale only if its week's points really change.
+  claim every other: time.Date {
+    if other != week or state.ratings_in(db.sheets.row(key)) == stored {
+      db.revision(other) == (old db).revision(other)
+    }
+  }
+
+  claim if tx.saves_nothing() { (old tx).saves_nothing() }
+
   lead = access.lead(user, team)
   if not Calendar(week, tx.now).is_open() {
     fail calls.invalid("Points can only be changed for this week and next week.")
@@ -51,11 +98,7 @@ export mutation save(
   wanted = spreads.from_stretches(change.over(spreads.to_stretches(saved)))
   spread = checked_spread(saved, wanted, weeks.hours_begun(week, tx.now))
   if spread != saved {
-    sheet = Private(team.name, Sheet { spread, saved_by: user.id, saved_at: tx.now })
-
-    // The rule about hours that have begun compares the same ratings as checked_spread did.
-    prove state.ratings_in(sheet) == spread
-    prove state.ratings_in(db.sheets.row((week, team.name))) == saved
+    sheet = state.sealed(team.name, Sheet { spread, saved_by: user.id, saved_at: tx.now })
     db.sheets.put((week, team.name), sheet)
     db.revisions.put(week, db.revision(week) + 1)
   }
@@ -63,7 +106,15 @@ export mutation save(
   spreads.to_stretches(spread)
 }
 
-// The rules would all hold if every save were refused, so this claims exactly when one is accepted.
+// Whether a team's lead may change its points from `stored` to `wanted`, by NOTES.md.
+spec fn is_good(week: Week, now: Moment, stored: Ratings, wanted: Ratings) -> Bool {
+  weeks.is_this_week_or_next(week, now)
+    and wanted.sum(rating => rating.points) == 1_000
+    and every hour in 0..168 {
+      if weeks.has_come(week, hour, now) { wanted[hour] == stored[hour] }
+    }
+}
+
 fn checked_spread(saved: Ratings, wanted: Ratings, hours_begun: Int) -> Spread {
   require 0 <= hours_begun <= weeks.hours_per_week
   claim succeeds

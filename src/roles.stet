@@ -23,11 +23,18 @@ pub table with_rank(rank: Int) -> Role {
 
 claim every role: Role { with_rank(role.rank) == role }
 
+claim every rank: Int {
+  with_rank(rank) == :colleague or with_rank(rank).rank == rank
+}
+
 pub table lead_of(team: Team) -> Role {
   :agents    => :agents_lead
   :merchants => :merchants_lead
   :bills     => :bills_lead
 }
+
+// The rules and the mutations both use `lead_of`, so only this would notice two rows swapped.
+claim every team: Team { lead_of(team).name == "{team.name}_lead" }
 
 // Nobody leads two teams, or leads one and also announces pauses or gives out roles.
 claim every team: Team {
