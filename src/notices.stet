@@ -1,11 +1,13 @@
 // The record of what has been announced.
+import time
 import server/backend { Now, User }
 import ../share/assessments { Assessment }
 import ../share/weeks { Calendar, Hour, Length, Week }
 import ./access { Insider }
 import ./account
 import ./announcing
-import ./state { Pause, State }
+import ./roles
+import ./state { Pause, State, inside }
 
 pub type Stage = ahead | under_way | over | called_off(at: Moment, reason: Text)
 
@@ -32,21 +34,51 @@ pub data Grounds {
 
 // The latest week comes first.
 export query list(user: User, db: State, now: Now) -> List<Notice> {
-  db.pauses.all().reversed().map(row => {
-    (pause, (monday, number)) = (row.value(), row.key())
-    week = Week.of(monday) else panic("pauses are saved under a Monday")
-    Notice {
-      week,
-      number,
-      start: pause.start,
-      length: pause.length,
-      stage: stage_of(week, pause, now),
-      message: pause.message,
-      announced_at: pause.announced_at,
-      grounds: access.as_insider(user)
-        .map(reader => grounds_for(db, reader, Calendar(week, now), pause)),
+  // Every announcement is there, as it was recorded.
+  spec recorded = db.pauses.entries()
+  claim succeeds and result.size == recorded.size
+  claim succeeds
+    and every i, notice in result { shows(notice, user, recorded[recorded.size - 1 - i], now) }
+
+  var notices = db.pauses.all().to_list().map(row => notice_for(db, user, row, now))
+  notices.reverse()
+  notices
+}
+
+// A pause, after its week and its number.
+type Row = ((time.Date, Int), Pause)
+
+fn notice_for(db: State, user: User, row: Row, now: Moment) -> Notice {
+  claim shows(result, user, row, now)
+
+  ((monday, number), pause) = row
+  week = Week.of(monday) else panic("pauses are saved under a Monday")
+  Notice {
+    week,
+    number,
+    start: pause.start,
+    length: pause.length,
+    stage: stage_of(week, pause, now),
+    message: pause.message,
+    announced_at: pause.announced_at,
+    grounds: access.as_insider(user)
+      .map(reader => grounds_for(db, reader, Calendar(week, now), pause)),
+  }
+}
+
+spec fn shows(notice: Notice, user: User, row: Row, now: Moment) -> Bool {
+  ((week, number), pause) = row
+  notice.week == week
+    and notice.number == number
+    and (notice.start, notice.length, notice.announced_at)
+      == (pause.start, pause.length, pause.announced_at)
+    and notice.message == pause.message
+    and notice.stage == stage_of(notice.week, pause, now)
+    and (notice.grounds is none) == (roles.with_rank(user.role) == :colleague)
+    and if notice.grounds is some(grounds) {
+      identical(grounds.assessment, inside(pause.decision).assessment)
+        and grounds.why_not_best == inside(pause.decision).why_not_best
     }
-  })
 }
 
 fn stage_of(week: Week, pause: Pause, now: Moment) -> Stage {
