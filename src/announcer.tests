@@ -70,6 +70,47 @@ test "an announcement that a lead's change overtakes is refused" with test_tabs 
   })
 }
 
+test "a page that hasn't heard of a change sends the revision that it showed" with test_tabs {
+  play(() => {
+    crew = new_crew()
+    tab = crew.manager.open_tab("/ranking")
+    tab.click("Announce this window")
+    tab.set_network(:offline)
+    rate(crew.merchants, :merchants, market_from(0))
+    tab.click("Announce")
+    tab.set_network(:ok)
+    wait(20s)
+    expect tab.has_text(css("dialog"), "Nothing was announced, because points changed")
+    expect crew.manager.send(Server.notices.list()).is_empty()
+  })
+}
+
+test "a manager has to accept the new ranking after several changes, or a new length"
+    with test_tabs {
+  play(() => {
+    crew = new_crew()
+    tab = crew.manager.open_tab("/ranking")
+    tab.click("Announce this window")
+    rate(crew.merchants, :merchants, market_from(0))
+    rate(crew.bills, :bills, market_from(10))
+    wait(5s)
+    expect tab.is_disabled("Announce")
+    tab.click("See the new ranking")
+    tab.type("Hours to pause", "30")
+    expect not tab.is_visible("Announce this window")
+
+    for step in ["Use the new ranking", "Announce this window", "Announce"] { tab.click(step) }
+    expect tab.texts(css(".notice h2")) == ["Mon 8 Mar, 20:00 – Wed 02:00"]
+  })
+}
+
+test "a week that's too far ahead has a ranking, but no button to announce" with test_tabs {
+  play(() => {
+    tab = invited("ann", :manager).0.open_tab("/ranking?week=2027-03-15")
+    expect tab.is_visible("Least painful of 165") and not tab.is_visible("Announce this window")
+  })
+}
+
 test "a manager is told if the window begins, or another announces, while they type"
     with test_tabs {
   play(() => {
@@ -115,5 +156,21 @@ test "a manager calls a pause off, which stays on record, and announces another"
     expect leads_tab.texts(css(".notice h2"))
       == ["Mon 8 Mar, 00:00–04:00", "Mon 8 Mar, 22:00 – Tue 02:00"]
     expect leads_tab.is_visible("Called off by Wanjiru on 1 Mar 2027 at 12:00: Not ready.")
+  })
+}
+
+test "another manager calls off a week's second pause, and both are named" with test_tabs {
+  play(() => {
+    (ann, _) = invited("Ann", :manager)
+    ann.send(announcement(loaded(ann, 13, this_week)))
+    wait(5h)
+    ann.send(announcement(loaded(ann, 99, this_week)))
+    tab = invited("Bo", :manager).0.open_tab("/announcements")
+    tab.click("Call off")
+    tab.type("Why?", "One was enough.")
+    tab.click("Call it off")
+    expect tab.texts(css(".stage")) == ["Called off", "Over"]
+    expect tab.is_visible("Lasts 4 hours. Announced by Ann on 1 Mar 2027 at 17:00.")
+    expect tab.is_visible("Called off by Bo on 1 Mar 2027 at 17:00: One was enough.")
   })
 }

@@ -2,7 +2,7 @@
 import test_tabs { css }
 import server/scenarios { kill, start, wait }
 import ./account { joined }
-import ./announcing { announcement, loaded }
+import ./announcing { Choice, announcement, loaded }
 import ./main { play }
 import ./points { market_from, next_week, rate, this_week }
 import ./sample_week { crew_that_has_rated, new_crew }
@@ -32,6 +32,21 @@ test "an announcement keeps its figures when the points change, and says what's 
     crew.manager.send(Server.announcing.call_off(next_week, 1, "It's market day."))
     wait(5s)
     expect tab.count(css(".alert.warning")) == 0
+  })
+}
+
+test "a window is ranked again at its own length, among those that are left" {
+  play(() => {
+    crew = new_crew()
+    crew.manager.send(announcement(Choice { ..loaded(crew.manager, 100, this_week), length: 10 }))
+    wait(7h)
+    rate(crew.agents, :agents, market_from(100), this_week)
+
+    // At first the windows began with hour 13, and now they begin with hour 20.
+    grounds = crew.agents.send(Server.notices.list())[0].grounds else panic("a lead sees them")
+    expect (grounds.assessment.rank, grounds.assessment.window_count) == (88, 146)
+    latest = grounds.reassessment else panic("the points have changed")
+    expect (latest.rank, latest.window_count, latest.window.pain.agents) == (139, 139, 1_000)
   })
 }
 

@@ -70,7 +70,7 @@ export mutation save(
         and is_good(week, old tx.now, stored, spreads.from_stretches(sent)))
   }
 
-  // Each hour is saved and sent back as it came, and no other team's or week's points change.
+  // Each hour is saved and sent back as it came.
   claim if succeeds {
     change.over(spreads.to_stretches(stored)) returns sent
       and every hour, rating in state.ratings_in(db.sheets.row(key)) {
@@ -78,7 +78,12 @@ export mutation save(
       }
   }
 
-  claim identical(db.sheets, old db.sheets) or db.sheets.differs_only_at(old db.sheets, key)
+  // No other team's or week's sheet changes, and this one says who saved it and when.
+  claim identical(db.sheets, old db.sheets)
+    or (db.sheets.differs_only_at(old db.sheets, key)
+      and db.sheets.row(key) is some(sheet)
+      and state.inside(sheet).saved_by == user.id
+      and state.inside(sheet).saved_at == old tx.now)
 
   // A ranking goes stale only if its week's points really change.
   claim every other: time.Date {
