@@ -8,6 +8,7 @@ import ./announcing { announcement, loaded }
 import ./main { play }
 import ./people { invited }
 import ./points { first_save, market_from, next_week, rate, this_week }
+import ./notices
 
 // This fails if a colleague can see or change what's another's, or if a role can use an export that
 // isn't listed for it below. It finds each export by itself.
@@ -57,6 +58,32 @@ test "a colleague can't tell where a team has put its points" with scenarios {
     saving = Server.points.save(next_week, :agents, Edit.of(guess, guess))
     expect bo.send(saving) fails e and e.kind is :forbidden
     expect anonymous().send(saving) fails e and e.kind is :signed_out
+  })
+}
+
+// The proofs take the caller's role as given.
+test "someone who loses their role loses its rights at once, in the same session" with scenarios {
+  play(() => {
+    ((lead, lead_id), (manager, manager_id)) =
+      (invited("ann", :agents_lead), invited("bo", :manager))
+    choice = loaded(manager, 99, this_week)
+    manager.send(announcement(loaded(manager, 99)))
+    for id in [lead_id, manager_id] {
+      signed_in("admin").send(Server.people.set_role(id, :colleague))
+    }
+
+    expect lead.send(first_save(market_from(8))) fails e and e.kind is :forbidden
+    expect manager.send(announcement(choice)) fails e and e.kind is :forbidden
+    for former in [lead, manager] {
+      expect former.send(Server.points.of_week(none)) fails e and e.kind is :forbidden
+      expect former.send(Server.notices.list())[0].grounds is none
+    }
+  })
+}
+
+test "a visitor can't read the announcements" with scenarios {
+  play(() => {
+    expect anonymous().send(Server.notices.list()) fails e and e.kind is :signed_out
   })
 }
 

@@ -1,13 +1,14 @@
 // These scenes call the server directly, as anyone could.
 import calls { ExportCall }
 import tasks
-import server/scenarios { TestClient, anonymous, kill, start, stored_rows, wait }
+import server/scenarios { TestClient, anonymous, kill, move_clock, start, stored_rows, wait }
 import ../share/spreads { ratings_of }
 import ./account { joined, signed_in }
 import ./main { play }
 import ./people { invited }
-import ./points { market_from, next_week, rate, this_week }
+import ./points { first_save, market_from, next_week, rate, saved_ratings, this_week }
 import ./sample_week { Crew, crew_that_has_rated, new_crew }
+import ./notices
 
 with scenarios
 
@@ -107,6 +108,19 @@ test "a week can have a second pause once the first has ended" {
   })
 }
 
+test "a pause that's under way again, since the clock was set back, refuses another" {
+  play(() => {
+    (manager, _) = invited("ann", :manager)
+    manager.send(announcement(loaded(manager, 13, this_week)))
+    wait(5h)
+    later = announcement(loaded(manager, 99, this_week))
+    manager.send(later)
+    manager.send(Server.announcing.call_off(this_week, 2, "Not ready."))
+    move_clock(-10m)
+    expect manager.send(later) fails e and e.message.contains("already been announced")
+  })
+}
+
 test "only a manager can call off a pause, once, and before it's over" {
   play(() => {
     Crew { bills, manager, .. } = new_crew()
@@ -135,6 +149,26 @@ test "of three managers who announce at once, one succeeds" {
     )
     expect replies.count(reply => reply.status() == 200) == 1
     expect replies.count(reply => reply.contains("already been announced")) == 2
+  })
+}
+
+test "an announcement that races a save is refused, or has the figures that were loaded" {
+  play(() => {
+    ((manager, _), (lead, _)) = (invited("ann", :manager), invited("bo", :agents_lead))
+    var racers = [
+      manager.new_call(announcement(loaded(manager, 0))),
+      lead.new_call(first_save(market_from(0))),
+    ]
+    if each(false, true) { racers.reverse() }
+    replies = simulate(only: [], () => tasks.map_index(2, i => racers[i].send()))
+
+    expect saved_ratings(lead, :agents) == market_from(0)
+    notices = manager.send(Server.notices.list())
+    if replies.any(reply => reply.contains(stale)) {
+      expect notices.is_empty()
+    } else {
+      expect notices.size == 1 and notices[0].grounds?.assessment.window.pain.agents == 0
+    }
   })
 }
 

@@ -109,6 +109,23 @@ test "of a team's leads who save at once, one wins and the others are told" with
   })
 }
 
+test "three teams that save at once all keep their points, and each change is counted"
+    with scenarios {
+  play(() => {
+    saves = Team.all.map(team => {
+      change = Edit.of(List<Stretch>(), spreads.to_stretches(market_from(Int(team))))
+      invited(team.name, roles.lead_of(team)).0
+        .new_call(Server.points.save(next_week, team, change))
+    })
+
+    replies = simulate(only: [], () => tasks.map_index(3, i => saves[i].send()))
+    expect replies.all(reply => reply.status() == 200)
+    admin = signed_in("admin")
+    expect admin.send(Server.points.of_week(none)).revision == 3
+    for team in Team.all { expect saved_ratings(admin, team) == market_from(Int(team)) }
+  })
+}
+
 test "every hour can have its own reason, of the greatest length" with scenarios {
   play(() => {
     (ann, _) = invited("ann", :agents_lead)
