@@ -76,7 +76,7 @@ pub spec fn count_better(
   first_start: Int,
   start: Int,
 ) -> Int {
-  range_list(first_start, 169 - length).count(other => beats(ratings, length, other, start))
+  range_list(first_start, 169 - length).sum(other => Int(beats(ratings, length, other, start)))
 }
 
 // Whether the brief puts the window that starts at `a` before the one that starts at `b`.
@@ -112,6 +112,7 @@ spec fn is_no_worse(a: Candidate, b: Candidate) -> Bool {
 spec fn highest(pain: ByTeam<Int>) -> Int { max(max(pain.agents, pain.merchants), pain.bills) }
 spec fn combined(pain: ByTeam<Int>) -> Int { pain.agents + pain.merchants + pain.bills }
 
+// Sorting keeps the same starts, and puts before each window just those that beat it.
 proof fn places_count_better(
   ratings: ByTeam<Ratings>,
   length: Length,
@@ -151,17 +152,14 @@ proof fn places_count_better(
     place == count_better(ratings, length, first_start, start)
   } by {
     prove every i, other in starts { beats(ratings, length, other, start) == (i < place) }
-    count_of_prefix(starts, all_starts, place, other => beats(ratings, length, other, start))
+    sum_of_first(starts, place, other => Int(beats(ratings, length, other, start)))
+    permutation_sum(starts, all_starts, other => Int(beats(ratings, length, other, start)))
   }
 }
 
-proof fn count_of_prefix(sorted: [Int], unsorted: [Int], place: Int, passes: fn(Int) -> Bool) {
-  require is_permutation(sorted, unsorted) and 0 <= place <= sorted.size
-  require every i, item in sorted { passes(item) == (i < place) }
-  claim unsorted.count(passes) == place
+proof fn sum_of_first(items: [Int], count: Int, value: fn(Int) -> Int) {
+  require count >= 0 and every i, item in items { value(item) == Int(i < count) }
+  claim items.sum(value) == min(count, items.size)
 
-  count_join(sorted[..place], sorted[place..], passes)
-  prove sorted[..place].count(passes) == place
-  prove sorted[place..].count(passes) == 0
-  prove sorted[..place] + sorted[place..] == sorted
+  if items.size > 0 { sum_of_first(items[..items.size - 1], count, value) }
 }
