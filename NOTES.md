@@ -31,6 +31,8 @@ The brief is silent on these. Each has the answer that the app gives today.
 9. A week has only one pause ahead at a time.
 10. An announcement is never rewritten or removed. It can be called off, once, until it ends.
 11. A colleague can't find out any team's points or reasons. They show when agents hold the most cash.
+12. An announcement's figures are those of its window, by the points that were saved at the time.
+13. An announcement of any window but the best says why.
 
 ## Other rules that a user would notice
 - Points can be changed, and pauses announced, only for this week and next week. Earlier weeks can still be read.

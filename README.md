@@ -12,24 +12,43 @@ Sign in as the admin, and invite three leads and a manager. With `SMTP=log`, the
 While you work on it, use `stet run --watch` and `stet test`, which need Node 22.15 or later. Run `stet accept` after changing a saved type.
 
 ## What's proved
-- **The ranking is right for the points that it's given.** It has every unbroken window from a given hour on, once each, with each team's true total, in the brief's order. No other window is easier on its worst-hit team than the first. Handing it the saved points and the present hour, and drawing its answer, are only tested.
-- **No change to the saved data can break these rules:**
+- **The ranking is right for the points that it's given.** It has every unbroken window from a given hour on, once each, with each team's true total, in the brief's order. No other window is easier on its worst-hit team than the first.
+- **Time goes by Nairobi's clock.** That covers which hours have begun, which weeks are this one and the next, and whether a pause is still ahead.
+- **A save goes through exactly when it should:** it's from the team's own lead, for this week or the next, from a form that began with the saved points, and it spends 1,000 and leaves alone the hours that have begun. It stores each hour as it was sent, and changes no other team's or week's points. Reading the week gives the saved points, with their revision.
+- **An announcement goes through exactly when it should:** it's from a manager, for a window in this week or the next that hasn't begun, with the week's latest revision, while none of that week's pauses is ahead, and with a reason unless it's the best window.
+- **Its record is true.** It has the start, length, revision, message and reason that the manager sent. Each team's pain and reasons, its rank, the number of windows and the best window are right for the points that were saved at the time. If it gives no reason, no window that was left is easier on its worst-hit team.
+- **A pause is called off exactly when** a manager gives a reason, and it hasn't ended or been called off.
+- **The list of announcements has each one,** with its recorded window and message, and its recorded figures for everyone but a colleague.
+- **A colleague can't tell the points from the server's replies.** Whatever the points, their reasons, their revisions and the announcements' grounds are, a colleague gets the same answer or refusal on asking for their own account, the points or the announcements, or on trying to save, announce or call off.
+- **No change to the saved data can break these rules,** whichever route makes it:
   - Only a team's own lead changes its points, and never those of an hour that has begun.
-  - Each change to a week's points raises that week's revision, and an announcement is only recorded with the latest revision. That this is the revision of the ranking on the manager's screen is only tested.
+  - Each change to a week's points raises that week's revision, and an announcement is only recorded with the latest revision.
   - Only a manager announces a pause or calls one off.
-  - A pause isn't announced once it has begun, or while the week's previous one is still ahead. Working out Nairobi's hours, and whether a pause is still ahead, is only tested.
-  - An announcement is never removed, and never changed except by being called off.
+  - A pause isn't announced once it has begun, or while another in its week is still ahead.
+  - An announcement's figures come from the saved points, and any window but the best has a reason.
+  - An announcement is never removed, and never changed except by being called off, once, before it ends.
 
-A team's points add up to exactly 1,000, and have reasons, because the saved type allows nothing else. That's checked on every save.
+### Where the proofs stop
+- They trust Stet's store and sign-in, and take the caller's role and the clock as given. Which weeks are open is proved for a clock between the years 1970 and 9000.
+- They're about calls that return or refuse. That a good request doesn't panic, and that what it saves reaches the disk, are only tested.
+- The rules are about each change. They don't recheck rows that an earlier release saved.
+- The proof about colleagues covers the calls that src/privacy.stet lists. It says nothing of timing, such as when the page hears that something has changed, or of what a manager's choice of window and own words give away.
+
+## What's checked
+- A team's points add up to exactly 1,000, and have reasons, because the saved type allows nothing else. That's checked on every save.
+- That only an admin sets someone else's name is checked on every change.
+- The points and the announcements' grounds are private rows, and the compiler checks that only src/access.stet and the rules open them.
 
 ## What's only tested
-Everything else, including all of the page, scaling to 1,000, the mail, and that a good save or announcement goes through. Scenes play several people at once, with stale screens, lost replies, crashes and restarts.
-
-That a colleague can't find out the points is tested too, by comparing their replies under two different sets of points. The rows are private, and the compiler checks that only src/access.stet and the rules open them.
+Everything else. Scenes play several people at once, with races, stale screens, lost replies, crashes and restarts. They cover:
+- All of the page. That includes handing the ranking the points and the present hour, drawing its answer, and sending the window and the revision that the manager was looking at.
+- Where an announced window ranks after the points change, and the names beside an announcement.
+- Scaling to 1,000, the mail, accounts, and giving and taking away roles.
+- That the other routes, such as those for accounts, tell a colleague or a visitor nothing about the points. Their replies are compared under two different sets of points.
 
 ## Reading the code
 - share/ has the plain logic that the server and the page both use. Start with ranking.stet.
-- src/ is the server. state.stet has the saved data, rules.stet its rules, and access.stet who may see and do what. The scenes are here too.
+- src/ is the server. state.stet has the saved data, rules.stet its rules, access.stet who may see and do what, and privacy.stet the proof about colleagues. The scenes are here too.
 - site/src/ is the page, which starts in app.stet.
 
 The page uses Stet's look, data table, dialogs, tabs, menus, tooltips, toasts and combobox. The grid of hours is drawn by hand, and not by the data table's `grid`. That edits a record's fields as text, one to a cell, while an hour here has points and a reason, and the grid turns on its side on a phone. Its arrow keys don't use widgets/list_keys, which moves along only one axis.

@@ -21,8 +21,7 @@ export mutation announce(
   message: Note,
   why_not_best: Note,
 ) {
-  // The rules would all hold if every announcement were refused, so this says exactly when it
-  // isn't.
+  // The rules would all hold if every call were refused, so this says exactly when one passes.
   claim if weeks.is_on_calendar(old tx.now) {
     succeeds
       == (user.role == Role.manager.rank and is_good(old db, old tx.now, choice, why_not_best))

@@ -61,8 +61,8 @@ export mutation save(
   spec key = (week, Text(team.name))
   spec stored = state.ratings_in((old db).sheets.row(key))
 
-  // The rules would all hold if every save were refused, so this says exactly when it isn't. `over`
-  // returns what the lead sent, if their form began from what's stored.
+  // The rules would all hold if every save were refused, so this says exactly when one passes.
+  // `over` returns what the lead sent, if their form began from what's stored.
   claim if weeks.is_on_calendar(old tx.now) {
     succeeds
       == (user.role == roles.lead_of(team).rank

@@ -1,5 +1,4 @@
-// Proves that nothing that a colleague is told depends on the teams' points. Nothing calls this
-// code.
+// Proves that no reply to a colleague depends on the teams' points. Nothing calls this code.
 import calls { CallError, Edit }
 import error
 import server/backend { Now, Tx, User }
