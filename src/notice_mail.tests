@@ -67,3 +67,21 @@ test "mail outlasts an outage and a crash, and never announces a pause that's be
     expect not mails.is_empty() and mails.all(line => line.starts_with(subject))
   })
 }
+
+test "a window that's called off and announced again during an outage is last heard of as announced"
+    with scenarios {
+  play(() => {
+    ((manager, _), _) = (invited("ann", :manager), invited("bo", :agents_lead))
+    since = checkpoint()
+    set_peer("smtp", :down)
+    manager.send(announcement(loaded(manager, 26)))
+    wait(20s)
+    manager.send(Server.announcing.call_off(next_week, 1, "The message was wrong."))
+    wait(20s)
+    manager.send(announcement(loaded(manager, 26)))
+    set_peer("smtp", :ok)
+    wait(10m)
+    expect mails_to("bo", since).last()
+      == "Pause announced: Tue 9 Mar, 02:00–06:00, Nairobi time. Database upgrade."
+  })
+}
