@@ -1,4 +1,4 @@
-import server/scenarios { Checkpoint, checkpoint, kill, set_peer, start, wait }
+import server/scenarios { Checkpoint, PeerResponse, checkpoint, kill, set_peer, start, wait }
 import ./account { signed_in }
 import ./announcing { announcement, loaded }
 import ./main { play }
@@ -83,5 +83,64 @@ test "a window that's called off and announced again during an outage is last he
     wait(10m)
     expect mails_to("bo", since).last()
       == "Pause announced: Tue 9 Mar, 02:00–06:00, Nairobi time. Database upgrade."
+  })
+}
+
+type Relay = working | down | slow
+
+// The manager announces a pause, or calls off the one that's planned, and then some time passes.
+data Turn { relay: Relay, is_moved: Bool, seconds: u8, crashes: Bool }
+type Turns = List<Turn> where 1 <= it.size <= 6
+
+// Plays the turns until all their mail has gone. Returns the lead's, in the order that it came.
+fn mail_after(turns: Turns) -> List<Text> {
+  ((manager, _), _) = (invited("ann", :manager), invited("bo", :agents_lead))
+  since = checkpoint()
+  for i, turn in turns {
+    set_peer("smtp", response_of(turn.relay), optional: true)
+    number = i / 2 + 1
+    if i % 2 == 0 {
+      choice = loaded(manager, 26 + Int(turn.is_moved))
+      manager.send(Server.announcing.announce(choice, "Message {number}.", "The vendor's choice."))
+    } else {
+      manager.send(Server.announcing.call_off(next_week, number, "Reason {number}."))
+    }
+
+    wait(1s * Int(turn.seconds))
+    if turn.crashes {
+      kill()
+      start([])
+    }
+  }
+
+  set_peer("smtp", :ok, optional: true)
+  wait(20m)
+  since.outgoing_calls("MAIL bo").map(call => call.body)
+}
+
+table response_of(relay: Relay) -> PeerResponse {
+  :working => :ok
+  :down    => :down
+  :slow    => :slow(5s)
+}
+
+test "however late the mail is, a lead who reads it in order ends up with the truth" (turns: Turns)
+    with scenarios {
+  set_time_limit(2m)
+  play(() => {
+    mails = mail_after(turns)
+    latest = mails.last() else panic("the lead heard nothing")
+    if turns.size % 2 == 1 {
+      expect latest.starts_with("Pause announced")
+        and latest.contains("Message {turns.size / 2 + 1}.")
+    } else {
+      expect latest.starts_with("Pause called off")
+    }
+
+    // They hear of each call-off, and nothing announces that pause afterwards.
+    for number in 1..=turns.size / 2 {
+      told = mails.find_where(it => it.contains("Reason {number}.")) else panic("it wasn't mailed")
+      expect not mails[told..].any(it => it.contains("Message {number}."))
+    }
   })
 }
