@@ -32,12 +32,14 @@ pub fn tell_leads(edit tx: Tx, week: Week, number: Int) {
   }
 }
 
-// Runs until the server stops.
+// Runs until the server stops. A lead's mails go one at a time, so that the last to come is the
+// newest.
 pub fn send_all() {
-  Deliveries {}.run_calls(database, :one_peer, job => send(job.value))
+  options = jobs.Options { max_concurrent_per_owner: 1 }
+  Deliveries {}.run_calls(database, :one_peer, job => send(job.value), options: options)
 }
 
-// This reads the pause at each try, so a late mail can't announce one that has been called off.
+// Jobs are retried in any order, so each try reads the record, and says how things stand by then.
 fn send(delivery: Delivery) {
   member = database.members().get(delivery.member_id) else return
   pause = database.state().pauses.get((delivery.week, delivery.number)) else return
@@ -45,7 +47,7 @@ fn send(delivery: Delivery) {
     smtp.Address.parse_international(member.name) else fail jobs.give_up(error.other("bad address"))
 
   mailer = mail_settings.mailer()
-  (subject, detail) = wording(delivery.week, pause)
+  (subject, detail) = wording(delivery.week, pause, replacement_for(delivery))
   link: Href = "{mail_settings.site_url()}/announcements"
   message = smtp.Mail {
     sender: smtp.Mailbox { name: "", address: mailer.sender },
@@ -57,10 +59,21 @@ fn send(delivery: Delivery) {
   with mail.Transport = mailer.relay { jobs.require_sent(mail.try_send("", message)) }
 }
 
-fn wording(week: Week, pause: Pause) -> (Text, Text) {
+// The newest of the week's later pauses that hasn't been called off.
+fn replacement_for(delivery: Delivery) -> Pause? {
+  Delivery { week, number, .. } = delivery
+  later = database.state().pauses.all().under(week).after((week, number)).values()
+  later.last_where(pause => pause.call_off is none)
+}
+
+fn wording(week: Week, pause: Pause, replacement: Pause?) -> (Text, Text) {
   window = labels.window(week, pause.start, pause.length)
-  match pause.call_off {
-    some(call_off) => ("Pause called off: {window}", call_off.reason)
-    none => ("Pause announced: {window}", pause.message)
-  }
+  call_off = pause.call_off else return ("Pause announced: {window}", pause.message)
+  planned = replacement else return ("Pause called off: {window}", call_off.reason)
+
+  // A bare "called off" could come after the new pause's mail, and seem to cancel that too.
+  (
+    "Pause announced: {labels.window(week, planned.start, planned.length)}",
+    "{planned.message}\n\nIt replaces an earlier announcement for {window}, which was called off: {call_off.reason}",
+  )
 }
