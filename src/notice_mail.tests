@@ -144,3 +144,18 @@ test "however late the mail is, a lead who reads it in order ends up with the tr
     }
   })
 }
+
+test "a call-off's mail waits until a slow relay has confirmed the announcement's" with scenarios {
+  play(() => {
+    ((manager, _), _) = (invited("ann", :manager), invited("bo", :agents_lead))
+    since = checkpoint()
+    set_peer("smtp", :slow(10s))
+    manager.send(announcement(loaded(manager, 26)))
+    wait(1s)
+    manager.send(Server.announcing.call_off(next_week, 1, "Not ready."))
+    wait(5s)
+    expect mails_to("bo", since).size == 1
+    wait(20s)
+    expect mails_to("bo", since).size == 2
+  })
+}
