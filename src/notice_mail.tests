@@ -159,3 +159,18 @@ test "a call-off's mail waits until a slow relay has confirmed the announcement'
     expect mails_to("bo", since).size == 2
   })
 }
+
+test "a lead who is disabled while their mail waits isn't sent it" with scenarios {
+  play(() => {
+    ((manager, _), (_, leaver_id)) = (invited("ann", :manager), invited("bo", :agents_lead))
+    since = checkpoint()
+    set_peer("smtp", :down)
+    manager.send(announcement(loaded(manager, 26)))
+    wait(20s)
+    signed_in("admin").send(Server.people.set_disabled(leaver_id, true))
+    manager.send(Server.announcing.call_off(next_week, 1, "Bo leaked the date."))
+    set_peer("smtp", :ok)
+    wait(10m)
+    expect mails_to("bo", since) == []
+  })
+}
