@@ -174,3 +174,25 @@ test "a lead who is disabled while their mail waits isn't sent it" with scenario
     expect mails_to("bo", since) == []
   })
 }
+
+test "waiting mail goes to just those who still lead a team when it's sent" with scenarios {
+  play(() => {
+    ((manager, _), (_, id)) = (invited("ann", :manager), invited("bo", :agents_lead))
+    (admin, since) = (signed_in("admin"), checkpoint())
+    set_peer("smtp", :down)
+    manager.send(announcement(loaded(manager, 26)))
+    if each(false, true) {
+      manager.send(Server.announcing.call_off(next_week, 1, "Not ready."))
+    }
+
+    wait(20s)
+
+    (role, is_disabled) = (each(roles.Role.all), each(false, true))
+    admin.send(Server.people.set_role(id, role))
+    admin.send(Server.people.set_disabled(id, is_disabled))
+    set_peer("smtp", :ok, optional: true)
+    wait(10m)
+    is_lead = role is :agents_lead | :merchants_lead | :bills_lead
+    expect mails_to("bo", since).is_empty() == (is_disabled or not is_lead)
+  })
+}
