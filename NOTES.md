@@ -43,4 +43,4 @@ The brief is silent on these. Each has the answer that the app gives today.
 - Every time is Nairobi time, wherever the reader is.
 - Each person has one role, so nobody both rates the hours and picks the window.
 - Each lead is mailed when a pause is announced or called off. Calling one off needs a reason, which everyone can read.
-- Mail that's held up says how things stand when it goes. If its pause has been called off and replaced by then, it announces the new one, and says why the old one was called off.
+- Mail that's held up goes only to those who are still leads, and says how things stand by then. If its pause has been called off and replaced by then, it announces the new one, and says why the old one was called off.

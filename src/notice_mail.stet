@@ -5,6 +5,7 @@ import smtp
 import server/backend { Tx }
 import server/jobs
 import server/mail
+import server/members
 import ../share/labels
 import ../share/teams { Team }
 import ../share/weeks { Week }
@@ -23,10 +24,14 @@ Deliveries is jobs.Queue {
   Value = Delivery
 }
 
+fn is_active_lead(member: members.Member) -> Bool {
+  Team.all.any(team => roles.lead_of(team).rank == member.role) and not member.disabled
+}
+
 // The jobs are saved in the same change as the announcement, so a crash can't lose them.
 pub fn tell_leads(edit tx: Tx, week: Week, number: Int) {
   for member in tx.members.list().items {
-    if Team.all.any(team => roles.lead_of(team).rank == member.role) and not member.disabled {
+    if is_active_lead(member) {
       Deliveries {}.add(edit tx, member.id, Delivery { member_id: member.id, week, number })
     }
   }
@@ -42,6 +47,7 @@ pub fn send_all() {
 // Jobs are retried in any order, so each try reads the record, and says how things stand by then.
 fn send(delivery: Delivery) {
   member = database.members().get(delivery.member_id) else return
+  if not is_active_lead(member) { return }
   pause = database.state().pauses.get((delivery.week, delivery.number)) else return
   address =
     smtp.Address.parse_international(member.name) else fail jobs.give_up(error.other("bad address"))
