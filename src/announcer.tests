@@ -174,3 +174,20 @@ test "another manager calls off a week's second pause, and both are named" with 
     expect tab.is_visible("Called off by Bo on 1 Mar 2027 at 17:00: One was enough.")
   })
 }
+
+test "a manager's message is still there after a lead's change sends them back to the ranking"
+    with test_tabs {
+  play(() => {
+    crew = new_crew()
+    tab = crew.manager.open_tab("/ranking")
+    tab.click("Announce this window")
+    tab.type("Message for everyone (optional)", "Balances are safe.")
+    rate(crew.merchants, :merchants, market_from(0))
+    wait(5s)
+    for step in ["See the new ranking", "Use the new ranking", "Announce this window"] {
+      tab.click(step)
+    }
+
+    expect tab.value("Message for everyone (optional)") == "Balances are safe."
+  })
+}
