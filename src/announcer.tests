@@ -1,6 +1,6 @@
 // A manager announces a pause through the page.
 import test_tabs { css, role }
-import server/scenarios { wait }
+import server/scenarios { move_clock, wait }
 import ./account { signed_in }
 import ./announcing { announcement, loaded }
 import ./main { play }
@@ -189,5 +189,47 @@ test "a manager's message is still there after a lead's change sends them back t
     }
 
     expect tab.value("Message for everyone (optional)") == "Balances are safe."
+  })
+}
+
+test "whatever interrupts a manager, the pause that they go on to announce has their words"
+    with test_tabs {
+  play(() => {
+    (crew, (bo, _)) = (new_crew(), invited("bo", :manager))
+    tab = crew.manager.open_tab("/ranking?week={this_week}")
+    tab.click(css("#hour-14"))
+    tab.click("Announce this window")
+    tab.type("Why not the least painful window?", "The bank isn't ready.")
+    tab.type("Message for everyone (optional)", "Balances are safe.")
+    match each("points change", "window begins", "another announces", "escape", "no window") {
+      "points change" => {
+        rate(crew.bills, :bills, market_from(140), this_week)
+        wait(5s)
+        for step in ["See the new ranking", "Use the new ranking"] { tab.click(step) }
+      }
+      "window begins" => {
+        move_clock(2h)
+        for step in ["Announce", "Cancel"] { tab.click(step) }
+      }
+      "another announces" => {
+        bo.send(announcement(loaded(bo, 99, this_week)))
+        for step in ["Announce", "Cancel"] { tab.click(step) }
+        bo.send(Server.announcing.call_off(this_week, 1, "Yours is better."))
+      }
+      "escape" => tab.press("escape")
+      else => {
+        tab.click("Cancel")
+        for hours in ["160", "4"] { tab.type("Hours to pause", hours) }
+      }
+    }
+
+    // The best window needs no reason, so it mustn't be given one that the manager can't see.
+    wait(5s)
+    is_best = each(false, true)
+    tab.click(css(if is_best { "#hour-0" } else { "#hour-50" }))
+    for step in ["Announce this window", "Announce"] { tab.click(step) }
+    notice = bo.send(Server.notices.list())[0]
+    expect notice.message == "Balances are safe."
+    expect notice.grounds?.why_not_best == (if is_best { "" } else { "The bank isn't ready." })
   })
 }
