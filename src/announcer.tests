@@ -233,3 +233,14 @@ test "whatever interrupts a manager, the pause that they go on to announce has t
     expect notice.grounds?.why_not_best == (if is_best { "" } else { "The bank isn't ready." })
   })
 }
+
+test "a manager's message is quoted to them after a reload" with test_tabs {
+  play(() => {
+    tab = invited("ann", :manager).0.open_tab("/ranking")
+    tab.click("Announce this window")
+    tab.type("Message for everyone (optional)", "Balances are safe.")
+    wait(2s)
+    tab.reload()
+    expect tab.screen().contains("Balances are safe.")
+  })
+}

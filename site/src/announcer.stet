@@ -15,7 +15,10 @@ import ./window_card { RankBadge, TeamPains }
 // they can't announce something other than what they read.
 data Proposal { choice: Choice, assessment: Assessment }
 
-pub view Announcer(rated: WeekPoints, length: Length, assessment: Assessment, has_pause: Bool) {
+// What the manager has typed. It outlasts the dialog, which they have to close to see a new ranking.
+pub data Words { message: Text = "", why_not_best: Text = "" }
+
+pub view Announcer(rated: WeekPoints, length: Length, assessment: Assessment, has_pause: Bool, edit words: Words) {
   // The ranking follows the leads' changes by itself, which the manager may not notice. So it only
   // counts as loaded again once they say that they've seen it.
   var loaded_revision = rated.revision
@@ -44,6 +47,7 @@ pub view Announcer(rated: WeekPoints, length: Length, assessment: Assessment, ha
   if @proposal is some(proposal) {
     <AnnounceDialog
       proposal={proposal}
+      words={edit @words}
       is_stale={proposal.choice.revision != rated.revision}
       on.close={@proposal = none}
     />
@@ -54,7 +58,7 @@ fn last_to_save(rated: WeekPoints) -> Text {
   rated.teams.max_by(entry => entry.saved?.saved_at else Moment.epoch())?.team.label else "A team"
 }
 
-view AnnounceDialog(proposal: Proposal, is_stale: Bool, on.close) {
+view AnnounceDialog(proposal: Proposal, edit words: Words, is_stale: Bool, on.close) {
   live choice = proposal.choice
   live assessment = proposal.assessment
   live unrated = Team.all.filter(team => @assessment.causes.get(team) is none)
@@ -77,13 +81,17 @@ view AnnounceDialog(proposal: Proposal, is_stale: Bool, on.close) {
           "No points yet from: {@unrated.map(team => team.label).join(", ")}. This window may hurt them badly."
         </p>
       }
-      <label hidden={@assessment.rank == 1}>
-        "Why not the least painful window?"
-        <textarea name="why_not_best" placeholder="The leads will see this"></textarea>
-      </label>
+      if @assessment.rank > 1 {
+        <label>
+          "Why not the least painful window?"
+          <textarea name="why_not_best" value={edit @words.why_not_best} placeholder="The leads will see this"></textarea>
+        </label>
+      } else {
+        <input type="hidden" name="why_not_best" value=""/>
+      }
       <label>
         "Message for everyone (optional)"
-        <textarea name="message" placeholder="Such as what the work is for"></textarea>
+        <textarea name="message" value={edit @words.message} placeholder="Such as what the work is for"></textarea>
       </label>
       if is_stale {
         <p class="alert warning" role="alert">

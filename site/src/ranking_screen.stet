@@ -9,7 +9,7 @@ import ../../share/weeks { Length, Week }
 import ../../src/account
 import ../../src/notices
 import ../../src/points { WeekPoints }
-import ./announcer { Announcer }
+import ./announcer { Announcer, Words }
 import ./layout { Shell }
 import ./notice_card
 import ./pain_map { PainMap }
@@ -97,6 +97,7 @@ view Readiness(rated: WeekPoints) {
 view Ranking(rated: WeekPoints, length: Length, may_announce: Bool, has_pause: Bool) {
   // The start and the length of a window that was picked. A new length goes back to its best one.
   var picked: (Int, Int)? = none
+  var words = Words {}
 
   live ratings = teams.for_each(team => spreads.or_unrated(rated.teams[Int(team)].saved?.spread))
   live ranked = ranking.rank(@ratings, length, rated.calendar.hours_begun)
@@ -117,7 +118,7 @@ view Ranking(rated: WeekPoints, length: Length, may_announce: Bool, has_pause: B
           on.reset={@picked = none}
         >
           if may_announce and rated.calendar.is_open() {
-            <Announcer rated={rated} length={length} assessment={assessment} has_pause={has_pause}/>
+            <Announcer rated={rated} length={length} assessment={assessment} has_pause={has_pause} words={edit @words}/>
           }
         </WindowCard>
       </aside>
