@@ -244,3 +244,15 @@ test "a manager's message is quoted to them after a reload" with test_tabs {
     expect tab.screen().contains("Balances are safe.")
   })
 }
+
+test "a length that has no windows doesn't accept a new ranking" with test_tabs {
+  play(() => {
+    crew = new_crew()
+    tab = crew.manager.open_tab("/ranking?week={this_week}&hours=16")
+    tab.type("Hours to pause", "160")
+    rate(crew.merchants, :merchants, market_from(13), this_week)
+    wait(5s)
+    tab.type("Hours to pause", "16")
+    expect tab.is_visible("Use the new ranking") and not tab.is_visible("Announce this window")
+  })
+}
