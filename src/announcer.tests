@@ -8,6 +8,7 @@ import ./notices
 import ./people { invited }
 import ./points { market_from, rate, this_week }
 import ./sample_week { crew_that_has_rated, new_crew }
+import ../share/weeks
 
 with scenarios
 
@@ -253,6 +254,32 @@ test "a length that has no windows doesn't accept a new ranking" with test_tabs 
     rate(crew.merchants, :merchants, market_from(13), this_week)
     wait(5s)
     tab.type("Hours to pause", "16")
+    expect tab.is_visible("Use the new ranking") and not tab.is_visible("Announce this window")
+  })
+}
+
+type Browsing = enter_length(u8) | enter_longest | pick(weeks.Hour) | let_an_hour_pass
+type Browse = List<Browsing> where it.size <= 5
+
+test "nothing that a manager does on a changed ranking accepts it, but the button" (steps: Browse)
+    with test_tabs {
+  set_time_limit(2m)
+  play(() => {
+    tab = invited("ann", :manager).0.open_tab("/ranking?week={this_week}")
+    rate(invited("bo", :bills_lead).0, :bills, market_from(13), this_week)
+    wait(1s)
+    for step in steps {
+      match step {
+        :enter_length(hours) => tab.type("Hours to pause", "{hours}")
+        :enter_longest => tab.type("Hours to pause", "168")
+        :pick(hour) => if tab.count(css(".hour")) > 0 { tab.click(css("#hour-{hour}")) }
+        :let_an_hour_pass => move_clock(1h)
+      }
+
+      wait(3s)
+    }
+
+    tab.type("Hours to pause", "4")
     expect tab.is_visible("Use the new ranking") and not tab.is_visible("Announce this window")
   })
 }
