@@ -15,13 +15,18 @@ import ./window_card { RankBadge, TeamPains }
 // they can't announce something other than what they read.
 data Proposal { choice: Choice, assessment: Assessment }
 
-// What the manager has typed. It outlasts the dialog, which they have to close to see a new ranking.
+// What the manager has typed. It outlasts the dialog, which they have to close to see a new
+// ranking.
 pub data Words { message: Text = "", why_not_best: Text = "" }
 
-pub view Announcer(rated: WeekPoints, length: Length, assessment: Assessment, has_pause: Bool, edit words: Words) {
-  // The ranking follows the leads' changes by itself, which the manager may not notice. So it only
-  // counts as loaded again once they say that they've seen it.
-  var loaded_revision = rated.revision
+pub view Announcer(
+  rated: WeekPoints,
+  length: Length,
+  assessment: Assessment,
+  has_pause: Bool,
+  edit loaded_revision: Int,
+  edit words: Words,
+) {
   var proposal: Proposal? = none
 
   fn propose() {
@@ -84,14 +89,22 @@ view AnnounceDialog(proposal: Proposal, edit words: Words, is_stale: Bool, on.cl
       if @assessment.rank > 1 {
         <label>
           "Why not the least painful window?"
-          <textarea name="why_not_best" value={edit @words.why_not_best} placeholder="The leads will see this"></textarea>
+          <textarea
+            name="why_not_best"
+            value={edit @words.why_not_best}
+            placeholder="The leads will see this"
+          ></textarea>
         </label>
       } else {
         <input type="hidden" name="why_not_best" value=""/>
       }
       <label>
         "Message for everyone (optional)"
-        <textarea name="message" value={edit @words.message} placeholder="Such as what the work is for"></textarea>
+        <textarea
+          name="message"
+          value={edit @words.message}
+          placeholder="Such as what the work is for"
+        ></textarea>
       </label>
       if is_stale {
         <p class="alert warning" role="alert">

@@ -99,6 +99,10 @@ view Ranking(rated: WeekPoints, length: Length, may_announce: Bool, has_pause: B
   var picked: (Int, Int)? = none
   var words = Words {}
 
+  // The ranking follows the leads' changes by itself, which the manager may not notice. So it only
+  // counts as loaded again once they say that they've seen it.
+  var loaded_revision = rated.revision
+
   live ratings = teams.for_each(team => spreads.or_unrated(rated.teams[Int(team)].saved?.spread))
   live ranked = ranking.rank(@ratings, length, rated.calendar.hours_begun)
   live place = @ranked.find_where(window => @picked == (window.start, length)) else 0
@@ -118,7 +122,14 @@ view Ranking(rated: WeekPoints, length: Length, may_announce: Bool, has_pause: B
           on.reset={@picked = none}
         >
           if may_announce and rated.calendar.is_open() {
-            <Announcer rated={rated} length={length} assessment={assessment} has_pause={has_pause} words={edit @words}/>
+            <Announcer
+              rated={rated}
+              length={length}
+              assessment={assessment}
+              has_pause={has_pause}
+              loaded_revision={edit @loaded_revision}
+              words={edit @words}
+            />
           }
         </WindowCard>
       </aside>
