@@ -283,3 +283,14 @@ test "nothing that a manager does on a changed ranking accepts it, but the butto
     expect tab.is_visible("Use the new ranking") and not tab.is_visible("Announce this window")
   })
 }
+
+test "a manager is told of both teams that changed their points" with test_tabs {
+  play(() => {
+    crew = new_crew()
+    tab = crew.manager.open_tab("/ranking")
+    rate(crew.merchants, :merchants, market_from(0))
+    rate(crew.bills, :bills, market_from(10))
+    wait(5s)
+    expect tab.has_text(css(".window .alert"), "Merchants and Bill payments changed their points")
+  })
+}
