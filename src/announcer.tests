@@ -1,6 +1,8 @@
 // A manager announces a pause through the page.
 import test_tabs { css, role }
 import server/scenarios { move_clock, wait }
+import ../share/teams { Team }
+import ../share/weeks
 import ./account { signed_in }
 import ./announcing { announcement, loaded }
 import ./main { play }
@@ -8,7 +10,6 @@ import ./notices
 import ./people { invited }
 import ./points { market_from, rate, this_week }
 import ./sample_week { crew_that_has_rated, new_crew }
-import ../share/weeks
 
 with scenarios
 
@@ -292,5 +293,27 @@ test "a manager is told of both teams that changed their points" with test_tabs 
     rate(crew.bills, :bills, market_from(10))
     wait(5s)
     expect tab.has_text(css(".window .alert"), "Merchants and Bill payments changed their points")
+  })
+}
+
+test "the warning names just the teams that have changed their points" with test_tabs {
+  set_time_limit(2m)
+  play(() => {
+    crew = new_crew()
+    leads = [crew.agents, crew.merchants, crew.bills]
+    for team in Team.all { rate(leads[Int(team)], team, market_from(0)) }
+    tab = crew.manager.open_tab("/ranking")
+
+    // A team's second change puts its points back.
+    change_counts = [each(0..3), each(0..3), each(0..3)]
+    for i, team in Team.all {
+      for change in 1..=change_counts[i] { rate(leads[i], team, market_from(change % 2)) }
+    }
+
+    wait(3s)
+    warning = tab.texts(css(".window .alert")).join("")
+    for i, team in Team.all {
+      expect warning.contains(team.label) == (change_counts[i] > 0)
+    }
   })
 }
