@@ -24,7 +24,7 @@ pub view Announcer(
   length: Length,
   assessment: Assessment,
   has_pause: Bool,
-  edit loaded_revision: Int,
+  edit loaded: WeekPoints,
   edit words: Words,
 ) {
   var proposal: Proposal? = none
@@ -32,18 +32,18 @@ pub view Announcer(
   fn propose() {
     (week, start) = (rated.calendar.week, assessment.window.start)
     @proposal = Proposal {
-      choice: Choice { week, revision: @loaded_revision, start, length },
+      choice: Choice { week, revision: @loaded.revision, start, length },
       assessment,
     }
   }
 
   if has_pause {
     <p class="muted">"To announce another window in this week, call off the one that's planned."</p>
-  } else if @loaded_revision != rated.revision {
+  } else if @loaded.revision != rated.revision {
     <p class="alert warning" role="alert">
-      "{last_to_save(rated)} changed their points after you loaded this ranking, so it has been worked out again."
+      "{who_changed(@loaded, rated)} changed their points after you loaded this ranking, so it has been worked out again."
     </p>
-    <button on.click={@loaded_revision = rated.revision}>"Use the new ranking"</button>
+    <button on.click={@loaded = rated}>"Use the new ranking"</button>
   } else {
     <button class="primary" on.click={propose()}>
       <Icon name={icons.megaphone}/>"Announce this window"
@@ -59,8 +59,10 @@ pub view Announcer(
   }
 }
 
-fn last_to_save(rated: WeekPoints) -> Text {
-  rated.teams.max_by(entry => entry.saved?.saved_at else Moment.epoch())?.team.label else "A team"
+// As in "Merchants and Bill payments". Points that were put back count, since `saved_at` differs.
+fn who_changed(loaded: WeekPoints, latest: WeekPoints) -> Text {
+  changed = latest.teams.filter(entry => not loaded.teams.has(entry))
+  changed.map(entry => entry.team.label).join(" and ")
 }
 
 view AnnounceDialog(proposal: Proposal, edit words: Words, is_stale: Bool, on.close) {

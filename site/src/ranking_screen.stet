@@ -101,7 +101,7 @@ view Ranking(rated: WeekPoints, length: Length, may_announce: Bool, has_pause: B
 
   // The ranking follows the leads' changes by itself, which the manager may not notice. So it only
   // counts as loaded again once they say that they've seen it.
-  var loaded_revision = rated.revision
+  var loaded = rated
 
   live ratings = teams.for_each(team => spreads.or_unrated(rated.teams[Int(team)].saved?.spread))
   live ranked = ranking.rank(@ratings, length, rated.calendar.hours_begun)
@@ -127,7 +127,7 @@ view Ranking(rated: WeekPoints, length: Length, may_announce: Bool, has_pause: B
               length={length}
               assessment={assessment}
               has_pause={has_pause}
-              loaded_revision={edit @loaded_revision}
+              loaded={edit @loaded}
               words={edit @words}
             />
           }
