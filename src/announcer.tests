@@ -2,7 +2,6 @@
 import test_tabs { css, role }
 import server/scenarios { move_clock, wait }
 import ../share/teams { Team }
-import ../share/weeks
 import ./account { signed_in }
 import ./announcing { announcement, loaded }
 import ./main { play }
@@ -259,21 +258,20 @@ test "a length that has no windows doesn't accept a new ranking" with test_tabs 
   })
 }
 
-type Browsing = enter_length(u8) | enter_longest | pick(weeks.Hour) | let_an_hour_pass
-type Browse = List<Browsing> where it.size <= 5
+type Browsing = enter_length | enter_too_long | enter_nonsense | pick | let_an_hour_pass
 
-test "nothing that a manager does on a changed ranking accepts it, but the button" (steps: Browse)
-    with test_tabs {
+test "nothing that a manager does on a changed ranking accepts it, but the button" with test_tabs {
   set_time_limit(2m)
   play(() => {
     tab = invited("ann", :manager).0.open_tab("/ranking?week={this_week}")
     rate(invited("bo", :bills_lead).0, :bills, market_from(13), this_week)
     wait(1s)
-    for step in steps {
+    for step in [each(Browsing.all), each(Browsing.all)] {
       match step {
-        :enter_length(hours) => tab.type("Hours to pause", "{hours}")
-        :enter_longest => tab.type("Hours to pause", "168")
-        :pick(hour) => if tab.count(css(".hour")) > 0 { tab.click(css("#hour-{hour}")) }
+        :enter_length => tab.type("Hours to pause", "30")
+        :enter_too_long => tab.type("Hours to pause", "168")
+        :enter_nonsense => tab.type("Hours to pause", "0")
+        :pick => if tab.count(css(".hour")) > 0 { tab.click(css("#hour-50")) }
         :let_an_hour_pass => move_clock(1h)
       }
 
