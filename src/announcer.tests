@@ -315,3 +315,18 @@ test "the warning names just the teams that have changed their points" with test
     }
   })
 }
+
+test "an announcement that's begun late on Sunday can be finished after midnight" with test_tabs {
+  play(() => {
+    manager = crew_that_has_rated().manager
+    move_clock(155h + 55m)
+    tab = manager.open_tab("/ranking")
+    tab.click("Announce this window")
+    tab.type("Message for everyone (optional)", "Balances are safe.")
+    move_clock(10m)
+    wait(5s)
+    tab.click("Announce")
+    expect tab.texts(css(".notice h2")) == ["Thu 11 Mar, 02:00–06:00"]
+    expect tab.is_visible("Balances are safe.")
+  })
+}
