@@ -1,6 +1,6 @@
 // A lead spreads their points through the page.
 import test_tabs { BrowserTab, css }
-import server/scenarios { wait }
+import server/scenarios { move_clock, wait }
 import ../share/spreads { ratings_of }
 import ./main { play }
 import ./people { invited }
@@ -154,5 +154,48 @@ test "a lead is asked before they overwrite what their deputy has just saved" wi
     tab.click("Keep mine")
     tab.click("Save points")
     expect saved_ratings(ann, :agents) == market_from(8)
+  })
+}
+
+test "points that a lead begins late on Sunday are saved to the week that they began"
+    with test_tabs {
+  play(() => {
+    (ann, _) = invited("ann", :agents_lead)
+    rate(ann, :agents, market_from(32), this_week)
+    move_clock(155h + 55m)
+    tab = ann.open_tab("/points")
+    way = each("by hand", "copied", "offline", "reloaded", "hidden")
+    if way == "offline" { tab.set_network(:offline, optional: true) }
+    if way == "copied" {
+      tab.click("Copy the week before")
+    } else {
+      paint(tab, 32, 41, 100, "Market day")
+    }
+
+    wait(1m)
+    if way == "reloaded" { tab.visit("/points") }
+    if way == "hidden" { tab.hide() }
+
+    move_clock(10m)
+    wait(5s)
+    if way == "hidden" { tab.show() }
+    tab.set_network(:ok)
+    wait(1m)
+    expect tab.is_visible("This week") and meter(tab) == "1,000 of 1,000 points Not saved yet"
+    tab.click("Save points")
+    expect tab.is_visible("This week") and meter(tab) == "1,000 of 1,000 points Saved"
+    expect saved_ratings(ann, :agents) == market_from(32)
+  })
+}
+
+test "a screen with no unsaved work moves on to the new coming week" with test_tabs {
+  play(() => {
+    (ann, _) = invited("ann", :agents_lead)
+    tab = ann.open_tab("/points")
+    paint(tab, 32, 41, 100, "Market day")
+    tab.click(each("Save points", "Undo changes"))
+    move_clock(168h)
+    wait(5s)
+    expect tab.is_visible("Next week") and tab.is_visible("15 Mar – 21 Mar 2027")
   })
 }
