@@ -45,3 +45,4 @@ The brief is silent on these. Each has the answer that the app gives today.
 - Each lead is mailed when a pause is announced or called off. Calling one off needs a reason, which everyone can read.
 - Mail that's held up goes only to those who are still leads, and says how things stand by then. If its pause has been called off and replaced by then, it announces the new one, and says why the old one was called off.
 - What a manager has typed for an announcement is kept if they close its dialog, for as long as they stay on that week's ranking.
+- At midnight on Sunday, an open screen moves on to the new coming week, unless it has unsaved points or an announcement was begun on it.

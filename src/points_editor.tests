@@ -185,6 +185,8 @@ test "points that a lead begins late on Sunday are saved to the week that they b
     tab.click("Save points")
     expect tab.is_visible("This week") and meter(tab) == "1,000 of 1,000 points Saved"
     expect saved_ratings(ann, :agents) == market_from(32)
+    tab.click("Later week")
+    expect tab.is_visible("15 Mar – 21 Mar 2027")
   })
 }
 

@@ -26,10 +26,12 @@ pub view Announcer(
   has_pause: Bool,
   edit loaded: WeekPoints,
   edit words: Words,
+  on.begin,
 ) {
   var proposal: Proposal? = none
 
   fn propose() {
+    on.begin()
     (week, start) = (rated.calendar.week, assessment.window.start)
     @proposal = Proposal {
       choice: Choice { week, revision: @loaded.revision, start, length },

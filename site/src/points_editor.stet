@@ -11,7 +11,7 @@ import ./rating_form { RatingForm }
 import ./selection { Selection }
 import ./team_points { PointsGrid, ReasonList }
 
-pub view PointsEditor(calendar: Calendar, team: Team, saved: Ratings) {
+pub view PointsEditor(calendar: Calendar, team: Team, saved: Ratings, on.unsaved: Bool) {
   var draft = Draft.of(spreads.to_stretches(saved))
   var selected = Selection {}
   var each_hour: spreads.Points? = 10
@@ -25,6 +25,12 @@ pub view PointsEditor(calendar: Calendar, team: Team, saved: Ratings) {
   live is_changed = @ratings != saved
   live scaled = scaling.to_budget(@ratings, calendar.hours_begun)
   live week_before = Server.points.of_week(weeks.week_before(calendar.week))
+
+  task report_unsaved {
+    restart on @is_changed
+
+    on.unsaved(@is_changed)
+  }
 
   fn show(next: Ratings) { @draft.set(spreads.to_stretches(next)) }
 

@@ -6,14 +6,19 @@ import ../../share/teams { Team }
 import ../../share/weeks { Week }
 import ../../src/account
 import ../../src/points { SavedPoints }
+import ./held_week
 import ./layout { Shell }
 import ./points_editor { PointsEditor }
 import ./team_points { PointsViewer }
 import ./week_picker { WeekPicker }
 
 view PointsScreen(edit week: Week? = none, edit team: Team? = none) at "/points" in Shell {
+  var has_unsaved = false
+
   live me = await Server.account.me()
-  live rated = await Server.points.of_week(@week)
+  live latest = await Server.points.of_week(@week)
+  live held = held_week.hold(@latest, @has_unsaved, on.turn: @week = value)
+  live rated = @held.rated
   live shown = @team else @me.rights.led_team else Team.agents
   live saved = @rated.teams[Int(@shown)].saved
   live ratings = spreads.or_unrated(@saved?.spread)
@@ -47,6 +52,7 @@ view PointsScreen(edit week: Week? = none, edit team: Team? = none) at "/points"
         calendar={@rated.calendar}
         team={@shown}
         saved={@ratings}
+        on.unsaved={@has_unsaved = value}
       />
     } else {
       <PointsViewer calendar={@rated.calendar} ratings={@ratings}/>

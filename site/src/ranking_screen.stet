@@ -10,6 +10,7 @@ import ../../src/account
 import ../../src/notices
 import ../../src/points { WeekPoints }
 import ./announcer { Announcer, Words }
+import ./held_week
 import ./layout { Shell }
 import ./notice_card
 import ./pain_map { PainMap }
@@ -18,7 +19,11 @@ import ./week_picker { WeekPicker }
 import ./window_card { WindowCard }
 
 view RankingScreen(edit week: Week? = none, edit hours: Length = 4) at "/ranking" in Shell {
-  live rated = await Server.points.of_week(@week)
+  var is_announcing = false
+
+  live latest = await Server.points.of_week(@week)
+  live held = held_week.hold(@latest, @is_announcing, on.turn: @week = value)
+  live rated = @held.rated
   live me = await Server.account.me()
   live announced = await Server.notices.list()
   live planned =
@@ -72,6 +77,7 @@ view RankingScreen(edit week: Week? = none, edit hours: Length = 4) at "/ranking
     length={@hours}
     may_announce={@me.rights.may_announce}
     has_pause={@planned is not none}
+    on.begin={@is_announcing = true}
   />
 }
 
@@ -94,7 +100,7 @@ view Readiness(rated: WeekPoints) {
   </ul>
 }
 
-view Ranking(rated: WeekPoints, length: Length, may_announce: Bool, has_pause: Bool) {
+view Ranking(rated: WeekPoints, length: Length, may_announce: Bool, has_pause: Bool, on.begin) {
   // The start and the length of a window that was picked. A new length goes back to its best one.
   var picked: (Int, Int)? = none
   var words = Words {}
@@ -129,6 +135,7 @@ view Ranking(rated: WeekPoints, length: Length, may_announce: Bool, has_pause: B
               has_pause={has_pause}
               loaded={edit @loaded}
               words={edit @words}
+              on.begin={on.begin()}
             />
           }
         </WindowCard>
