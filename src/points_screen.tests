@@ -61,3 +61,12 @@ test "the arrow keys move among the hours" with test_tabs {
     expect tab.is_focused(css("#hour-25"))
   })
 }
+
+test "in a narrow window, the down arrow moves to the next hour" with test_tabs {
+  play(() => {
+    tab = signed_in("admin").open_tab("/points")
+    tab.resize(700, 900)
+    tab.press_in(css("#hour-0"), "down")
+    expect tab.is_focused(css("#hour-1"))
+  })
+}
