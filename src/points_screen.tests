@@ -70,3 +70,20 @@ test "in a narrow window, the down arrow moves to the next hour" with test_tabs 
     expect tab.is_focused(css("#hour-1"))
   })
 }
+
+test "at any width, each arrow key moves the way that it points" with test_tabs {
+  set_time_limit(2m)
+  play(() => {
+    tab = signed_in("admin").open_tab(each("/points", "/ranking"))
+    for width in [390, 767, 768, 1280] {
+      tab.resize(width, 900)
+      for (key, right, down) in [("left", -1, 0), ("right", 1, 0), ("up", 0, -1), ("down", 0, 1)] {
+        tab.press_in(css("#hour-33"), key)
+        (from, to) = (tab.bounding_box(css("#hour-33")), tab.bounding_box(css(".hour:focus")))
+        expect (direction(from.x, to.x), direction(from.y, to.y)) == (right, down)
+      }
+    }
+  })
+}
+
+fn direction(from: F64, to: F64) -> Int { Int(to > from) - Int(to < from) }
