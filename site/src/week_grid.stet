@@ -37,7 +37,8 @@ pub view WeekGrid(
   }
 
   fn move_focus(key: KeyEvent) {
-    step = step_for(key.key) else return
+    days_are_columns = Window.matches_media("(width < 48rem)")  // as in week_grid.css
+    step = step_for(key.key, days_are_columns) else return
     key.prevent_default()
     if Hour.of(@focused + step) is some(next) { Window.focus("hour-{next}") }
   }
@@ -71,10 +72,14 @@ pub view WeekGrid(
   </div>
 }
 
-table step_for(key: Str) -> Int? {
-  "ArrowLeft"  => -1
-  "ArrowRight" => 1
-  "ArrowUp"    => -24
-  "ArrowDown"  => 24
-  else         => none
+table step_for(key: Str, days_are_columns: Bool) -> Int? {
+  "ArrowLeft"  | false => -1
+  "ArrowRight" | false => 1
+  "ArrowUp"    | false => -24
+  "ArrowDown"  | false => 24
+  "ArrowLeft"  | true  => -24
+  "ArrowRight" | true  => 24
+  "ArrowUp"    | true  => -1
+  "ArrowDown"  | true  => 1
+  _            | _     => none
 }
