@@ -9,6 +9,13 @@ The brief is silent on these. Each has the answer that the app gives today.
 - **Must the manager announce the best window?** No, but to announce another they have to say why.
 - **Does a change to another week's points refuse an announcement?** No, since they aren't in its ranking. A change to just a reason does, and so does a change that's put back.
 - **Can a team have two leads?** Yes. They share the team's 1,000 points.
+- **Can someone outside the company join?** Yes, with any email address. They then read when the wallet will be down, and why a pause was called off. The alternative is invitations only, which is one line in share/joining.stet.
+- **Can a team that rates this week late outweigh the others?** Yes. It puts all 1,000 points on the hours that are left, while most of theirs are fixed on hours that have begun. So can a team that keeps moving its points ahead. The alternative is to fix a week's points when it starts.
+- **Can one person both rate the hours and pick the window?** Not with one role. But an admin can make a lead a manager after they've rated, or invite themselves under other addresses, and no screen shows that they did. The alternative is to refuse an announcement from whoever saved that week's points.
+- **How much notice does a pause need?** None. One that starts in a minute can be announced, and ties go to the earliest start. The alternative is a minimum notice.
+- **Can two pauses join up over Sunday midnight?** Yes, one in each week. Each is ranked alone, so nobody sees what the whole outage costs. The alternative is to rank windows across both weeks.
+- **Is a lead mailed before they accept their invitation?** Yes, even after it expires, so a mistyped address gets each notice until an admin withdraws it. The alternative is to wait until they accept.
+- **Can a lead get the same mail twice?** Yes, if a pause is called off while its first mail is held up. Both copies are true. The alternative is to save which event each waiting mail is for, and drop the first.
 
 ## Rules that must always hold
 
@@ -41,7 +48,8 @@ The brief is silent on these. Each has the answer that the app gives today.
 - The ranking follows the leads' changes by itself, but the manager has to accept the new one before announcing.
 - Leads can still change their points after an announcement. It keeps its figures, and shows where its window now ranks.
 - Every time is Nairobi time, wherever the reader is.
-- Each person has one role, so nobody both rates the hours and picks the window.
+- Each account has one role at a time.
+- Scaling to 1,000 rounds each hour, and one that rounds to nothing loses its reason.
 - Each lead is mailed when a pause is announced or called off. Calling one off needs a reason, which everyone can read.
 - Mail that's held up goes only to those who are still leads, and says how things stand by then. If its pause has been called off and replaced by then, it announces the new one, and says why the old one was called off.
 - What a manager has typed for an announcement is kept if they close its dialog, for as long as they stay on that week's ranking.

@@ -31,7 +31,9 @@ While you work on it, use `stet run --watch` and `stet test`, which need Node 22
 ### Where the proofs stop
 - They trust Stet's store and sign-in, and take the caller's role and the clock as given. Which weeks are open is proved for a clock between the years 1970 and 9000.
 - They're about calls that return or refuse. That a good request doesn't panic, and that what it saves reaches the disk, are only tested.
+- A team that hasn't rated the week counts as having no pain, so the proofs don't protect it.
 - The rules are about each change. They don't recheck rows that an earlier release saved.
+- That a record names who really made it and when, and that a call-off has a reason, is proved for today's routes. The rules wouldn't stop a new route from getting those wrong.
 - The proof about colleagues covers the calls that src/privacy.stet lists. It says nothing of timing, such as when the page hears that something has changed, or of what a manager's choice of window and own words give away.
 
 ## What's checked
@@ -43,7 +45,8 @@ While you work on it, use `stet run --watch` and `stet test`, which need Node 22
 Everything else. Scenes play several people at once, with races, stale screens, lost replies, crashes and restarts. They cover:
 - All of the page. That includes handing the ranking the points and the present hour, drawing its answer, and sending the window and the revision that the manager was looking at.
 - Where an announced window ranks after the points change, and the names beside an announcement.
-- Scaling to 1,000, the mail, accounts, and giving and taking away roles.
+- The mail, including who gets it and that a lead's latest one is true after an outage.
+- Scaling to 1,000, accounts, and giving and taking away roles.
 - That the other routes, such as those for accounts, tell a colleague or a visitor nothing about the points. Their replies are compared under two different sets of points.
 
 ## Reading the code
