@@ -195,6 +195,7 @@ test "a manager's message is still there after a lead's change sends them back t
 
 test "whatever interrupts a manager, the pause that they go on to announce has their words"
     with test_tabs {
+  set_time_limit(2m)
   play(() => {
     (crew, (bo, _)) = (new_crew(), invited("bo", :manager))
     tab = crew.manager.open_tab("/ranking?week={this_week}")

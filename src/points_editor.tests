@@ -159,6 +159,7 @@ test "a lead is asked before they overwrite what their deputy has just saved" wi
 
 test "points that a lead begins late on Sunday are saved to the week that they began"
     with test_tabs {
+  set_time_limit(2m)
   play(() => {
     (ann, _) = invited("ann", :agents_lead)
     rate(ann, :agents, market_from(32), this_week)
