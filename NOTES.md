@@ -3,17 +3,7 @@
 ## Open questions
 The brief is silent on these. Each has the answer that the app gives today.
 
-- **Which week is "the coming week"?** A week runs from Monday 00:00 to Sunday 24:00, Nairobi time. The app opens on next week, and what's left of this week can be used too. A pause can't run from a Sunday into the next Monday.
-- **Must a team use all its points?** Yes. Each has 1,000 a week, and can't save more or fewer.
-- **Can a pause be announced before every team has rated the week?** Yes, so that an absent lead can't block urgent work. That team's pain counts as nothing, the manager is warned, and the record says so.
-- **Must the manager announce the best window?** No, but to announce another they have to say why.
-- **Does a change to another week's points refuse an announcement?** No, since they aren't in its ranking. A change to just a reason does, and so does a change that's put back.
-- **Can a team have two leads?** Yes. They share the team's 1,000 points.
 - **Can someone outside the company join?** Yes, with any email address. They then read when the wallet will be down, and why a pause was called off. The alternative is invitations only, which is one line in share/joining.stet.
-- **Can a team that rates this week late outweigh the others?** Yes. It puts all 1,000 points on the hours that are left, while most of theirs are fixed on hours that have begun. So can a team that keeps moving its points ahead. The alternative is to fix a week's points when it starts.
-- **Can one person both rate the hours and pick the window?** Not with one role. But an admin can make a lead a manager after they've rated, or invite themselves under other addresses, and no screen shows that they did. The alternative is to refuse an announcement from whoever saved that week's points.
-- **How much notice does a pause need?** None. One that starts in a minute can be announced, and ties go to the earliest start. The alternative is a minimum notice.
-- **Can two pauses join up over Sunday midnight?** Yes, one in each week. Each is ranked alone, so nobody sees what the whole outage costs. The alternative is to rank windows across both weeks.
 - **Is a lead mailed before they accept their invitation?** Yes, even after it expires, so a mistyped address gets each notice until an admin withdraws it. The alternative is to wait until they accept.
 - **Can a lead get the same mail twice?** Yes, if a pause is called off while its first mail is held up. Both copies are true. The alternative is to save which event each waiting mail is for, and drop the first.
 
@@ -42,6 +32,16 @@ The brief is silent on these. Each has the answer that the app gives today.
 13. An announcement of any window but the best says why.
 
 ## Other rules that a user would notice
+- A week runs from Monday 00:00 to Sunday 24:00, Nairobi time. The app opens on next week, and what's left of this week can be used too. A pause can't run from a Sunday into the next Monday.
+- Two pauses can join up over Sunday midnight, one in each week. Each is ranked alone, so nobody sees what the whole outage costs.
+- A team has 1,000 points a week, and can't save more or fewer.
+- A team can have two leads, who share its 1,000 points.
+- A team that rates this week late can outweigh the others. It puts all 1,000 points on the hours that are left, while most of theirs are fixed on hours that have begun. So can a team that keeps moving its points ahead.
+- A pause can be announced before every team has rated the week, so that an absent lead can't block urgent work. That team's pain counts as nothing, the manager is warned, and the record says so.
+- The manager needn't announce the best window, but to announce another they have to say why.
+- A change to another week's points doesn't refuse an announcement, since they aren't in its ranking. A change to just a reason in its own week does, and so does a change that's put back.
+- A pause needs no notice. One that starts in a minute can be announced, and ties go to the earliest start.
+- No one role both rates the hours and picks the window. But an admin can make a lead a manager after they've rated, or invite themselves under other addresses, and no screen shows that they did.
 - Points can be changed, and pauses announced, only for this week and next week. Earlier weeks can still be read.
 - A pause starts on the hour, and lasts a whole number of hours, up to the week's 168.
 - An hour has one reason for each team, of up to 60 characters. A manager's notes can have 300.
