@@ -9,6 +9,10 @@ limits src/main.stet
   may edit ($DATA or data) including $MORE_DATA
   // No change may opt out of the proofs of `State.rules`.
   nobody may use saved_state.Tx.skip_proof
+  // Nobody makes their own account, and every invitation goes by mail.
+  nobody may use backend.sign_up, backend.sign_up_with_code, password_reset.invite_by_hand
+  nobody may use members.sign_up, members.sign_up_and_log_in, members.sign_up_by_name
+  nobody may use members.sign_up_as_guest, members.sign_up_with_identity
 
 // The sites that the page may load from or send to. It checks each address against this as it runs (stet doc NEEDS, Pages).
 limits site

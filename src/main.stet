@@ -10,6 +10,8 @@ import server/compression
 import server/config
 import server/earlier_pages
 import server/http
+import server/members
+import server/password_reset
 import server/private_rows
 import server/saved_state
 import ./access
@@ -25,6 +27,12 @@ claim never uses private_rows.read_as except [
   access.week_ratings,
   state.State.rules,
 ]
+
+// An account comes only from an admin's invitation, or from the settings that add an admin.
+// package.stet rules out the library's other ways to add one.
+claim never uses password_reset.invite except [people.Invitation.save]
+claim never uses members.add_admin_from_env_with except [people.add_first_admin]
+claim never uses members.add_account except [people.Invitation.save, people.add_first_admin]
 
 fn main() {
   system.private_file_modes()  // so that this machine's other users can't read what it saves
