@@ -3,7 +3,6 @@
 ## Open questions
 The brief is silent on these. Each has the answer that the app gives today.
 
-- **Can someone outside the company join?** Yes, with any email address. They then read when the wallet will be down, and why a pause was called off. The alternative is invitations only, which is one line in share/joining.stet.
 - **Is a lead mailed before they accept their invitation?** Yes, even after it expires, so a mistyped address gets each notice until an admin withdraws it. The alternative is to wait until they accept.
 - **Can a lead get the same mail twice?** Yes, if a pause is called off while its first mail is held up. Both copies are true. The alternative is to save which event each waiting mail is for, and drop the first.
 
@@ -11,8 +10,8 @@ The brief is silent on these. Each has the answer that the app gives today.
 
 | Who | May see | May do |
 |-|-|-|
-| A visitor | Nothing | Join, and sign in |
-| A colleague, as everyone who joins is | When each announced pause is, its message, and whether it was called off | Nothing else |
+| A visitor | Nothing | Accept an invitation, sign in, and reset a password |
+| A colleague | When each announced pause is, its message, and whether it was called off | Nothing else |
 | A team's lead | That, and every team's points, the rankings, and what each announcement was based on | Spread their own team's points |
 | An operations manager | The same as a lead | Announce a pause, and call one off |
 | An admin | The same as a lead, and everyone's email address | Invite people, give roles and disable accounts |
@@ -30,6 +29,7 @@ The brief is silent on these. Each has the answer that the app gives today.
 11. A colleague can't find out any team's points or reasons. They show when agents hold the most cash.
 12. An announcement's figures are those of its window, by the points that were saved at the time.
 13. An announcement of any window but the best says why.
+14. Nobody gets an account unless an admin invited them, or the server's settings made them an admin.
 
 ## Other rules that a user would notice
 - A week runs from Monday 00:00 to Sunday 24:00, Nairobi time. The app opens on next week, and what's left of this week can be used too. A pause can't run from a Sunday into the next Monday.
@@ -48,6 +48,7 @@ The brief is silent on these. Each has the answer that the app gives today.
 - The ranking follows the leads' changes by itself, but the manager has to accept the new one before announcing.
 - Leads can still change their points after an announcement. It keeps its figures, and shows where its window now ranks.
 - Every time is Nairobi time, wherever the reader is.
+- The sign-in screen says to ask an admin for an invitation. A request to join is refused, and sends no mail.
 - Each account has one role at a time.
 - Scaling to 1,000 rounds each hour, and one that rounds to nothing loses its reason.
 - Each lead is mailed when a pause is announced or called off. Calling one off needs a reason, which everyone can read.

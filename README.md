@@ -7,7 +7,9 @@ A web app in which a Kenyan mobile wallet's teams agree on when to pause for mai
     stet build
     ADMIN_EMAIL=you@example.com ADMIN_PASSWORD=… SMTP=log tmp/main    # then open http://127.0.0.1:8080
 
-Sign in as the admin, and invite three leads and a manager. With `SMTP=log`, their links are printed and not mailed. Anyone can also join by themselves, and sees only the announcements until an admin gives them a role. To allow only invitations, edit share/joining.stet. Admins can demote or disable each other, and could invite themselves as a lead under a second address.
+Sign in as the admin, and invite three leads and a manager. With `SMTP=log`, their links are printed and not mailed. Nobody can join without an invitation. Invite anyone else as a colleague, who sees only the announcements. Admins can demote or disable each other, and could invite themselves as a lead under a second address.
+
+**If you ran an earlier release,** anyone could join it, and those accounts still work. As an admin, look through them under People, and disable any stranger's.
 
 While you work on it, use `stet run --watch` and `stet test`, which need Node 22.15 or later. Run `stet accept` after changing a saved type.
 
@@ -40,6 +42,7 @@ While you work on it, use `stet run --watch` and `stet test`, which need Node 22
 - A team's points add up to exactly 1,000, and have reasons, because the saved type allows nothing else. That's checked on every save.
 - That only an admin sets someone else's name is checked on every change.
 - The points and the announcements' grounds are private rows, and the compiler checks that only src/access.stet and the rules open them.
+- The compiler checks that only an admin's invitation and the admin setting make an account. It goes by a list of Stet's calls that can make one, in package.stet and src/main.stet, so look at that list when you upgrade Stet.
 
 ## What's only tested
 Everything else. Scenes play several people at once, with races, stale screens, lost replies, crashes and restarts. They cover:

@@ -50,7 +50,7 @@ test "a window is ranked again at its own length, among those that are left" {
   })
 }
 
-test "a colleague sees when the pause is, but not what it was based on" with test_tabs {
+test "an invited colleague sees when the pause is, but not what it was based on" with test_tabs {
   play(() => {
     tab = joined("mal").open_tab("/")
     expect tab.is_visible("No pause is planned.")
@@ -60,6 +60,10 @@ test "a colleague sees when the pause is, but not what it was based on" with tes
     tab.click("Copy the notice")
     expect tab.copied()
       == "Our service will be paused for maintenance on Thu 11 Mar, 03:00–07:00 EAT. Database upgrade."
+    for shown in ["Thu 11 Mar, 03:00–07:00", "Database upgrade."] {
+      expect tab.screen().contains(shown)
+    }
+
     for secret in ["Float top-ups", "vendor", "Wanjiru"] {
       expect not tab.received_text().contains(secret)
     }

@@ -44,7 +44,7 @@ pub fn colleague_cannot_tell(
   proved require first_tx.now == second_tx.now
   claim result
 
-  // This is the rank that everyone joins with. It doesn't ask access.stet, which is being judged.
+  // This is a colleague's rank. It doesn't ask access.stet, which is being judged.
   if user.role != 0 { return proof_only(true) }
 
   one = outcome_of(user, call, edit first, edit first_tx)
