@@ -2,12 +2,16 @@ import server/scenarios { Checkpoint, PeerResponse, checkpoint, kill, set_peer, 
 import ./account { signed_in }
 import ./announcing { announcement, loaded }
 import ./main { play }
-import ./people { invited }
+import ./people { invited, send_invitation }
 import ./points { next_week }
 import ./sample_week { new_crew }
 
 fn mails_to(name: Str, since: Checkpoint) -> List<Text> {
   since.outgoing_calls("MAIL {name}").map(call => Text(call.body.lines()[0]))
+}
+
+fn subjects_to(name: Str, since: Checkpoint) -> List<Text> {
+  since.outgoing_calls("MAIL {name}").map(call => call.header("subject"))
 }
 
 test "each lead who hasn't left is mailed an announcement and its calling off" with scenarios {
@@ -194,5 +198,41 @@ test "waiting mail goes to just those who still lead a team when it's sent" with
     wait(10m)
     is_lead = role is :agents_lead | :merchants_lead | :bills_lead
     expect mails_to("bo", since).is_empty() == (is_disabled or not is_lead)
+  })
+}
+
+test "a lead who accepts after an announcement is mailed only its calling off" with scenarios {
+  play(() => {
+    ((manager, _), _) = (invited("ann", :manager), invited("bo", :agents_lead))
+    since = checkpoint()
+    di = send_invitation("di", :merchants_lead)
+    manager.send(announcement(loaded(manager, 26)))
+    wait(20s)
+    expect subjects_to("bo", since) == ["Pause announced: Tue 9 Mar, 02:00–06:00"]
+    expect subjects_to("di", since) == ["You're invited"]
+
+    di.accept()
+    manager.send(Server.announcing.call_off(next_week, 1, "Not ready."))
+    wait(10m)
+    expect subjects_to("di", since)
+      == ["You're invited", "Pause called off: Tue 9 Mar, 02:00–06:00"]
+  })
+}
+
+test "a lead whose invitation has expired is mailed nothing about a pause" with scenarios {
+  play(() => {
+    ((manager, _), _) = (invited("ann", :manager), invited("bo", :agents_lead))
+    since = checkpoint()
+    _ = send_invitation("ed", :bills_lead)
+    wait(24h * 8)
+
+    week = Week.of(next_week.plus_days(7) else never) else never
+    manager.send(announcement(loaded(manager, 26, week)))
+    wait(20s)
+    manager.send(Server.announcing.call_off(week, 1, "Not ready."))
+    wait(10m)
+    expect subjects_to("bo", since)
+      == ["Pause announced: Tue 16 Mar, 02:00–06:00", "Pause called off: Tue 16 Mar, 02:00–06:00"]
+    expect subjects_to("ed", since) == ["You're invited"]
   })
 }

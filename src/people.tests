@@ -6,13 +6,22 @@ import ./people
 import ./reset
 import ./roles { Role }
 
-// Returns someone whom the admin has invited, and their account's id.
+// Returns someone whom the admin has invited and who has accepted, and their account's id.
 pub fn invited(name: Str, role: Role = :colleague) -> (TestClient, Text) {
+  invitee = send_invitation(name, role)
+  invitee.accept()
+  (signed_in(name), invitee.id)
+}
+
+pub data Invitee { id: Text, code: Text }
+
+pub fn send_invitation(name: Str, role: Role) -> Invitee {
   (admin, since) = (signed_in("admin"), checkpoint())
   admin.send(Server.people.invite(name, "{name.lower_ascii()}@example.com", role))
-  anonymous().send(Server.reset.set_password(mailed_code(name, since), "a-password"))
-  (signed_in(name), id_of(admin, name))
+  Invitee { code: mailed_code(name, since), id: id_of(admin, name) }
 }
+
+pub fn Invitee.accept(self) { anonymous().send(Server.reset.set_password(@code, "a-password")) }
 
 fn id_of(staff: TestClient, name: Str) -> Text {
   everyone = staff.send(Server.people.list())
