@@ -15,6 +15,8 @@ import server/password_reset
 import server/private_rows
 import server/saved_state
 import ./access
+import ./account_mail
+import ./notice_mail
 import ./people
 import ./privacy  // so that its claim is proved
 import ./routes
@@ -33,6 +35,9 @@ claim never uses private_rows.read_as except [
 claim never uses password_reset.invite except [people.Invitation.save]
 claim never uses members.add_admin_from_env_with except [people.add_first_admin]
 claim never uses members.add_account except [people.Invitation.save, people.add_first_admin]
+
+// Apart from the links to choose a password, the server only sends mail to leads who may have it.
+claim never uses Net.connect except [account_mail.send_links, notice_mail.mail_lead]
 
 fn main() {
   system.private_file_modes()  // so that this machine's other users can't read what it saves

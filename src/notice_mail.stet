@@ -49,11 +49,19 @@ fn send(delivery: Delivery) {
   member = database.members().get(delivery.member_id) else return
   if not is_active_lead(member) { return }
   pause = database.state().pauses.get((delivery.week, delivery.number)) else return
+  (subject, detail) = wording(delivery.week, pause, replacement_for(delivery))
+  mail_lead(member, subject, detail)
+}
+
+// By a claim in main.stet, all mail but the links to choose a password goes through here.
+fn mail_lead(member: members.Member, subject: Str, detail: Str) {
+  proved require roles.with_rank(member.role) is :agents_lead | :merchants_lead | :bills_lead
+  proved require not member.invited and not member.disabled
+
   address =
     smtp.Address.parse_international(member.name) else fail jobs.give_up(error.other("bad address"))
 
   mailer = mail_settings.mailer()
-  (subject, detail) = wording(delivery.week, pause, replacement_for(delivery))
   link: Href = "{mail_settings.site_url()}/announcements"
   message = smtp.Mail {
     sender: smtp.Mailbox { name: "", address: mailer.sender },

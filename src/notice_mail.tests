@@ -236,3 +236,32 @@ test "a lead whose invitation has expired is mailed nothing about a pause" with 
     expect subjects_to("ed", since) == ["You're invited"]
   })
 }
+
+test "a lead is mailed just what happens after they accept, however late the mail is"
+    with scenarios {
+  play(() => {
+    ((manager, _), di) = (invited("ann", :manager), send_invitation("di", :merchants_lead))
+    (since, relay) = (checkpoint(), each(Relay.all))
+    set_peer("smtp", response_of(relay), optional: true)
+
+    // Di accepts before this step, and never if there's no such step.
+    accepts_at = each(0..=4)
+    for step in 0..4 {
+      if step == accepts_at { di.accept() }
+      match step {
+        0 => manager.send(Server.announcing.announce(loaded(manager, 26), "First.", "Vendor."))
+        1 => manager.send(Server.announcing.call_off(next_week, 1, "Not ready."))
+        2 => manager.send(Server.announcing.announce(loaded(manager, 50), "Second.", "Vendor."))
+        else => set_peer("smtp", :ok, optional: true)
+      }
+
+      wait(20s)
+    }
+
+    wait(10m)
+    heard = since.outgoing_calls("MAIL di").map(call => call.body).join("")
+    expect heard.contains("First.") == (accepts_at == 0 and relay != :down)
+    expect heard.contains("Not ready.") == (accepts_at <= 1)
+    expect heard.contains("Second.") == (accepts_at <= 2)
+  })
+}
