@@ -3,7 +3,6 @@
 ## Open questions
 The brief is silent on these. Each has the answer that the app gives today.
 
-- **Is a lead mailed before they accept their invitation?** Yes, even after it expires, so a mistyped address gets each notice until an admin withdraws it. The alternative is to wait until they accept.
 - **Can a lead get the same mail twice?** Yes, if a pause is called off while its first mail is held up. Both copies are true. The alternative is to save which event each waiting mail is for, and drop the first.
 
 ## Rules that must always hold
@@ -30,6 +29,7 @@ The brief is silent on these. Each has the answer that the app gives today.
 12. An announcement's figures are those of its window, by the points that were saved at the time.
 13. An announcement of any window but the best says why.
 14. Nobody gets an account unless an admin invited them, or the server's settings made them an admin.
+15. Mail about a pause goes only to a lead who has accepted their invitation, and isn't disabled.
 
 ## Other rules that a user would notice
 - A week runs from Monday 00:00 to Sunday 24:00, Nairobi time. The app opens on next week, and what's left of this week can be used too. A pause can't run from a Sunday into the next Monday.
@@ -52,6 +52,7 @@ The brief is silent on these. Each has the answer that the app gives today.
 - Each account has one role at a time.
 - Scaling to 1,000 rounds each hour, and one that rounds to nothing loses its reason.
 - Each lead is mailed when a pause is announced or called off. Calling one off needs a reason, which everyone can read.
+- A lead is mailed only about what happens after they accept. They can read the earlier announcements in the app.
 - Mail that's held up goes only to those who are still leads, and says how things stand by then. If its pause has been called off and replaced by then, it announces the new one, and says why the old one was called off.
 - What a manager has typed for an announcement is kept if they close its dialog, for as long as they stay on that week's ranking.
 - At midnight on Sunday, an open screen moves on to the new coming week, unless it has unsaved points or an announcement was begun on it.

@@ -22,6 +22,7 @@ While you work on it, use `stet run --watch` and `stet test`, which need Node 22
 - **A pause is called off exactly when** a manager gives a reason, and it hasn't ended or been called off.
 - **The list of announcements has each one,** with its recorded window and message, and its recorded figures for everyone but a colleague.
 - **A colleague can't tell the points from the server's replies.** Whatever the points, their reasons, their revisions and the announcements' grounds are, a colleague gets the same answer or refusal on asking for their own account, the points or the announcements, or on trying to save, announce or call off.
+- **Mail about a pause is only sent for an account that's a lead's,** has accepted its invitation and isn't disabled. Looking the account up afresh at each try, and addressing the mail to it, are only tested.
 - **No change to the saved data can break these rules,** whichever route makes it:
   - Only a team's own lead changes its points, and never those of an hour that has begun.
   - Each change to a week's points raises that week's revision, and an announcement is only recorded with the latest revision.
@@ -48,7 +49,7 @@ While you work on it, use `stet run --watch` and `stet test`, which need Node 22
 Everything else. Scenes play several people at once, with races, stale screens, lost replies, crashes and restarts. They cover:
 - All of the page. That includes handing the ranking the points and the present hour, drawing its answer, and sending the window and the revision that the manager was looking at.
 - Where an announced window ranks after the points change, and the names beside an announcement.
-- The mail, including who gets it and that a lead's latest one is true after an outage.
+- That the leads do get their mail, that it's only about what happened after they accepted, and that a lead's latest one is true after an outage.
 - Scaling to 1,000, accounts, and giving and taking away roles.
 - That the other routes, such as those for accounts, tell a colleague or a visitor nothing about the points. Their replies are compared under two different sets of points.
 

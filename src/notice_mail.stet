@@ -24,8 +24,11 @@ Deliveries is jobs.Queue {
   Value = Delivery
 }
 
+// A member is `invited` until they accept.
 fn is_active_lead(member: members.Member) -> Bool {
-  Team.all.any(team => roles.lead_of(team).rank == member.role) and not member.disabled
+  Team.all.any(team => roles.lead_of(team).rank == member.role)
+    and not member.invited
+    and not member.disabled
 }
 
 // The jobs are saved in the same change as the announcement, so a crash can't lose them.
