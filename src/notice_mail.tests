@@ -1,4 +1,6 @@
-import server/scenarios { Checkpoint, PeerResponse, checkpoint, kill, set_peer, start, wait }
+import server/scenarios {
+  Checkpoint, PeerResponse, TestClient, checkpoint, kill, set_peer, start, wait,
+}
 import ./account { signed_in }
 import ./announcing { announcement, loaded }
 import ./main { play }
@@ -263,5 +265,38 @@ test "a lead is mailed just what happens after they accept, however late the mai
     expect heard.contains("First.") == (accepts_at == 0 and relay != :down)
     expect heard.contains("Not ready.") == (accepts_at <= 1)
     expect heard.contains("Second.") == (accepts_at <= 2)
+  })
+}
+
+// With the relay down, announces Tuesday's pause and calls it off. Returns the manager.
+fn call_off_in_outage() -> TestClient {
+  ((manager, _), _) = (invited("ann", :manager), invited("bo", :agents_lead))
+  set_peer("smtp", :down)
+  manager.send(announcement(loaded(manager, 26)))
+  wait(20s)
+  manager.send(Server.announcing.call_off(next_week, 1, "Not ready."))
+  manager
+}
+
+test "a pause that's announced and called off during an outage is mailed once" with scenarios {
+  play(() => {
+    (_, since) = (call_off_in_outage(), checkpoint())
+    set_peer("smtp", :ok)
+    wait(20m)
+    expect mails_to("bo", since)
+      == ["Pause called off: Tue 9 Mar, 02:00–06:00, Nairobi time. Not ready."]
+  })
+}
+
+test "a pause that's replaced during an outage has its reason mailed once" with scenarios {
+  play(() => {
+    (manager, since) = (call_off_in_outage(), checkpoint())
+    manager.send(announcement(loaded(manager, 50)))
+    set_peer("smtp", :ok)
+    wait(20m)
+    mails = since.outgoing_calls("MAIL bo")
+    expect mails.size <= 2
+    expect mails.count(call => call.body.contains("Not ready.")) == 1
+    expect subjects_to("bo", since).last() == "Pause announced: Wed 10 Mar, 02:00–06:00"
   })
 }
