@@ -300,3 +300,48 @@ test "a pause that's replaced during an outage has its reason mailed once" with 
     expect subjects_to("bo", since).last() == "Pause announced: Wed 10 Mar, 02:00–06:00"
   })
 }
+
+// The outage and its crashes come first, so nothing cuts short a mail that the relay has taken.
+test "a lead is told of each call-off exactly once" (drawn: Turns) with scenarios {
+  set_time_limit(2m)
+  outage = drawn.filter(turn => turn.relay == :down)
+  rest = drawn.filter(turn => turn.relay != :down).map(turn => Turn { ..turn, crashes: false })
+  play(() => {
+    mails = mail_after(outage + rest)
+    for number in 1..=drawn.size / 2 {
+      expect mails.count(it => it.contains("Reason {number}.")) == 1
+    }
+
+    for number in 1..=outage.size / 2 {
+      expect not mails.any(it => it.contains("Message {number}."))
+    }
+  })
+}
+
+test "a mail is abandoned if it stops being wanted while the relay keeps it waiting"
+    with scenarios {
+  play(() => {
+    ((manager, _), (_, id)) = (invited("ann", :manager), invited("bo", :agents_lead))
+
+    // The fake relay is only slow after it has taken a mail, so this scene plays the relay itself.
+    start(["SMTP=127.0.0.1:2525"])
+    scenarios.listen_at("relay", 2525)
+    manager.send(announcement(loaded(manager, 26)))
+    wait(5s)
+    change = each("nothing", "called off", "disabled")
+    if change == "called off" {
+      manager.send(Server.announcing.call_off(next_week, 1, "Not ready."))
+    } else if change == "disabled" {
+      signed_in("admin").send(Server.people.set_disabled(id, true))
+    }
+
+    var received = ""
+    for status in [220, 250, 250, 250, 354] {
+      for reply in scenarios.write("relay", "{status} relay\r\n", 1s) { received.add(reply.body) }
+    }
+
+    // A relay delivers a mail only if it's ended by a dot.
+    expect received.contains("bo@example.com")
+    expect received.contains("\r\n.\r\n") == (change == "nothing")
+  })
+}

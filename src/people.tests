@@ -21,7 +21,9 @@ pub fn send_invitation(name: Str, role: Role) -> Invitee {
   Invitee { code: mailed_code(name, since), id: id_of(admin, name) }
 }
 
-pub fn Invitee.accept(self) { anonymous().send(Server.reset.set_password(@code, "a-password")) }
+pub fn Invitee.accept(self) {
+  anonymous().send(Server.reset.set_password(@code, "a-password"))
+}
 
 fn id_of(staff: TestClient, name: Str) -> Text {
   everyone = staff.send(Server.people.list())
