@@ -1,9 +1,7 @@
 # Notes
 
 ## Open questions
-The brief is silent on these. Each has the answer that the app gives today.
-
-- **Can a lead get the same mail twice?** Yes, if a pause is called off while its first mail is held up. Both copies are true. The alternative is to save which event each waiting mail is for, and drop the first.
+None.
 
 ## Rules that must always hold
 
@@ -52,7 +50,8 @@ The brief is silent on these. Each has the answer that the app gives today.
 - Each account has one role at a time.
 - Scaling to 1,000 rounds each hour, and one that rounds to nothing loses its reason.
 - Each lead is mailed when a pause is announced or called off. Calling one off needs a reason, which everyone can read.
+- A lead is told of each call-off once, within the limit that README.md gives. If a pause is called off while its announcement's mail is still waiting, that mail isn't sent.
 - A lead is mailed only about what happens after they accept. They can read the earlier announcements in the app.
-- Mail that's held up goes only to those who are still leads, and says how things stand by then. If its pause has been called off and replaced by then, it announces the new one, and says why the old one was called off.
+- Mail that's held up goes only to those who are still leads, and says how things stand by then. If a call-off's pause has been replaced by then, its mail announces the new one, and says why the old one was called off.
 - What a manager has typed for an announcement is kept if they close its dialog, for as long as they stay on that week's ranking.
 - At midnight on Sunday, an open screen moves on to the new coming week, unless it has unsaved points or an announcement was begun on it.

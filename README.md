@@ -9,7 +9,9 @@ A web app in which a Kenyan mobile wallet's teams agree on when to pause for mai
 
 Sign in as the admin, and invite three leads and a manager. With `SMTP=log`, their links are printed and not mailed. Nobody can join without an invitation. Invite anyone else as a colleague, who sees only the announcements. Admins can demote or disable each other, and could invite themselves as a lead under a second address.
 
-**If you ran an earlier release,** anyone could join it, and those accounts still work. As an admin, look through them under People, and disable any stranger's.
+Once a lead has accepted, they're mailed each announcement, and told of each call-off once. A mail can come twice only if a crash or a lost confirmation leaves it unknown whether the relay took it.
+
+**If you ran an earlier release,** anyone could join it, and those accounts still work. As an admin, look through them under People, and disable any stranger's. Mail that's waiting when you install this release still goes out, and may repeat. The exceptions are a code to join, and mail about a pause for a lead who still hasn't accepted.
 
 While you work on it, use `stet run --watch` and `stet test`, which need Node 22.15 or later. Run `stet accept` after changing a saved type.
 
@@ -49,7 +51,7 @@ While you work on it, use `stet run --watch` and `stet test`, which need Node 22
 Everything else. Scenes play several people at once, with races, stale screens, lost replies, crashes and restarts. They cover:
 - All of the page. That includes handing the ranking the points and the present hour, drawing its answer, and sending the window and the revision that the manager was looking at.
 - Where an announced window ranks after the points change, and the names beside an announcement.
-- That the leads do get their mail, that it's only about what happened after they accepted, and that a lead's latest one is true after an outage.
+- That the leads do get their mail, that it's only about what happened after they accepted, that each call-off comes once, and that a lead's latest one is true after an outage.
 - Scaling to 1,000, accounts, and giving and taking away roles.
 - That the other routes, such as those for accounts, tell a colleague or a visitor nothing about the points. Their replies are compared under two different sets of points.
 

@@ -82,7 +82,7 @@ export mutation announce(
     decision: state.sealed(user.id, decision),
   })
 
-  notice_mail.tell_leads(edit tx, choice.week, number)
+  notice_mail.tell_leads(edit tx, choice.week, number, :announced)
 }
 
 // Whether a manager may announce this, by NOTES.md.
@@ -172,5 +172,5 @@ export mutation call_off(
     call_off: CallOff { made_by: user.id, at: tx.now, reason },
   })
 
-  notice_mail.tell_leads(edit tx, week, number)
+  notice_mail.tell_leads(edit tx, week, number, :called_off)
 }

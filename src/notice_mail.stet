@@ -13,7 +13,10 @@ import ./mail_settings
 import ./roles
 import ./state { Pause, database }
 
-data Delivery { member_id: Text, week: Week, number: Int }
+pub type Event = announced | called_off
+
+// An earlier release saved no `event`.
+data Delivery { member_id: Text, week: Week, number: Int, event: Event? }
 
 Delivery is Json { is_saved = true }
 
@@ -32,10 +35,10 @@ fn is_active_lead(member: members.Member) -> Bool {
 }
 
 // The jobs are saved in the same change as the announcement, so a crash can't lose them.
-pub fn tell_leads(edit tx: Tx, week: Week, number: Int) {
+pub fn tell_leads(edit tx: Tx, week: Week, number: Int, event: Event) {
   for member in tx.members.list().items {
     if is_active_lead(member) {
-      Deliveries {}.add(edit tx, member.id, Delivery { member_id: member.id, week, number })
+      Deliveries {}.add(edit tx, member.id, Delivery { member_id: member.id, week, number, event })
     }
   }
 }
@@ -47,22 +50,36 @@ pub fn send_all() {
   Deliveries {}.run_calls(database, :one_peer, job => send(job.value), options: options)
 }
 
+data Letter { to: members.Member, subject: Text, detail: Text }
+
 // Jobs are retried in any order, so each try reads the record, and says how things stand by then.
+// If that changes before the relay has taken the mail, the try fails and the next starts afresh.
 fn send(delivery: Delivery) {
-  member = database.members().get(delivery.member_id) else return
-  if not is_active_lead(member) { return }
-  pause = database.state().pauses.get((delivery.week, delivery.number)) else return
+  letter = letter_for(delivery) else return
+  mail_lead(letter, () => letter_for(delivery) == letter)
+}
+
+// Returns none if the mail is no longer wanted.
+fn letter_for(delivery: Delivery) -> Letter? {
+  member = try database.members().get(delivery.member_id)
+  if not is_active_lead(member) { return none }
+  pause = try database.state().pauses.get((delivery.week, delivery.number))
+
+  // The call-off has a mail of its own.
+  if delivery.event == :announced and pause.call_off is not none { return none }
+
   (subject, detail) = wording(delivery.week, pause, replacement_for(delivery))
-  mail_lead(member, subject, detail)
+  Letter { to: member, subject, detail }
 }
 
 // By a claim in main.stet, all mail but the links to choose a password goes through here.
-fn mail_lead(member: members.Member, subject: Str, detail: Str) {
-  proved require roles.with_rank(member.role) is :agents_lead | :merchants_lead | :bills_lead
-  proved require not member.invited and not member.disabled
+fn mail_lead(letter: Letter, is_still_right: fn() -> Bool) {
+  proved require roles.with_rank(letter.to.role) is :agents_lead | :merchants_lead | :bills_lead
+  proved require not letter.to.invited and not letter.to.disabled
 
+  Letter { to, subject, detail } = letter
   address =
-    smtp.Address.parse_international(member.name) else fail jobs.give_up(error.other("bad address"))
+    smtp.Address.parse_international(to.name) else fail jobs.give_up(error.other("bad address"))
 
   mailer = mail_settings.mailer()
   link: Href = "{mail_settings.site_url()}/announcements"
@@ -73,7 +90,7 @@ fn mail_lead(member: members.Member, subject: Str, detail: Str) {
     text: "{subject}, Nairobi time. {detail}\n\n{link}\n",
   }
 
-  with mail.Transport = mailer.relay { jobs.require_sent(mail.try_send("", message)) }
+  jobs.require_sent(mail.try_send_smtp_if(mailer.relay, "", message, () => is_still_right()))
 }
 
 // The newest of the week's later pauses that hasn't been called off.

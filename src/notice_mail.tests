@@ -1,12 +1,15 @@
+import server/rules
+import server/saved_state
 import server/scenarios {
   Checkpoint, PeerResponse, TestClient, checkpoint, kill, set_peer, start, wait,
 }
 import ./account { signed_in }
 import ./announcing { announcement, loaded }
-import ./main { play }
+import ./main { play, play_with }
 import ./people { invited, send_invitation }
 import ./points { next_week }
 import ./sample_week { new_crew }
+import ./state
 
 fn mails_to(name: Str, since: Checkpoint) -> List<Text> {
   since.outgoing_calls("MAIL {name}").map(call => Text(call.body.lines()[0]))
@@ -343,5 +346,67 @@ test "a mail is abandoned if it stops being wanted while the relay keeps it wait
     // A relay delivers a mail only if it's ended by a dot.
     expect received.contains("bo@example.com")
     expect received.contains("\r\n.\r\n") == (change == "nothing")
+  })
+}
+
+test "a restart or a full disk doesn't repeat a call-off that the relay confirms" with scenarios {
+  play(() => {
+    (_, since) = (call_off_in_outage(), checkpoint())
+    set_peer("smtp", :slow(10s))
+    expect scenarios.becomes_true(5m, () => not mails_to("bo", since).is_empty())
+    if each("restart", "full disk") == "restart" {
+      start([])
+    } else {
+      scenarios.set_disk_fault(:full)
+      wait(20m)
+      scenarios.set_disk_fault(:ok)
+    }
+
+    wait(20m)
+    expect mails_to("bo", since).size == 1
+  })
+}
+
+// The same queue, holding the text that the first release saved.
+data EarlierDeliveries {}
+
+EarlierDeliveries is jobs.Queue { name = "notice_mail" }
+
+// Leaves everyone a mail about next week's first pause.
+fn queue_earlier_mail(_program: Str) -> u8 {
+  with saved_state.Store = database.open(state.store_options) {
+    database.change(rules.no_caller(), (_, tx) => {
+      for member in tx.members.list().items {
+        saved: Text = "\{\"member_id\":\"{member.id}\",\"week\":\"2027-03-08\",\"number\":1}"
+        EarlierDeliveries {}.add(edit tx, member.id, saved)
+      }
+    })
+  } catch _ {
+    return 1
+  }
+
+  0
+}
+
+test "mail that an earlier release left waiting goes out, to leads who have accepted"
+    with scenarios {
+  play_with(queue_earlier_mail, () => {
+    (manager, _) = invited("ann", :manager)
+    manager.send(announcement(loaded(manager, 26)))
+    is_called_off = each(false, true)
+    if is_called_off {
+      manager.send(Server.announcing.call_off(next_week, 1, "Not ready."))
+    }
+
+    _ = (invited("bo", :agents_lead), send_invitation("ed", :bills_lead))
+    since = checkpoint()
+    kill()
+    expect scenarios.run_command("", program: "earlier").exit_code == 0
+    start([])
+    wait(10m)
+
+    news = if is_called_off { "called off" } else { "announced" }
+    expect subjects_to("bo", since) == ["Pause {news}: Tue 9 Mar, 02:00–06:00"]
+    expect subjects_to("", since).size == 1
   })
 }
