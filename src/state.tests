@@ -194,3 +194,11 @@ test "a pause is called off only once, and stays called off" {
     _ = current.pauses.update((week, 1), pause => { pause.call_off = replacement })
   })
 }
+
+test "a manager can't withdraw a pause with no name, a false time and no reason" {
+  expect not is_allowed(:manager, pause_start: 99, current => {
+    _ = current.pauses.update((week, 1), pause => {
+      pause.call_off = CallOff { made_by: "", at: sample_time() - 1h, reason: "" }
+    })
+  })
+}
