@@ -202,3 +202,24 @@ test "a manager can't withdraw a pause with no name, a false time and no reason"
     })
   })
 }
+
+test "an announcement records who really made it, and when" {
+  (made_by, drift) = (each("ann", "bo", ""), each(0ms, -1ms, 1ms))
+  decision = Decision { ..true_decision(sample_state(2), 50), made_by }
+  pause = Pause { ..pause_for(50, decision), announced_at: sample_time() + drift }
+  expect (rule_broken_by(pause) is none) == (made_by == "ann" and drift == 0ms)
+}
+
+test "a call-off records who really made it and when, and has a reason" {
+  (made_by, drift) = (each("ann", "bo", ""), each(0ms, -1ms, 1ms))
+  reason = each("Not ready.", "", " ")
+  record = CallOff { made_by, at: sample_time() + drift, reason }
+  is_honest = made_by == "ann" and drift == 0ms and reason == "Not ready."
+  expect is_honest == is_allowed(:manager, pause_start: 99, current => {
+    _ = current.pauses.update((week, 1), pause => { pause.call_off = record })
+  })
+
+  // One change could also announce a pause and call it off.
+  pause = Pause { ..pause_for(50, true_decision(sample_state(2), 50)), call_off: record }
+  expect is_honest == (rule_broken_by(pause) is none)
+}
