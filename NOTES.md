@@ -28,6 +28,7 @@ None.
 13. An announcement of any window but the best says why.
 14. Nobody gets an account unless an admin invited them, or the server's settings made them an admin.
 15. Mail about a pause goes only to a lead who has accepted their invitation, and isn't disabled.
+16. Every announcement and call-off records who really made it and when, and every call-off has a reason.
 
 ## Other rules that a user would notice
 - A week runs from Monday 00:00 to Sunday 24:00, Nairobi time. The app opens on next week, and what's left of this week can be used too. A pause can't run from a Sunday into the next Monday.
@@ -49,7 +50,7 @@ None.
 - The sign-in screen says to ask an admin for an invitation. A request to join is refused, and sends no mail.
 - Each account has one role at a time.
 - Scaling to 1,000 rounds each hour, and one that rounds to nothing loses its reason.
-- Each lead is mailed when a pause is announced or called off. Calling one off needs a reason, which everyone can read.
+- Each lead is mailed when a pause is announced or called off. Everyone with an account can read a call-off's reason.
 - A lead is told of each call-off once, within the limit that README.md gives. If a pause is called off while its announcement's mail is still waiting, that mail isn't sent.
 - A lead is mailed only about what happens after they accept. They can read the earlier announcements in the app.
 - Mail that's held up goes only to those who are still leads, and says how things stand by then. If a call-off's pause has been replaced by then, its mail announces the new one, and says why the old one was called off.

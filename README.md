@@ -32,13 +32,13 @@ While you work on it, use `stet run --watch` and `stet test`, which need Node 22
   - A pause isn't announced once it has begun, or while another in its week is still ahead.
   - An announcement's figures come from the saved points, and any window but the best has a reason.
   - An announcement is never removed, and never changed except by being called off, once, before it ends.
+  - Every announcement and call-off records the account that made it and the time when it did, and every call-off has a reason.
 
 ### Where the proofs stop
 - They trust Stet's store and sign-in, and take the caller's role and the clock as given. Which weeks are open is proved for a clock between the years 1970 and 9000.
 - They're about calls that return or refuse. That a good request doesn't panic, and that what it saves reaches the disk, are only tested.
 - A team that hasn't rated the week counts as having no pain, so the proofs don't protect it.
 - The rules are about each change. They don't recheck rows that an earlier release saved.
-- That a record names who really made it and when, and that a call-off has a reason, is proved for today's routes. The rules wouldn't stop a new route from getting those wrong.
 - The proof about colleagues covers the calls that src/privacy.stet lists. It says nothing of timing, such as when the page hears that something has changed, or of what a manager's choice of window and own words give away.
 
 ## What's checked

@@ -9,6 +9,8 @@ limits src/main.stet
   may edit ($DATA or data) including $MORE_DATA
   // No change may opt out of the proofs of `State.rules`.
   nobody may use saved_state.Tx.skip_proof
+  // The rules go by who made a change, so none may be made in someone else's name.
+  nobody may use saved_state.Tx.act_for
   // Nobody makes their own account, and every invitation goes by mail.
   nobody may use backend.sign_up, backend.sign_up_with_code, password_reset.invite_by_hand
   nobody may use members.sign_up, members.sign_up_and_log_in, members.sign_up_by_name

@@ -87,3 +87,25 @@ fn record_is_fixed(before: State, after: State, now: Moment) -> Bool {
     before.is_ahead(key.0, key.1, now) and Pause { ..changed, call_off: none } == announced
   })
 }
+
+fn announcements_are_signed(before: State, after: State, user_id: Str, now: Moment) -> Bool {
+  after.pauses.all_changes(before.pauses, (_, old_pause, new_pause) => {
+    (none, some(pause)) = (old_pause, new_pause) else return true
+    decision_for(pause).made_by == user_id and pause.announced_at == now
+  })
+}
+
+// A pause never changes once it's called off, so if a changed one has a call-off, that's new.
+fn call_offs_are_signed(before: State, after: State, user_id: Str, now: Moment) -> Bool {
+  after.pauses.all_changes(before.pauses, (_, _, new_pause) => {
+    call_off = new_pause?.call_off else return true
+    call_off.made_by == user_id and call_off.at == now
+  })
+}
+
+fn call_offs_are_explained(before: State, after: State) -> Bool {
+  after.pauses.all_changes(before.pauses, (_, _, new_pause) => {
+    call_off = new_pause?.call_off else return true
+    not call_off.reason.is_blank()
+  })
+}

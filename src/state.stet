@@ -166,6 +166,21 @@ pub State is saved_state.Stored {
       record_is_fixed(before, after, tx.now),
     )
     proved require kept_record
+
+    kept_announcement_signed = tx.keeps_rule(
+      "an announcement records who made it and when",
+      announcements_are_signed(before, after, tx.user_id, tx.now),
+    )
+    proved require kept_announcement_signed
+
+    kept_call_off_signed = tx.keeps_rule(
+      "a call-off records who made it and when",
+      call_offs_are_signed(before, after, tx.user_id, tx.now),
+    )
+    proved require kept_call_off_signed
+
+    kept_reason = tx.keeps_rule("a call-off has a reason", call_offs_are_explained(before, after))
+    proved require kept_reason
   }
 }
 

@@ -189,7 +189,7 @@ test "one change can't announce two pauses, or skip a number" {
 test "a pause is called off only once, and stays called off" {
   var before = sample_state(99)
   call_off(edit before, 1)
-  replacement = each(none, some(CallOff { made_by: "bo", at: sample_time(), reason: "No need." }))
+  replacement = each(none, some(CallOff { made_by: "ann", at: sample_time(), reason: "No need." }))
   expect not is_allowed_from(before, :manager, current => {
     _ = current.pauses.update((week, 1), pause => { pause.call_off = replacement })
   })
