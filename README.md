@@ -45,7 +45,7 @@ While you work on it, use `stet run --watch` and `stet test`, which need Node 22
 - A team's points add up to exactly 1,000, and have reasons, because the saved type allows nothing else. That's checked on every save.
 - That only an admin sets someone else's name is checked on every change.
 - The points and the announcements' grounds are private rows, and the compiler checks that only src/access.stet and the rules open them.
-- The compiler checks that only an admin's invitation and the admin setting make an account. It goes by a list of Stet's calls that can make one, in package.stet and src/main.stet, so look at that list when you upgrade Stet.
+- The compiler checks that only an invitation and the admin setting make an account. It goes by a list of Stet's calls that can make one, in package.stet and src/main.stet, so look at that list when you upgrade Stet. That only an admin can invite is tested.
 
 ## What's only tested
 Everything else. Scenes play several people at once, with races, stale screens, lost replies, crashes and restarts. They cover:
