@@ -33,6 +33,7 @@ claim never uses private_rows.read_as except [
 // An account comes only from an admin's invitation, or from the settings that add an admin.
 // package.stet rules out the library's other ways to add one.
 claim never uses password_reset.invite except [people.Invitation.save]
+claim never uses members.add_admin_from_env
 claim never uses members.add_admin_from_env_with except [people.add_first_admin]
 claim never uses members.add_account except [people.Invitation.save, people.add_first_admin]
 
