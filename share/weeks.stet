@@ -83,6 +83,6 @@ pub spec fn is_this_week_or_next(week: time.Date, now: Moment) -> Bool {
 pub spec fn is_on_calendar(now: Moment) -> Bool { 0 <= now.seconds() < 221_845_392_000 }
 
 // Microseconds since 1970 in UTC, which Nairobi is three hours ahead of.
-spec fn micros_at(week: time.Date, hour: Int) -> Int {
+pub spec fn micros_at(week: time.Date, hour: Int) -> Int {
   (week.day_number() * 24 + hour - 3) * 3_600_000_000
 }
