@@ -7,7 +7,7 @@ import ../share/spreads { Ratings }
 import ../share/teams { ByTeam, Team }
 import ../share/weeks { Week }
 import ./roles
-import ./state { Sheet, State }
+import ./state { Decision, Pause, Sheet, State, WeekLimits }
 
 // The page is sent this, so that it offers only what the server would allow.
 pub data Rights { may_see_points: Bool, led_team: Team?, may_announce: Bool, may_give_roles: Bool }
@@ -40,9 +40,12 @@ pub fn insider(user: User) -> Insider {
   )
 }
 
-pub fn open<T: Owned + Copy>(_insider: Insider, stored: Private<T>) -> T {
+// This would open a week's limits too, so it's private.
+fn open<T: Owned + Copy>(_insider: Insider, stored: Private<T>) -> T {
   stored.read(private_rows.read_as(stored.owner)) else never
 }
+
+pub fn decision(reader: Insider, pause: Pause) -> Decision { open(reader, pause.decision) }
 
 // Returns none if the team hasn't rated that week.
 pub fn sheet(db: State, reader: Insider, week: Week, team: Team) -> Sheet? {
@@ -76,4 +79,25 @@ pub fn manager(user: User) -> Insider {
   }
 
   Insider {}
+}
+
+// Someone who may see and change a week's saved limits. A lead who knew the crew's hours could pile
+// points on them, so being an `Insider` isn't enough.
+pub check Planner {}
+
+pub fn as_planner(user: User) -> Planner? {
+  claim (result is not none) == (user.role == roles.Role.manager.rank)
+
+  if rights(user).may_announce { Planner {} } else { none }
+}
+
+pub fn planner(user: User) -> Planner {
+  claim succeeds == (user.role == roles.Role.manager.rank)
+
+  as_planner(user)
+    else fail calls.forbidden("Only an operations manager can change a week's limits.")
+}
+
+pub fn week_limits(db: State, _planner: Planner, week: Week) -> WeekLimits {
+  state.limits_in(db.limits.get(week))
 }

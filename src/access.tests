@@ -2,9 +2,11 @@ import calls { Edit }
 import server/access_test { Customer }
 import server/scenarios { anonymous }
 import server/two_worlds
+import ../share/limits { night_crew }
 import ../share/spreads
 import ./account { joined, signed_in }
 import ./announcing { announcement, loaded }
+import ./limiting { set_limits }
 import ./main { play }
 import ./people { invited }
 import ./points { first_save, market_from, next_week, rate, this_week }
@@ -61,6 +63,27 @@ test "a colleague can't tell where a team has put its points" with scenarios {
   })
 }
 
+test "nobody but a manager can tell that a week has limits" with scenarios {
+  set_time_limit(5m)
+  two_worlds.run(play, worlds => {
+    ((ann, _), (lead, _)) = (invited("ann", :manager), invited("bo", :agents_lead))
+    outsiders = [lead, signed_in("admin"), joined("mal"), anonymous()]
+    _ = worlds.secretly(
+      owner: ann,
+      outsiders: outsiders,
+      () => ann.post_call(Server.limiting.set(next_week, 0, night_crew())),
+    )
+
+    // A right guess at the revision mustn't get a different refusal from a wrong one.
+    for outsider in outsiders {
+      expect outsider.send(Server.limiting.set(next_week, 1, none)) fails e
+        and e.kind is :forbidden | :signed_out
+      _ = outsider.post_call(first_save(market_from(22)))
+      _ = outsider.post_call(announcement(loaded(lead, 69)))
+    }
+  })
+}
+
 // The proofs take the caller's role as given.
 test "someone who loses their role loses its rights at once, in the same session" with scenarios {
   play(() => {
@@ -74,6 +97,8 @@ test "someone who loses their role loses its rights at once, in the same session
 
     expect lead.send(first_save(market_from(8))) fails e and e.kind is :forbidden
     expect manager.send(announcement(choice)) fails e and e.kind is :forbidden
+    expect manager.send(Server.limiting.set(this_week, 0, night_crew())) fails e
+      and e.kind is :forbidden
     for former in [lead, manager] {
       expect former.send(Server.points.of_week(none)) fails e and e.kind is :forbidden
       expect former.send(Server.notices.list())[0].grounds is none
@@ -100,15 +125,18 @@ fn set_up_users(name: Str) -> Customer {
   rate(lead, :agents, market_from(128), week)
   manager.send(announcement(loaded(manager, 99, week)))
   manager.send(Server.announcing.call_off(week, 1, "Not ready."))
+  set_limits(manager, night_crew(), week)
   Customer {
     people: [user],
     staff: [copy admin, copy manager, copy lead],
-    staff_only: ["/_calls/people/*", "/_calls/points/*", "/_calls/announcing/*"],
+    staff_only: [
+      "/_calls/people/*", "/_calls/points/*", "/_calls/announcing/*", "/_calls/limiting/*",
+    ],
     refused: [
       (signed_out, "/_calls/account/me"),
       (manager, "/_calls/people/* /_calls/points/save"),
-      (lead, "/_calls/people/* /_calls/announcing/*"),
-      (copy admin, "/_calls/points/save /_calls/announcing/*"),
+      (lead, "/_calls/people/* /_calls/announcing/* /_calls/limiting/*"),
+      (copy admin, "/_calls/points/save /_calls/announcing/* /_calls/limiting/*"),
     ],
     leavers: [(leaver, admin.new_call(Server.people.set_disabled(leaver_id, true)))],
   }

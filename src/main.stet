@@ -22,10 +22,12 @@ import ./privacy  // so that its claim is proved
 import ./routes
 import ./state { database }
 
-// No export can look inside a team's points without an `Insider`.
+// No export can look inside a team's points without an `Insider`, or a week's limits without a
+// `Planner`.
 claim never uses private_rows.read_as except [
   access.open,
   access.ratings,
+  access.week_limits,
   access.week_ratings,
   state.State.rules,
 ]

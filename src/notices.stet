@@ -93,7 +93,7 @@ fn stage_of(week: Week, pause: Pause, now: Moment) -> Stage {
 }
 
 fn grounds_for(db: State, reader: Insider, calendar: Calendar, pause: Pause) -> Grounds {
-  decision = access.open(reader, pause.decision)
+  decision = access.decision(reader, pause)
   is_outdated = pause.call_off is none and pause.revision != db.revision(calendar.week)
   Grounds {
     made_by: account.name_of(db, decision.made_by),

@@ -2,6 +2,7 @@
 import calls { Edit }
 import time
 import server/backend { Now, Tx, User }
+import ../share/limits { Terms }
 import ../share/spreads { Ratings, Spread, Stretch }
 import ../share/teams { Team }
 import ../share/weeks { Calendar, Week }
@@ -13,8 +14,12 @@ import ./state { Sheet, State }
 pub data SavedPoints { spread: Spread, saved_by: Text, saved_at: Moment }
 pub data TeamPoints { key team: Team, saved: SavedPoints? }
 
-// An announcement has to bring back the `revision` of the points that it was ranked by.
-pub data WeekPoints { calendar: Calendar, revision: Int, teams: List<TeamPoints> }
+// A week's limits, as they'd apply to an announcement at the moment when they were read.
+pub data LoadedLimits { terms: Terms? = none, revision: Int = 0 }
+
+// An announcement has to bring back the revisions of the points and the limits that it was ranked
+// by. To anyone but a manager, every week looks as if it has never had `limits`.
+pub data WeekPoints { calendar: Calendar, revision: Int, teams: List<TeamPoints>, limits: LoadedLimits }
 
 // With no week, this gives the coming one.
 export query of_week(user: User, db: State, now: Now, wanted: Week?) -> WeekPoints {
@@ -33,11 +38,24 @@ export query of_week(user: User, db: State, now: Now, wanted: Week?) -> WeekPoin
       }
   }
 
+  claim if succeeds and user.role == roles.Role.manager.rank {
+    week = result.calendar.week
+    saved = state.limits_in(db.limits.row(week))
+    result.limits.revision == saved.revision
+      and result.limits.terms == saved.terms(week, now)
+  }
+
   reader = access.insider(user)
   calendar = Calendar(wanted, now)
   teams =
     Team.all.map(team => TeamPoints { team, saved: saved_points(db, reader, calendar.week, team) })
-  WeekPoints { calendar, revision: db.revision(calendar.week), teams }
+  WeekPoints { calendar, revision: db.revision(calendar.week), teams, limits: load_limits(db, user, calendar.week, now) }
+}
+
+fn load_limits(db: State, user: User, week: Week, now: Moment) -> LoadedLimits {
+  planner = access.as_planner(user) else return LoadedLimits {}
+  saved = access.week_limits(db, planner, week)
+  LoadedLimits { terms: saved.terms(week, now), revision: saved.revision }
 }
 
 fn saved_points(db: State, reader: Insider, week: Week, team: Team) -> SavedPoints? {

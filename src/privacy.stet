@@ -2,11 +2,13 @@
 import calls { CallError, Edit }
 import error
 import server/backend { Now, Tx, User }
+import ../share/limits { Limits }
 import ../share/spreads { Stretch }
 import ../share/teams { Team }
 import ../share/weeks { Week }
 import ./account { Me }
 import ./announcing { Choice }
+import ./limiting
 import ./notices { Notice }
 import ./points { WeekPoints }
 import ./state { Note, Pause, State }
@@ -17,6 +19,7 @@ pub type Call =
   | of_week(wanted: Week?)
   | list_notices
   | save(week: Week, team: Team, change: Edit<List<Stretch>>)
+  | set_limits(week: Week, revision: Int, wanted: Limits?)
   | announce(choice: Choice, message: Note, why_not_best: Note)
   | call_off(week: Week, number: Int, reason: Note)
 
@@ -25,6 +28,7 @@ type Reply =
   | points(WeekPoints)
   | notices(List<Notice>)
   | saved(List<Stretch>)
+  | revised(Int)
   | done
   | refused(CallError)
   | failed(error.Error)
@@ -67,6 +71,7 @@ fn reply_to(user: User, call: Call, edit db: State, edit tx: Tx) -> Reply {
     :of_week(wanted) => :points(points.of_week(user, db, tx.now, wanted))
     :list_notices => :notices(notices.list(user, db, tx.now))
     :save(week, team, change) => :saved(points.save(user, edit db, edit tx, week, team, change))
+    :set_limits(week, revision, wanted) => :revised(limiting.set(user, edit db, edit tx, week, revision, wanted))
     :announce(choice, message, why_not_best) => {
       announcing.announce(user, edit db, edit tx, choice, message, why_not_best)
       :done

@@ -4,6 +4,7 @@ import server/http
 import ./account
 import ./account_mail
 import ./announcing
+import ./limiting
 import ./notice_mail
 import ./notices
 import ./people
@@ -22,6 +23,7 @@ pub fn config() -> http.Config {
 pub fn add(edit router: backend.Router) {
   account.add_routes(edit router)
   announcing.add_routes(edit router)
+  limiting.add_routes(edit router)
   notices.add_routes(edit router)
   people.add_routes(edit router)
   points.add_routes(edit router)

@@ -28,6 +28,18 @@ fn changes_are_counted(before: State, after: State) -> Bool {
     )
 }
 
+// ## Limits
+
+fn only_managers_set_limits(before: State, after: State, role: Int) -> Bool {
+  after.limits.all_changes(before.limits, (_, _, _) => role == Role.manager.rank)
+}
+
+fn limit_changes_are_counted(before: State, after: State) -> Bool {
+  after.limits.all_changes(before.limits, (_, earlier, later) => {
+    limits_in(later).revision > limits_in(earlier).revision
+  })
+}
+
 // ## Pauses
 
 fn only_by_managers(before: State, after: State, role: Int) -> Bool {

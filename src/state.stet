@@ -8,6 +8,7 @@ import server/private_rows { Private }
 import server/saved_state
 import server/store
 import ../share/assessments { Assessment }
+import ../share/limits { Limits, Terms }
 import ../share/spreads { Ratings, Spread }
 import ../share/teams { ByTeam, Team }
 import ../share/weeks { Hour, Length, hours_per_week }
@@ -19,6 +20,17 @@ pub type UserName = Text
 
 // A team's points for one week, and who last saved them.
 pub data Sheet { spread: Spread, saved_by: Text, saved_at: Moment }
+
+// `revision` counts the changes to a week's limits, so the row stays when they're cleared.
+pub data WeekLimits { current: Limits?, revision: Int }
+
+pub fn WeekLimits.terms(self, week: time.Date, now: Moment) -> Terms? {
+  // The rules and the mutations both call this, so only these claims would notice a mistake in it.
+  claim result?.limits == @current
+  claim if result is some(terms) { terms.week == week and terms.announced_at == now }
+
+  Terms { limits: try @current, week, announced_at: now }
+}
 
 pub type Note = Text where it.char_count() <= 300, "Keep this to 300 characters."
 
@@ -55,6 +67,9 @@ pub type State {
 
   // By the week, and a number that counts its announcements from 1.
   pub pauses: store.Table<(time.Date, Int), Pause> = store.Table(),
+
+  // By the week. The managers share each row, so its owner is their role's name.
+  pub limits: store.Table<time.Date, Private<WeekLimits>> = store.Table(),
 }
 
 pub State is store.Tables
@@ -103,7 +118,7 @@ pub State is saved_state.Stored {
   // This runs after every change, whichever mutation, job or sign-up made it. If a rule is broken,
   // nothing is saved.
   fn rules(before: State, after: State, edit tx: saved_state.Tx) {
-    State { names, sheets: _, revisions: _, pauses: _ } = after
+    State { names, sheets: _, revisions: _, pauses: _, limits: _ } = after
 
     only_own_name = names.all_changes(before.names, (member_id, _, _) => member_id == tx.user_id)
     tx.guard_rule(
@@ -126,6 +141,18 @@ pub State is saved_state.Stored {
       changes_are_counted(before, after),
     )
     proved require kept_count
+
+    kept_limits = tx.keeps_rule(
+      "only a manager changes a week's limits",
+      only_managers_set_limits(before, after, tx.role),
+    )
+    proved require kept_limits
+
+    kept_limits_count = tx.keeps_rule(
+      "every change to a week's limits is counted",
+      limit_changes_are_counted(before, after),
+    )
+    proved require kept_limits_count
 
     kept_managers = tx.keeps_rule(
       "only a manager announces or calls off a pause",
@@ -184,7 +211,7 @@ pub State is saved_state.Stored {
   }
 }
 
-// The claim in main.stet lets only the rules and access.stet call these two.
+// The claim in main.stet lets only the rules and access.stet call these three.
 pub fn week_ratings(
   sheets: store.Table<(time.Date, Text), Private<Sheet>>,
   week: time.Date,
@@ -199,6 +226,17 @@ pub fn ratings_in(sheet: Private<Sheet>?) -> Ratings {
 
   stored = sheet else return spreads.unrated()
   (stored.read(private_rows.read_as(stored.owner)) else never).spread
+}
+
+pub fn limits_in(row: Private<WeekLimits>?) -> WeekLimits {
+  claim if row is some(saved) {
+    identical(result, inside(saved))
+  } else {
+    result.current is none and result.revision == 0
+  }
+
+  stored = row else return WeekLimits { current: none, revision: 0 }
+  stored.read(private_rows.read_as(stored.owner)) else never
 }
 
 // A team that has no sheet has no points on any hour.

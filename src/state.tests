@@ -1,5 +1,6 @@
 // These tests break each rule in `State.rules` on purpose. The mutations never do, so nothing else
 // would notice if a rule were weakened or removed.
+import ../share/limits { night_crew }
 import ../share/spreads { ratings_of }
 
 const week = time.Date { year: 2027, month: 3, day: 8 }
@@ -20,6 +21,16 @@ fn put_points(edit current: State, team: Team, hour: Int) {
   sheet = Sheet { spread, saved_by: "ann", saved_at: sample_time() }
   current.sheets.put((week, team.name), Private(team.name, sheet))
   current.revisions.put(week, current.revision(week) + 1)
+}
+
+fn put_limits(edit current: State, wanted: Limits?, revision: Int = 1) {
+  current.limits.put(week, Private("manager", WeekLimits { current: wanted, revision }))
+}
+
+fn state_with(wanted: Limits) -> State {
+  var sample = sample_state(2)
+  put_limits(edit sample, wanted)
+  sample
 }
 
 // Records a two-hour pause, without any of the mutation's checks.
@@ -103,6 +114,26 @@ test "every change to a week's points is counted" {
     put_points(edit current, :agents, 50)
     current.revisions.put(week, 1)
   })
+}
+
+test "only a manager saves or clears a week's limits" {
+  role = each(Role.all)
+  expect is_allowed(role, current => put_limits(edit current, night_crew())) == (role == :manager)
+  expect is_allowed_from(
+    state_with(night_crew()),
+    role,
+    current => put_limits(edit current, none, revision: 2),
+  ) == (role == :manager)
+}
+
+test "every change to a week's limits is counted" {
+  before = state_with(night_crew())
+  expect not is_allowed_from(before, :manager, current => current.limits.remove(week))
+  expect not is_allowed_from(
+    before,
+    :manager,
+    current => put_limits(edit current, none, revision: each(0, 1)),
+  )
 }
 
 test "only a manager announces a pause" {
