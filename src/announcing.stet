@@ -2,6 +2,8 @@
 import calls
 import server/backend { Tx, User }
 import ../share/assessments { Assessment }
+import ../share/fits { Fit }
+import ../share/limits { Terms }
 import ../share/ranking
 import ../share/weeks { Calendar, Hour, Length, Week, hours_per_week }
 import ./access { Insider }
@@ -13,6 +15,8 @@ import ./state { CallOff, Decision, Note, Pause, State, inside }
 pub data Choice { week: Week, revision: Int, start: Hour, length: Length }
   where start + length <= hours_per_week, "That window runs past the end of the week."
 
+// `limits_revision` is that of the limits in the ranking. A page that an earlier release served
+// doesn't send it, and so can only announce in a week that has never had any.
 export mutation announce(
   user: User,
   edit db: State,
@@ -20,11 +24,13 @@ export mutation announce(
   choice: Choice,
   message: Note,
   why_not_best: Note,
+  limits_revision: Int = 0,
 ) {
   // The rules would all hold if every call were refused, so this says exactly when one passes.
   claim if weeks.is_on_calendar(old tx.now) {
     succeeds
-      == (user.role == Role.manager.rank and is_good(old db, old tx.now, choice, why_not_best))
+      == (user.role == Role.manager.rank
+        and is_good(old db, old tx.now, choice, why_not_best, limits_revision))
   }
 
   // The rules can't see the request, so these tie the record to it. Its revision is the manager's.
@@ -51,28 +57,51 @@ export mutation announce(
     inside(pause.decision).assessment.is_true(ratings, choice.length, first_start, choice.start)
   }
 
+  // It's within the week's limits as they stand, and records them, with its true place.
+  spec limits = state.limits_in((old db).limits.row(choice.week))
+  spec in_force = limits.terms(choice.week, old tx.now)
+  claim if succeeds {
+    limits_revision == limits.revision and is_within(in_force, choice.start, choice.length)
+  }
+
+  claim if succeeds and db.pauses.row(key) is some(pause) {
+    recorded = inside(pause.decision).fit
+    if in_force is some(terms) {
+      recorded is some(fit)
+        and fit.is_true(terms, ratings, choice.length, first_start, choice.start)
+    } else {
+      recorded is none
+    }
+  }
+
   // No team is hit harder than some team had to be, unless the leads are told why.
   claim if succeeds and why_not_best.is_blank() {
     every other in first_start..=168 - choice.length {
-      ranking.worst_hit(ratings, choice.length, choice.start)
-        <= ranking.worst_hit(ratings, choice.length, other)
+      if is_within(in_force, other, choice.length) {
+        ranking.worst_hit(ratings, choice.length, choice.start)
+          <= ranking.worst_hit(ratings, choice.length, other)
+      }
     }
   }
 
   manager = access.manager(user)
   calendar = Calendar(choice.week, tx.now)
   number = db.pauses.count_under(choice.week) + 1
+  saved = access.week_limits(db, access.planner(user), choice.week)
+  current = saved.terms(choice.week, tx.now)
+  check_limits(choice, current, limits_revision != saved.revision)
   check_choice(choice, calendar, db.revision(choice.week), db.has_pause_ahead(choice.week, tx.now))
 
   // The figures on record are the server's own, and never the page's.
   assessed = assess(db, manager, calendar, choice.start, choice.length)
   prove assessed is not none  // The claims say nothing of a call that panics.
   assessment = assessed else never
-  if assessment.rank > 1 and why_not_best.is_blank() {
+  fit = place(db, manager, calendar, current, choice.start, choice.length)
+  if (fit?.place else assessment.rank) > 1 and why_not_best.is_blank() {
     fail calls.invalid("Say why the least painful window won't do.", field: "why_not_best")
   }
 
-  decision = Decision { made_by: user.id, assessment, why_not_best }
+  decision = Decision { made_by: user.id, assessment, why_not_best, fit }
   db.pauses.insert((choice.week, number), Pause {
     start: choice.start,
     length: choice.length,
@@ -86,15 +115,45 @@ export mutation announce(
 }
 
 // Whether a manager may announce this, by NOTES.md.
-spec fn is_good(db: State, now: Moment, choice: Choice, why_not_best: Str) -> Bool {
+spec fn is_good(
+  db: State,
+  now: Moment,
+  choice: Choice,
+  why_not_best: Str,
+  limits_revision: Int,
+) -> Bool {
   Choice { week, revision, start, length } = choice
   ratings = state.week_ratings(db.sheets, week)
+  limits = state.limits_in(db.limits.row(week))
+  terms = limits.terms(week, now)
   weeks.is_this_week_or_next(week, now)
     and not weeks.has_come(week, start, now)
     and not db.has_pause_ahead(week, now)
     and revision == db.revision(week)
-    and (not why_not_best.is_blank()
-      or ranking.count_better(ratings, length, weeks.hours_begun(week, now), start) == 0)
+    and limits_revision == limits.revision
+    and is_within(terms, start, length)
+    and (not why_not_best.is_blank() or every other in weeks.hours_begun(week, now)..=168 - length {
+      not (is_within(terms, other, length) and ranking.beats(ratings, length, other, start))
+    })
+}
+
+// A week that has no limits allows every window.
+spec fn is_within(in_force: Terms?, start: Int, length: Int) -> Bool {
+  if in_force is some(terms) { terms.allow(start, length) }
+}
+
+fn check_limits(choice: Choice, current: Terms?, have_changed: Bool) {
+  claim succeeds == (is_within(current, choice.start, choice.length) and not have_changed)
+
+  if current?.broken_by(choice.start, choice.length) is some(limit) {
+    fail calls.invalid("That window {limit.fault}. Choose another, or change the limits first.")
+  }
+
+  if have_changed {
+    fail calls.invalid(
+      "Nothing was announced, because the limits changed after this ranking was loaded."
+    )
+  }
 }
 
 fn check_choice(choice: Choice, calendar: Calendar, revision: Int, has_pause_ahead: Bool) {
@@ -133,6 +192,25 @@ pub fn assess(
 ) -> Assessment? {
   ratings = access.week_ratings(db, reader, calendar.week)
   assessments.of_window(ratings, length, calendar.hours_begun, start)
+}
+
+// Places a window among those that fit, by the points as they're saved now. Returns none if there
+// are no limits, or it doesn't fit them.
+pub fn place(
+  db: State,
+  reader: Insider,
+  calendar: Calendar,
+  terms: Terms?,
+  start: Hour,
+  length: Length,
+) -> Fit? {
+  fits.of_window(
+    try terms,
+    access.week_ratings(db, reader, calendar.week),
+    length,
+    calendar.hours_begun,
+    start,
+  )
 }
 
 // An announcement never changes and its number is never reused, so that's enough to say which one

@@ -2,12 +2,14 @@
 import calls { ExportCall }
 import tasks
 import server/scenarios { TestClient, anonymous, kill, move_clock, start, stored_rows, wait }
+import ../share/limits { limits_of, night_crew }
 import ../share/spreads { ratings_of }
 import ./account { joined, signed_in }
+import ./limiting { limits_revision, set_limits }
 import ./main { play }
 import ./people { invited }
 import ./points { first_save, market_from, next_week, rate, saved_ratings, this_week }
-import ./sample_week { Crew, crew_that_has_rated, new_crew }
+import ./sample_week { Crew, crew_in_vendor_week, crew_that_has_rated, new_crew }
 import ./notices
 
 with scenarios
@@ -24,6 +26,16 @@ pub fn loaded(reader: TestClient, hour: Hour, week: Week = next_week) -> Choice 
 
 pub fn announcement(choice: Choice) -> ExportCall<()> {
   Server.announcing.announce(choice, "Database upgrade.", "The vendor is only free then.")
+}
+
+// Loads next week's ranking with its limits, and chooses four hours from it.
+pub fn within_limits(manager: TestClient, hour: Hour, why: Str = "") -> ExportCall<()> {
+  Server.announcing.announce(
+    loaded(manager, hour),
+    "Database upgrade.",
+    why,
+    limits_revision: limits_revision(manager),
+  )
 }
 
 const stale = "Nothing was announced, because points changed after this ranking was loaded."
@@ -180,5 +192,82 @@ test "an announcement is recorded once, even if the server crashes or its disk f
     _ = simulate(() => same_call.post_call(call))
     same_call.send(call)
     expect stored_rows("pauses").size == 1
+  })
+}
+
+test "with limits, only the best window that fits needs no reason of its own" {
+  play(() => {
+    manager = crew_in_vendor_week().manager
+    set_limits(manager, night_crew())
+    expect manager.send(within_limits(manager, 22)) fails e
+      and e.message == "Say why the least painful window won't do."
+    manager.send(
+      each(within_limits(manager, 46), within_limits(manager, 22, why: "It can't wait."))
+    )
+  })
+}
+
+test "a window that doesn't fit is refused whatever the reason, and the limit is named" {
+  play(() => {
+    manager = crew_in_vendor_week().manager
+    for (wanted, hour, fault) in [
+      (night_crew(), 69, "is outside the crew's shifts"),
+      (night_crew(deadline: 25), 22, "ends after the deadline"),
+      (night_crew(notice: 200), 22, "gives too little notice"),
+    ] {
+      set_limits(manager, wanted)
+
+      // The second call comes from a ranking that was loaded before there were any limits.
+      for call in [
+        within_limits(manager, hour, why: "It's urgent."),
+        announcement(loaded(manager, hour)),
+      ] {
+        expect manager.send(call) fails e and e.message.starts_with("That window {fault}.")
+      }
+    }
+
+    expect stored_rows("pauses").is_empty()
+    set_limits(manager, none)
+    manager.send(within_limits(manager, 69))
+  })
+}
+
+test "notice is counted from the announcement, and not from when the ranking was loaded" {
+  play(() => {
+    manager = crew_in_vendor_week().manager
+    set_limits(manager, limits_of([], notice: 48))
+    (at_nine, at_ten) = (within_limits(manager, 69), within_limits(manager, 70))
+    move_clock(176h + 59m)  // to Monday 8 March, just before 21:00
+    expect manager.send(at_ten) fails e and e.message.starts_with("Say why")
+    if each(false, true) { return manager.send(at_nine) }
+
+    wait(2m)
+    expect manager.send(at_nine) fails e and e.message.contains("too little notice")
+    manager.send(at_ten)
+  })
+}
+
+test "an announcement is refused after any change to its week's limits, but not another week's" {
+  play(() => {
+    ((ann, _), (bo, _)) = (invited("ann", :manager), invited("bo", :manager))
+    set_limits(bo, night_crew())
+    call = within_limits(ann, 22)
+    match each("cleared", "new reason", "put back", "cleared and put back") {
+      "cleared" => set_limits(bo, none)
+      "new reason" => set_limits(bo, limits.Limits { ..night_crew(), reason: "Our own crew." })
+      how => {
+        set_limits(bo, if how == "put back" { night_crew(deadline: 108) } else { none })
+        set_limits(bo, night_crew())
+      }
+    }
+
+    kill()
+    start([])
+    expect ann.send(call) fails e
+      and e.message
+        == "Nothing was announced, because the limits changed after this ranking was loaded."
+    fresh = within_limits(ann, 22, why: "It can't wait.")
+    set_limits(bo, limits_of([], deadline: 0), this_week)
+    ann.send(fresh)
   })
 }

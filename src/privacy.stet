@@ -20,7 +20,7 @@ pub type Call =
   | list_notices
   | save(week: Week, team: Team, change: Edit<List<Stretch>>)
   | set_limits(week: Week, revision: Int, wanted: Limits?)
-  | announce(choice: Choice, message: Note, why_not_best: Note)
+  | announce(choice: Choice, message: Note, why_not_best: Note, limits_revision: Int)
   | call_off(week: Week, number: Int, reason: Note)
 
 type Reply =
@@ -72,8 +72,8 @@ fn reply_to(user: User, call: Call, edit db: State, edit tx: Tx) -> Reply {
     :list_notices => :notices(notices.list(user, db, tx.now))
     :save(week, team, change) => :saved(points.save(user, edit db, edit tx, week, team, change))
     :set_limits(week, revision, wanted) => :revised(limiting.set(user, edit db, edit tx, week, revision, wanted))
-    :announce(choice, message, why_not_best) => {
-      announcing.announce(user, edit db, edit tx, choice, message, why_not_best)
+    :announce(choice, message, why_not_best, limits_revision) => {
+      announcing.announce(user, edit db, edit tx, choice, message, why_not_best, limits_revision: limits_revision)
       :done
     }
     :call_off(week, number, reason) => {

@@ -79,11 +79,31 @@ fn figures_are_true(before: State, after: State, now: Moment) -> Bool {
   })
 }
 
+fn announced_within_limits(before: State, after: State, now: Moment) -> Bool {
+  after.pauses.all_changes(before.pauses, (key, old_pause, new_pause) => {
+    (none, some(pause)) = (old_pause, new_pause) else return true
+    terms = limits_in(after.limits.get(key.0)).terms(key.0, now) else return true
+    terms.broken_by(pause.start, pause.length) is none
+  })
+}
+
+fn fit_is_true(before: State, after: State, now: Moment) -> Bool {
+  after.pauses.all_changes(before.pauses, (key, old_pause, new_pause) => {
+    (none, some(pause)) = (old_pause, new_pause) else return true
+    recorded = decision_for(pause).fit
+    terms = limits_in(after.limits.get(key.0)).terms(key.0, now) else return recorded is none
+    ratings = week_ratings(after.sheets, key.0)
+    begun = weeks.hours_begun(key.0, now)
+    fits.of_window(terms, ratings, pause.length, begun, pause.start) == recorded
+  })
+}
+
 fn passing_over_is_explained(before: State, after: State) -> Bool {
   after.pauses.all_changes(before.pauses, (_, old_pause, new_pause) => {
     (none, some(pause)) = (old_pause, new_pause) else return true
     decision = decision_for(pause)
-    decision.assessment.best.start == pause.start or not decision.why_not_best.is_blank()
+    best = decision.fit?.best else decision.assessment.best
+    best.start == pause.start or not decision.why_not_best.is_blank()
   })
 }
 

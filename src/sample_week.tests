@@ -1,6 +1,7 @@
 // A week that the three leads have rated, for scenes and for screenshots. Monday starts at hour 0,
 // Tuesday at 24, Wednesday at 48, Thursday at 72, Friday at 96, Saturday at 120 and Sunday at 144.
 import server/scenarios { TestClient }
+import ../share/fits { vendor_week }
 import ../share/spreads { Ratings, ratings_of }
 import ./people { invited }
 import ./points { rate }
@@ -21,6 +22,15 @@ pub fn crew_that_has_rated() -> Crew {
   rate(crew.agents, :agents, agents_week())
   rate(crew.merchants, :merchants, merchants_week())
   rate(crew.bills, :bills, bills_week())
+  crew
+}
+
+// The scenes about limits use the owner's points, which are in share/fits.tests.
+pub fn crew_in_vendor_week() -> Crew {
+  crew = new_crew()
+  rate(crew.agents, :agents, vendor_week().agents)
+  rate(crew.merchants, :merchants, vendor_week().merchants)
+  rate(crew.bills, :bills, vendor_week().bills)
   crew
 }
 

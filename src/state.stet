@@ -8,6 +8,7 @@ import server/private_rows { Private }
 import server/saved_state
 import server/store
 import ../share/assessments { Assessment }
+import ../share/fits { Fit }
 import ../share/limits { Limits, Terms }
 import ../share/spreads { Ratings, Spread }
 import ../share/teams { ByTeam, Team }
@@ -34,8 +35,9 @@ pub fn WeekLimits.terms(self, week: time.Date, now: Moment) -> Terms? {
 
 pub type Note = Text where it.char_count() <= 300, "Keep this to 300 characters."
 
-// What an announcement was based on, as it stood at the time.
-pub data Decision { made_by: Text, assessment: Assessment, why_not_best: Note }
+// What an announcement was based on, as it stood at the time. `fit` is none if the week had no
+// limits, and otherwise the best window is the best that fitted them.
+pub data Decision { made_by: Text, assessment: Assessment, why_not_best: Note, fit: Fit? = none }
 
 pub data CallOff { made_by: Text, at: Moment, reason: Note }
 
@@ -181,6 +183,18 @@ pub State is saved_state.Stored {
       figures_are_true(before, after, tx.now),
     )
     proved require kept_figures
+
+    kept_inside = tx.keeps_rule(
+      "no pause is announced outside its week's limits",
+      announced_within_limits(before, after, tx.now),
+    )
+    proved require kept_inside
+
+    kept_fit = tx.keeps_rule(
+      "an announcement records the saved limits, and its true place within them",
+      fit_is_true(before, after, tx.now),
+    )
+    proved require kept_fit
 
     kept_explained = tx.keeps_rule(
       "any window but the best has a reason",

@@ -178,6 +178,60 @@ test "any window but the best has a reason" {
     == "any window but the best has a reason"
 }
 
+// Returns the rule that a second pause breaks, in a week that has these limits.
+fn rule_broken_under(wanted: Limits, start: Hour, decision: Decision) -> Text? {
+  broken_rule(
+    state_with(wanted),
+    :manager,
+    current => current.pauses.put((week, 2), pause_for(start, decision)),
+  )
+}
+
+fn decision_under(wanted: Limits, start: Hour) -> Decision {
+  terms = Terms { limits: wanted, week, announced_at: sample_time() }
+  fit = fits.of_window(terms, week_ratings(sample_state(2).sheets, week), 2, 34, start)
+  Decision { ..true_decision(sample_state(2), start), fit }
+}
+
+test "no pause is announced outside its week's limits" {
+  for wanted in [night_crew(notice: 14), night_crew(deadline: 50)] {
+    expect rule_broken_under(wanted, 48, decision_under(wanted, 48)) is none
+  }
+
+  for (wanted, start) in [
+    (night_crew(notice: 15), 48),
+    (night_crew(deadline: 49), 48),
+    (night_crew(), 52),
+  ] {
+    expect rule_broken_under(wanted, start, decision_under(wanted, start))
+      == "no pause is announced outside its week's limits"
+  }
+}
+
+test "an announcement records the saved limits, and its true place within them" {
+  rule = "an announcement records the saved limits, and its true place within them"
+  honest = decision_under(night_crew(), 48)
+  expect rule_broken_by(pause_for(48, honest)) == rule
+  expect rule_broken_under(night_crew(), 48, Decision { ..honest, fit: none }) == rule
+
+  var fit = copy honest.fit else never
+  match each("limits", "place", "count", "best") {
+    "limits" => fit.limits = night_crew(notice: 1)
+    "place" => fit.place = 1
+    "count" => fit.count += 1
+    else => fit.best.pain.agents = 9
+  }
+
+  expect rule_broken_under(night_crew(), 48, Decision { ..honest, fit }) == rule
+}
+
+test "with limits, any window but the best that fits has a reason" {
+  (best, second) = (decision_under(night_crew(), 46), decision_under(night_crew(), 47))
+  expect rule_broken_under(night_crew(), 46, Decision { ..best, why_not_best: "" }) is none
+  expect rule_broken_under(night_crew(), 47, Decision { ..second, why_not_best: "" })
+    == "any window but the best has a reason"
+}
+
 test "a week has one pause ahead at a time" {
   expect is_allowed(:manager, pause_start: 31, current => put_pause(edit current, 2, 50))
   expect not is_allowed(
