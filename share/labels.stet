@@ -24,6 +24,30 @@ pub fn week_dates(week: Week) -> Text {
 // As in "Tue 02:00".
 pub fn hour_name(hour: Int) -> Text { "{day_name(hour / 24)} {clock(hour % 24)}" }
 
+// The day and the hour of the day at which something ends, if that's this many hours into the week.
+// Midnight belongs to the day before, if the week has one.
+pub fn split_end(end: Int) -> (Int, Int) {
+  day = max(end - 1, 0) / 24
+  (day, end - day * 24)
+}
+
+// As in "Tue 02:00" or "Sun 24:00".
+pub fn end_name(end: Int) -> Text {
+  (day, hour_of_day) = split_end(end)
+  "{day_name(day)} {clock(hour_of_day)}"
+}
+
+// As in "1st" or "112th".
+pub fn ordinal(place: Int) -> Text { "{place}{ordinal_ending(place / 10 % 10, place % 10)}" }
+
+table ordinal_ending(tens: Int, units: Int) -> Str {
+  1 | _ => "th"
+  _ | 1 => "st"
+  _ | 2 => "nd"
+  _ | 3 => "rd"
+  _ | _ => "th"
+}
+
 // Describes some of a week's hours, as in "Mon–Fri 08:00–17:00; Sat 09:00–13:00".
 pub fn timetable(hours: [Int]) -> Text {
   var days_by_times = Map<Text, List<Int>>(), from = 0
@@ -37,7 +61,8 @@ pub fn timetable(hours: [Int]) -> Text {
   days_by_times.map((times, days) => "{some_days(days)} {times}").join("; ")
 }
 
-fn some_days(days: [Int]) -> Text {
+// The days have to be in order.
+pub fn some_days(days: [Int]) -> Text {
   (first, last) = (days[0], days[days.size - 1])
   if days.size == 7 { return "Daily" }
   if days.size > 2 and last - first == days.size - 1 { return "{day_name(first)}–{day_name(last)}" }

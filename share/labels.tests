@@ -15,3 +15,6 @@ test "a window names a second day only if it runs past midnight" {
   expect window(week, 23, 4) == "Mon 29 Mar, 23:00 – Tue 03:00"
   expect window(week, 164, 4) == "Sun 4 Apr, 20:00–24:00"
 }
+
+expect [0, 24, 26, 168].map(end_name) == ["Mon 00:00", "Mon 24:00", "Tue 02:00", "Sun 24:00"]
+expect [1, 11, 52, 77, 112, 133].map(ordinal) == ["1st", "11th", "52nd", "77th", "112th", "133rd"]

@@ -2,6 +2,8 @@
 import time
 import server/backend { Now, User }
 import ../share/assessments { Assessment }
+import ../share/fits { Fit }
+import ../share/limits { Terms }
 import ../share/weeks { Calendar, Hour, Length, Week }
 import ./access { Insider }
 import ./account
@@ -23,13 +25,16 @@ pub data Notice {
   grounds: Grounds?,
 }
 
-// `reassessment` is there if points have changed since, and the pause is still to come.
+// `reassessment` is there if points have changed since, and the pause is still to come. So is
+// `new_fit`, if the announcement recorded limits.
 pub data Grounds {
   made_by: Text,
   called_off_by: Text?,
   assessment: Assessment,
   why_not_best: Text,
   reassessment: Assessment?,
+  fit: Fit?,
+  new_fit: Fit?,
 }
 
 // The latest week comes first.
@@ -77,6 +82,7 @@ spec fn shows(notice: Notice, user: User, row: Row, now: Moment) -> Bool {
     and (notice.grounds is none) == (roles.with_rank(user.role) == :colleague)
     and if notice.grounds is some(grounds) {
       identical(grounds.assessment, inside(pause.decision).assessment)
+        and identical(grounds.fit, inside(pause.decision).fit)
         and grounds.why_not_best == inside(pause.decision).why_not_best
     }
 }
@@ -95,6 +101,12 @@ fn stage_of(week: Week, pause: Pause, now: Moment) -> Stage {
 fn grounds_for(db: State, reader: Insider, calendar: Calendar, pause: Pause) -> Grounds {
   decision = access.decision(reader, pause)
   is_outdated = pause.call_off is none and pause.revision != db.revision(calendar.week)
+  terms = decision.fit.map(fit => Terms {
+    limits: fit.limits,
+    week: calendar.week,
+    announced_at: pause.announced_at,
+  })
+
   Grounds {
     made_by: account.name_of(db, decision.made_by),
     called_off_by: pause.call_off.map(call_off => account.name_of(db, call_off.made_by)),
@@ -102,6 +114,12 @@ fn grounds_for(db: State, reader: Insider, calendar: Calendar, pause: Pause) -> 
     why_not_best: decision.why_not_best,
     reassessment: if is_outdated {
       announcing.assess(db, reader, calendar, pause.start, pause.length)
+    } else {
+      none
+    },
+    fit: decision.fit,
+    new_fit: if is_outdated {
+      announcing.place(db, reader, calendar, terms, pause.start, pause.length)
     } else {
       none
     },

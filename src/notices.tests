@@ -1,11 +1,14 @@
 // Reading the announcements through the page.
 import test_tabs { css }
-import server/scenarios { kill, start, wait }
-import ./account { joined }
-import ./announcing { Choice, announcement, loaded }
+import server/scenarios { kill, move_clock, start, wait }
+import ../share/fits { agents_with_top_ups_at }
+import ../share/limits { night_crew }
+import ./account { joined, signed_in }
+import ./announcing { Choice, announcement, loaded, within_limits }
+import ./limiting { set_limits }
 import ./main { play }
 import ./points { market_from, next_week, rate, this_week }
-import ./sample_week { crew_that_has_rated, new_crew }
+import ./sample_week { crew_in_vendor_week, crew_that_has_rated, new_crew }
 
 with scenarios
 
@@ -86,5 +89,75 @@ test "the soonest pause comes first, until it's over" with test_tabs {
     wait(4h)
     expect tab.texts(css(".notice h2")) == ["Mon 8 Mar, 00:00–04:00", "Mon 1 Mar, 13:00–17:00"]
     expect tab.texts(css(".stage"))[1] == "Over" and tab.count(css(".alert")) == 0
+  })
+}
+
+test "a lead or an admin reads the limits in the record, which clearing them doesn't touch"
+    with test_tabs {
+  play(() => {
+    crew = crew_in_vendor_week()
+    set_limits(crew.manager, night_crew())
+    crew.manager.send(within_limits(crew.manager, 46))
+    tabs = [crew.bills, signed_in("admin")].map(reader => reader.open_tab("/announcements"))
+    for _ in ["as announced", "once cleared"] {
+      for tab in tabs {
+        expect tab.is_visible("1st of 8 that fitted") and tab.is_visible("77th of 165 overall")
+        expect tab.texts(css(".limits dd"))
+          == ["Mon, Tue 22:00–05:00 the next day", "Vendor on site."]
+        expect tab.texts(css(".rival h3")) == ["Best overall Wed 10 Mar, 21:00 – Thu 01:00"]
+        expect tab.texts(css(".pains strong")) == ["0", "20", "40", "0", "20", "0"]
+        expect tab.count(css(".alert")) == 0 and not tab.screen().contains("Why not")
+      }
+
+      set_limits(crew.manager, none)
+      wait(5s)
+    }
+
+    colleagues_tab = joined("mal").open_tab("/announcements")
+    expect colleagues_tab.is_visible("Tue 9 Mar, 22:00 – Wed 02:00")
+      and colleagues_tab.is_visible("Database upgrade.")
+    expect not colleagues_tab.received_text().contains("Vendor on site.")
+    expect colleagues_tab.count(css(".grounds")) == 0
+  })
+}
+
+test "the record of a lower window has its own reason, and the best that fitted" with test_tabs {
+  play(() => {
+    crew = crew_in_vendor_week()
+    set_limits(crew.manager, night_crew(notice: 48, deadline: 168))
+    crew.manager.send(within_limits(crew.manager, 47, why: "The bank is late."))
+    kill()
+    start([])
+
+    tab = crew.agents.open_tab("/announcements")
+    expect tab.is_visible("3rd of 8 that fitted") and tab.is_visible("133rd of 165 overall")
+    expect tab.texts(css(".limits dd"))[..2] == ["48 hours", "Sun 24:00"]
+    expect tab.is_visible("Why not the best that fitted: The bank is late.")
+    expect tab.texts(css(".rival h3"))[0] == "Best that fits Tue 9 Mar, 22:00 – Wed 02:00"
+    expect tab.texts(css(".pains strong")) == ["0", "20", "60", "0", "20", "40", "0", "20", "0"]
+  })
+}
+
+test "after points change, a window is placed by the recorded limits and the announcement's time"
+    with test_tabs {
+  play(() => {
+    crew = crew_in_vendor_week()
+    set_limits(crew.manager, night_crew(notice: 48))
+    crew.manager.send(within_limits(crew.manager, 46))
+    set_limits(crew.manager, none)
+    move_clock(168h)
+    rate(crew.agents, :agents, agents_with_top_ups_at(48))
+
+    tab = crew.agents.open_tab("/announcements")
+    expect tab.is_visible("1st of 8 that fitted")
+      and tab.texts(css(".pains strong"))[..3] == ["0", "20", "40"]
+    expect tab.texts(css(".alert.warning")) == [
+      "Points have changed since. This window is now 2nd of 8 that fit and 116th of 152 overall. Its pain is now: Cash agents 10, Merchants 20, Bill payments 40.",
+    ]
+
+    // Monday's 22:00 had overtaken it, but has now begun.
+    move_clock(10h)
+    tab.reload()
+    expect tab.has_text(css(".alert"), "now 1st of 7 that fit")
   })
 }

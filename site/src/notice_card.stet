@@ -3,11 +3,14 @@ import icons { Icon }
 import widgets/dialog
 import widgets/relative_time { RelativeTime }
 import widgets/toasts
+import ../../share/fits { Fit }
 import ../../share/labels
+import ../../share/teams { Team }
 import ../../share/weeks
 import ../../src/announcing
 import ../../src/notices { Grounds, Notice }
-import ./window_card { RankBadge, TeamPains }
+import ./limits_summary { LimitsSummary }
+import ./window_card { ComparedPains, FitBadges, RankBadge, TeamPains }
 
 pub fn is_current(notice: Notice) -> Bool { notice.stage is :ahead | :under_way }
 
@@ -38,10 +41,10 @@ pub view NoticeCard(notice: Notice, may_call_off: Bool = false) {
     }
     if notice.grounds is some(grounds) {
       if is_current(notice) {
-        <GroundsPanel grounds={grounds}/>
+        <GroundsPanel notice={notice} grounds={grounds}/>
       } else {
         <details>
-          <summary>"What it was based on"</summary><GroundsPanel grounds={grounds}/>
+          <summary>"What it was based on"</summary><GroundsPanel notice={notice} grounds={grounds}/>
         </details>
       }
     }
@@ -85,7 +88,35 @@ view StageBadge(notice: Notice) {
   }
 }
 
-view GroundsPanel(grounds: Grounds) {
+view GroundsPanel(notice: Notice, grounds: Grounds) {
+  if grounds.fit is some(fit) {
+    <GroundsWithLimits notice={notice} grounds={grounds} fit={fit}/>
+  } else {
+    <PlainGrounds grounds={grounds}/>
+  }
+}
+
+view GroundsWithLimits(notice: Notice, grounds: Grounds, fit: Fit) {
+  <div class="stack grounds">
+    <div class="row">
+      <FitBadges assessment={grounds.assessment} fit={fit} verb="fitted"/>
+      <span class="muted">{window_card.verdict(grounds.assessment, has_limits: true)}</span>
+    </div>
+    <LimitsSummary limits={fit.limits}/>
+    if fit.place > 1 {
+      <p><strong>"Why not the best that fitted: "</strong>{grounds.why_not_best}</p>
+    }
+    <ComparedPains week={notice.week} length={notice.length} assessment={grounds.assessment} best_fit={fit.best}/>
+  </div>
+  if grounds.reassessment is some(latest) and grounds.new_fit is some(new_fit) {
+    pains = Team.all.map(team => "{team.label} {latest.window.pain.get(team).with_commas()}").join(", ")
+    <p class="alert" class.warning={latest.rank > grounds.assessment.rank or new_fit.place > fit.place}>
+      "Points have changed since. This window is now {window_card.place_among(new_fit)} that fit and {window_card.overall_rank(latest)}. Its pain is now: {pains}."
+    </p>
+  }
+}
+
+view PlainGrounds(grounds: Grounds) {
   <div class="stack grounds">
     <div class="row">
       <RankBadge assessment={grounds.assessment}/>

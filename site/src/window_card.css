@@ -7,3 +7,10 @@
 .pains strong { margin-inline-start: auto; font-size: 1.25rem; font-variant-numeric: tabular-nums }
 .pains small { color: var(--muted-foreground); overflow-wrap: anywhere }
 .pains small.warning { color: var(--warning) }
+
+.rival { display: grid; gap: 0.5rem; padding-block-start: 0.75rem; border-block-start: 1px solid var(--border) }
+.rival h3 { margin: 0; font-size: 0.9375rem }
+.rival h3 small { display: block; color: var(--muted-foreground); font-weight: 400 }
+.rival .pains { row-gap: 0.375rem; margin: 0; font-size: 0.8125rem }
+.rival .pains li { gap: 0.125rem }
+.rival .pains strong { font-size: inherit }

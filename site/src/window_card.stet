@@ -1,6 +1,8 @@
 // One window, with what it costs each team and why.
 import ../../share/assessments { Assessment }
+import ../../share/fits { Fit }
 import ../../share/labels
+import ../../share/ranking { Candidate }
 import ../../share/spreads { Cause }
 import ../../share/teams { Team }
 import ../../share/weeks { Week }
@@ -28,7 +30,60 @@ pub view RankBadge(assessment: Assessment) {
   }
 }
 
-pub view TeamPains(assessment: Assessment) {
+// A week that has limits shows these in place of a RankBadge.
+pub view FitBadges(assessment: Assessment, fit: Fit, verb: Str = "fit") {
+  <span class="badge" class.success={fit.place == 1} class.warning={fit.place > 1}>
+    "{place_among(fit)} that {verb}"
+  </span>
+  <span class="badge">{overall_rank(assessment)}</span>
+}
+
+pub fn place_among(fit: Fit) -> Text { "{labels.ordinal(fit.place)} of {fit.count}" }
+
+pub fn overall_rank(assessment: Assessment) -> Text {
+  "{labels.ordinal(assessment.rank)} of {assessment.window_count} overall"
+}
+
+// Shows a window with the best that fits and the best overall. All the bars have one scale, so that
+// the limits' cost is plain.
+pub view ComparedPains(week: Week, length: Int, assessment: Assessment, best_fit: Candidate?) {
+  live best = assessment.best
+  live scale = max(assessment.window.worst(), best_fit?.worst() else 0)
+
+  <TeamPains assessment={assessment} scale={@scale}/>
+  if best_fit is some(rival) and rival != assessment.window {
+    title = if rival == @best { "Best that fits, and best overall" } else { "Best that fits" }
+    <Rival title={title} week={week} length={length} window={rival} beside={assessment} scale={@scale}/>
+  }
+  if @best != assessment.window and best_fit != @best {
+    <Rival title="Best overall" week={week} length={length} window={@best} beside={assessment} scale={@scale}/>
+  }
+}
+
+view Rival(title: Str, week: Week, length: Int, window: Candidate, beside: Assessment, scale: Int) {
+  <div class="rival">
+    <h3><small>{title}</small> " " {labels.window(week, window.start, length)}</h3>
+    <ul class="pains">
+      for team in Team.all key team {
+        pain = window.pain.get(team)
+        <li class="team-{team.name}">
+          <div>
+            <span class="team-name">{team.label}</span>
+            <strong>if beside.causes.get(team) is none { "–" } else { {pain.with_commas()} }</strong>
+          </div>
+          <Bar pain={pain} scale={scale}/>
+        </li>
+      }
+    </ul>
+  </div>
+}
+
+view Bar(pain: Int, scale: Int) {
+  <span class="bar"><span style.width="{pain * 100 / max(scale, 1)}%"></span></span>
+}
+
+// `scale` is the pain that fills a bar. By default it's the worst-hit team's.
+pub view TeamPains(assessment: Assessment, scale: Int? = none) {
   live worst = assessment.window.worst()
 
   <ul class="pains">
@@ -43,7 +98,7 @@ pub view TeamPains(assessment: Assessment) {
             if causes is none { "–" } else { {pain.with_commas()} }
           </strong>
         </div>
-        <span class="bar"><span style.width="{pain * 100 / max(@worst, 1)}%"></span></span>
+        <Bar pain={pain} scale={scale else @worst}/>
         <small class.warning={causes is none}>{describe(causes)}</small>
       </li>
     }
@@ -57,20 +112,21 @@ fn describe(causes: List<Cause>?) -> Text {
 }
 
 // Says which of the ranking's three tests puts the window where it is.
-pub fn verdict(assessment: Assessment) -> Text {
+pub fn verdict(assessment: Assessment, has_limits: Bool = false) -> Text {
   Assessment { window, best, rank, .. } = assessment
   if rank == 1 and window.total() == 0 { return "It's the earliest window with no points on it." }
   if rank == 1 {
     return "No team takes more than {window.worst()} here. In every other window, some team takes at least that."
   }
 
+  the_best = if has_limits { "the best window overall" } else { "the best window" }
   if window.worst() > best.worst() {
-    return "The worst-hit team takes {window.worst()} here, against {best.worst()} in the best window."
+    return "The worst-hit team takes {window.worst()} here, against {best.worst()} in {the_best}."
   }
 
   if window.total() > best.total() {
-    return "The worst hit is the same as in the best window, but the total is {window.total()}, against {best.total()}."
+    return "The worst hit is the same as in {the_best}, but the total is {window.total()}, against {best.total()}."
   }
 
-  "It ties with the best window, which starts earlier."
+  "It ties with {the_best}, which starts earlier."
 }
