@@ -19,7 +19,12 @@ pub data LoadedLimits { terms: Terms? = none, revision: Int = 0 }
 
 // An announcement has to bring back the revisions of the points and the limits that it was ranked
 // by. To anyone but a manager, every week looks as if it has never had `limits`.
-pub data WeekPoints { calendar: Calendar, revision: Int, teams: List<TeamPoints>, limits: LoadedLimits }
+pub data WeekPoints {
+  calendar: Calendar,
+  revision: Int,
+  teams: List<TeamPoints>,
+  limits: LoadedLimits,
+}
 
 // With no week, this gives the coming one.
 export query of_week(user: User, db: State, now: Now, wanted: Week?) -> WeekPoints {
@@ -41,15 +46,19 @@ export query of_week(user: User, db: State, now: Now, wanted: Week?) -> WeekPoin
   claim if succeeds and user.role == roles.Role.manager.rank {
     week = result.calendar.week
     saved = state.limits_in(db.limits.row(week))
-    result.limits.revision == saved.revision
-      and result.limits.terms == saved.terms(week, now)
+    result.limits.revision == saved.revision and result.limits.terms == saved.terms(week, now)
   }
 
   reader = access.insider(user)
   calendar = Calendar(wanted, now)
   teams =
     Team.all.map(team => TeamPoints { team, saved: saved_points(db, reader, calendar.week, team) })
-  WeekPoints { calendar, revision: db.revision(calendar.week), teams, limits: load_limits(db, user, calendar.week, now) }
+  WeekPoints {
+    calendar,
+    revision: db.revision(calendar.week),
+    teams,
+    limits: load_limits(db, user, calendar.week, now),
+  }
 }
 
 fn load_limits(db: State, user: User, week: Week, now: Moment) -> LoadedLimits {

@@ -71,9 +71,18 @@ fn reply_to(user: User, call: Call, edit db: State, edit tx: Tx) -> Reply {
     :of_week(wanted) => :points(points.of_week(user, db, tx.now, wanted))
     :list_notices => :notices(notices.list(user, db, tx.now))
     :save(week, team, change) => :saved(points.save(user, edit db, edit tx, week, team, change))
-    :set_limits(week, revision, wanted) => :revised(limiting.set(user, edit db, edit tx, week, revision, wanted))
+    :set_limits(week, revision, wanted) =>
+      :revised(limiting.set(user, edit db, edit tx, week, revision, wanted))
     :announce(choice, message, why_not_best, limits_revision) => {
-      announcing.announce(user, edit db, edit tx, choice, message, why_not_best, limits_revision: limits_revision)
+      announcing.announce(
+        user,
+        edit db,
+        edit tx,
+        choice,
+        message,
+        why_not_best,
+        limits_revision: limits_revision,
+      )
       :done
     }
     :call_off(week, number, reason) => {

@@ -1,10 +1,12 @@
 // Reading the ranking through the page. The figures were worked out by hand from sample_week.tests.
 import test_tabs { BrowserTab, css }
 import server/scenarios { wait }
-import ./account { joined }
+import ../share/limits { night_crew, weekend_crew }
+import ./account { joined, signed_in }
+import ./limiting { set_limits }
 import ./main { play }
 import ./points { market_from, rate }
-import ./sample_week { crew_that_has_rated, new_crew }
+import ./sample_week { crew_in_vendor_week, crew_that_has_rated, new_crew }
 
 with scenarios
 
@@ -134,5 +136,119 @@ test "the windows can be narrowed to one day, and keep their ranks" with test_ta
     tab.click(css("button", text: "Day"))
     tab.click(css("[role=menuitemcheckbox], label", showing: "Sun"))
     expect rows(tab)[0] == "8 Sun 14 Mar, 03:00–07:00 12 4 6 12 22"
+  })
+}
+
+test "with limits, a manager sees the windows that fit, and can switch to all" with test_tabs {
+  play(() => {
+    manager = crew_in_vendor_week().manager
+    tab = manager.open_tab("/ranking")
+    unlimited = rows(tab)
+    set_limits(manager, night_crew())
+    wait(5s)
+    expect rows(tab).size == 8
+      and rows(tab)[..3] == [
+        "1 77 Tue 9 Mar, 22:00 – Wed 02:00 0 20 40 40 60",
+        "2 127 Mon 8 Mar, 22:00 – Tue 02:00 10 20 40 40 70",
+        "3 133 Tue 9 Mar, 23:00 – Wed 03:00 0 20 60 60 80",
+      ]
+
+    tab.click("All (165)")
+    expect rows(tab) == unlimited.map(row => "– Doesn't fit {row}")
+    tab.click("Those that fit (8)")
+    set_limits(manager, weekend_crew())
+    wait(5s)
+    expect tab.texts(css("tbody .when"))
+      == ["Sat 13 Mar, 20:00–24:00", "Sat 13 Mar, 21:00 – Sun 01:00"]
+    expect tab.texts(css("tbody .pain")) == ["10", "20", "0", "0", "20", "20"]
+
+    set_limits(manager, none)
+    wait(5s)
+    expect rows(tab) == unlimited and not tab.is_visible("All (165)")
+  })
+}
+
+test "the best that fits is shown with the best overall, on bars of one scale" with test_tabs {
+  play(() => {
+    manager = crew_in_vendor_week().manager
+    set_limits(manager, night_crew())
+    tab = manager.open_tab("/ranking")
+    expect tab.texts(css(".window h2")) == ["Tue 9 Mar, 22:00 – Wed 02:00"]
+    expect tab.is_visible("1st of 8 that fit") and tab.is_visible("77th of 165 overall")
+    expect tab.texts(css(".rival h3")) == ["Best overall Wed 10 Mar, 21:00 – Thu 01:00"]
+    expect tab.texts(css(".pains strong")) == ["0", "20", "40", "0", "20", "0"]
+    for list in [".window > .pains", ".rival"] {
+      expect tab.attribute(css("{list} .team-merchants .bar span"), "style")?.contains("50%")
+        == true
+    }
+
+    expect verdict(tab)
+      == "The worst-hit team takes 40 here, against 20 in the best window overall."
+  })
+}
+
+test "the map marks the hours that are ruled out, and says why one that's picked won't do"
+    with test_tabs {
+  play(() => {
+    manager = crew_in_vendor_week().manager
+    set_limits(manager, night_crew())
+    tab = manager.open_tab("/ranking")
+    expect tab.count(css(".ruled-out")) == 168 - 14
+    expect [21, 22, 28, 29].map(hour => tab.count(css("#hour-{hour} .ruled-out"))) == [1, 0, 0, 1]
+    expect tab.name_of(css("#hour-21"))
+      == "Mon 21:00: Merchants 5 (Shops). Ruled out, since it is outside the crew's shifts"
+
+    tab.click(css("#hour-69"))
+    expect tab.is_visible("This window is outside the crew's shifts, so it can't be announced.")
+    tab.click("Back to the best")
+    expect tab.is_visible("1st of 8 that fit")
+
+    // A window that was picked gives way to the best once it stops fitting.
+    tab.click(css("#hour-47"))
+    set_limits(manager, night_crew(notice: 178, deadline: 50))
+    wait(5s)
+    expect tab.count(css(".ruled-out")) == 168 - 10 and tab.is_visible("1st of 4 that fit")
+  })
+}
+
+test "if nothing fits, the screen gives the longest pause that would" with test_tabs {
+  play(() => {
+    manager = crew_in_vendor_week().manager
+    set_limits(manager, night_crew(deadline: 26))
+    tab = manager.open_tab("/ranking")
+    expect rows(tab) == ["1 127 Mon 8 Mar, 22:00 – Tue 02:00 10 20 40 40 70"]
+
+    set_limits(manager, night_crew(deadline: 25))
+    tab.reload()
+    expect tab.is_visible(
+      "No 4-hour window fits these limits. The longest pause that would fit is 3 hours."
+    )
+    tab.type("Hours to pause", "3")
+    expect rows(tab) == ["1 52 Mon 8 Mar, 22:00 – Tue 01:00 5 15 20 20 40"]
+    expect tab.is_visible("52nd of 166 overall") and tab.count(css(".nothing-fits")) == 0
+
+    set_limits(manager, night_crew(deadline: 22))
+    wait(5s)
+    expect tab.is_visible("No 3-hour window fits these limits. No shorter pause would fit either.")
+  })
+}
+
+test "a lead and an admin keep the whole ranking, and only managers are sent the limits"
+    with test_tabs {
+  play(() => {
+    crew = crew_in_vendor_week()
+    set_limits(crew.manager, night_crew())
+    for i, reader in [crew.agents, signed_in("admin"), joined("mal")] {
+      tab = reader.open_tab("/ranking")
+      if i < 2 {
+        expect tab.is_visible("Least painful of 165") and tab.count(css(".ruled-out")) == 0
+        expect rows(tab)[0] == "1 Wed 10 Mar, 21:00 – Thu 01:00 0 20 0 20 20"
+      }
+
+      for path in ["/points", "/announcements"] { tab.visit(path) }
+      expect not tab.received_text().contains("Vendor on site.")
+    }
+
+    expect crew.manager.open_tab("/ranking").received_text().contains("Vendor on site.")
   })
 }

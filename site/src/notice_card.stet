@@ -106,11 +106,20 @@ view GroundsWithLimits(notice: Notice, grounds: Grounds, fit: Fit) {
     if fit.place > 1 {
       <p><strong>"Why not the best that fitted: "</strong>{grounds.why_not_best}</p>
     }
-    <ComparedPains week={notice.week} length={notice.length} assessment={grounds.assessment} best_fit={fit.best}/>
+    <ComparedPains
+      week={notice.week}
+      length={notice.length}
+      assessment={grounds.assessment}
+      best_fit={fit.best}
+    />
   </div>
   if grounds.reassessment is some(latest) and grounds.new_fit is some(new_fit) {
-    pains = Team.all.map(team => "{team.label} {latest.window.pain.get(team).with_commas()}").join(", ")
-    <p class="alert" class.warning={latest.rank > grounds.assessment.rank or new_fit.place > fit.place}>
+    pains =
+      Team.all.map(team => "{team.label} {latest.window.pain.get(team).with_commas()}").join(", ")
+    <p
+      class="alert"
+      class.warning={latest.rank > grounds.assessment.rank or new_fit.place > fit.place}
+    >
       "Points have changed since. This window is now {window_card.place_among(new_fit)} that fit and {window_card.overall_rank(latest)}. Its pain is now: {pains}."
     </p>
   }

@@ -2,10 +2,12 @@
 // the points, so it follows the length at once.
 import widgets/relative_time { RelativeTime }
 import ../../share/assessments
+import ../../share/fits
+import ../../share/limits { Terms }
 import ../../share/ranking
 import ../../share/spreads
 import ../../share/teams
-import ../../share/weeks { Length, Week }
+import ../../share/weeks { Hour, Length, Week }
 import ../../src/account
 import ../../src/notices
 import ../../src/points { WeekPoints }
@@ -16,7 +18,7 @@ import ./notice_card
 import ./pain_map { PainMap }
 import ./ranking_table { RankingTable }
 import ./week_picker { WeekPicker }
-import ./window_card { WindowCard }
+import ./window_card { Standing, WindowCard }
 
 view RankingScreen(edit week: Week? = none, edit hours: Length = 4) at "/ranking" in Shell {
   var is_announcing = false
@@ -101,8 +103,10 @@ view Readiness(rated: WeekPoints) {
 }
 
 view Ranking(rated: WeekPoints, length: Length, may_announce: Bool, has_pause: Bool, on.begin) {
-  // The start and the length of a window that was picked. A new length goes back to its best one.
-  var picked: (Int, Int)? = none
+  // The start and the length of a window that was picked, and whether it fitted. If either of the
+  // last two changes, the screen goes back to the best window.
+  var picked: (Int, Int, Bool)? = none
+  var shows_all = false
   var words = Words {}
 
   // The ranking follows the leads' changes by itself, which the manager may not notice. So it only
@@ -111,20 +115,50 @@ view Ranking(rated: WeekPoints, length: Length, may_announce: Bool, has_pause: B
 
   live ratings = teams.for_each(team => spreads.or_unrated(rated.teams[Int(team)].saved?.spread))
   live ranked = ranking.rank(@ratings, length, rated.calendar.hours_begun)
-  live place = @ranked.find_where(window => @picked == (window.start, length)) else 0
+  live terms = rated.limits.terms
+  live fitting = if @terms is some(terms) { fits.narrow(terms, @ranked, length) } else { @ranked }
+  live place = @ranked.find_where(
+    window => @picked == (window.start, length, is_fitting(window.start))
+  )
+    else @ranked.find_where(window => @fitting.first() == window)
+    else 0
 
-  fn pick(start: Int) {
-    @picked = (start.clamp(rated.calendar.hours_begun, weeks.hours_per_week - length), length)
+  // The layout goes by the device's clock. If that's fast, it asks before the hour has turned, and
+  // a window would go on being suggested with too little notice.
+  task follow_the_servers_clock {
+    restart on @terms
+
+    read_at = @terms?.announced_at else return
+    await sleep(read_at.round_up(1h) - read_at + 1s)
+    Server.refresh()
   }
 
+  fn is_fitting(start: Int) -> Bool { @fitting.any(window => window.start == start) }
+
+  fn pick(hour: Int) {
+    start = hour.clamp(rated.calendar.hours_begun, weeks.hours_per_week - length)
+    @picked = (start, length, is_fitting(start))
+  }
+
+  fn standing_of(start: Hour) -> Standing {
+    current = @terms else return :unlimited
+    if current.broken_by(start, length) is some(limit) { return :breaks(limit, @fitting.first()) }
+    :fits(fits.among(current, @fitting, start) else panic("it breaks no limit"))
+  }
+
+  if @terms is some(terms) and @fitting.is_empty() {
+    <NothingFits terms={terms} length={length} hours_begun={rated.calendar.hours_begun}/>
+  }
   if @ranked.get(@place) is some(chosen) {
     assessment = assessments.assess(@ratings, length, @ranked, @place)
+    standing = standing_of(chosen.start)
     <div class="ranking">
       <aside id="chosen-window" tabindex="-1">
         <WindowCard
           week={rated.calendar.week}
           length={length}
           assessment={assessment}
+          standing={standing}
           on.reset={@picked = none}
         >
           if may_announce and rated.calendar.is_open() {
@@ -143,6 +177,7 @@ view Ranking(rated: WeekPoints, length: Length, may_announce: Bool, has_pause: B
       <PainMap
         calendar={rated.calendar}
         ratings={@ratings}
+        terms={@terms}
         start={chosen.start}
         length={length}
         on.pick={
@@ -151,9 +186,11 @@ view Ranking(rated: WeekPoints, length: Length, may_announce: Bool, has_pause: B
         }
       />
       <RankingTable
-        key={length}
+        key="{length} {@terms is none}"
         week={rated.calendar.week}
         ranked={@ranked}
+        fitting={if @terms is none { none } else { @fitting }}
+        shows_all={edit @shows_all}
         ratings={@ratings}
         length={length}
         chosen_start={chosen.start}
@@ -166,4 +203,17 @@ view Ranking(rated: WeekPoints, length: Length, may_announce: Bool, has_pause: B
   } else {
     <p class="empty">"No {length}-hour window is left in this week."</p>
   }
+}
+
+view NothingFits(terms: Terms, length: Length, hours_begun: Int) {
+  live longest = terms.longest_pause(hours_begun)
+
+  <p class="alert warning nothing-fits" role="status">
+    "No {length}-hour window fits these limits. "
+    if @longest == 0 {
+      "No shorter pause would fit either."
+    } else {
+      "The longest pause that would fit is {@longest.with_noun("hour", "hours")}."
+    }
+  </p>
 }

@@ -2,22 +2,53 @@
 import ../../share/assessments { Assessment }
 import ../../share/fits { Fit }
 import ../../share/labels
+import ../../share/limits { Limit }
 import ../../share/ranking { Candidate }
 import ../../share/spreads { Cause }
 import ../../share/teams { Team }
 import ../../share/weeks { Week }
 
-pub view WindowCard(week: Week, length: Int, assessment: Assessment, on.reset, children: view()) {
+// How a window stands with its week's limits.
+pub type Standing = unlimited | fits(Fit) | breaks(limit: Limit, best_fit: Candidate?)
+
+pub view WindowCard(
+  week: Week,
+  length: Int,
+  assessment: Assessment,
+  standing: Standing,
+  on.reset,
+  children: view(),
+) {
+  live suggested: Candidate? = match standing {
+    :unlimited => assessment.best
+    :fits(fit) => fit.best
+    :breaks(_, best_fit) => best_fit
+  }
+
   <div class="card stack window">
     <div class="row">
-      <RankBadge assessment={assessment}/>
-      if assessment.rank > 1 {
+      match standing {
+        :unlimited => <RankBadge assessment={assessment}/>
+        :fits(fit) => <FitBadges assessment={assessment} fit={fit}/>
+        :breaks(_, _) => {
+          <span class="badge danger">"Doesn't fit"</span>
+          <span class="badge">{overall_rank(assessment)}</span>
+        }
+      }
+      if @suggested is some(best) and best != assessment.window {
         <button class="link end" on.click={on.reset()}>"Back to the best"</button>
       }
     </div>
     <h2>{labels.window(week, assessment.window.start, length)}</h2>
-    <TeamPains assessment={assessment}/>
-    <p class="verdict">{verdict(assessment)}</p>
+    if standing is :unlimited {
+      <TeamPains assessment={assessment}/>
+    } else {
+      <ComparedPains week={week} length={length} assessment={assessment} best_fit={@suggested}/>
+    }
+    <p class="verdict">{verdict(assessment, has_limits: standing is not :unlimited)}</p>
+    if standing is :breaks(limit, _) {
+      <p class="alert danger">"This window {limit.fault}, so it can't be announced."</p>
+    }
     children()
   </div>
 }
@@ -53,10 +84,24 @@ pub view ComparedPains(week: Week, length: Int, assessment: Assessment, best_fit
   <TeamPains assessment={assessment} scale={@scale}/>
   if best_fit is some(rival) and rival != assessment.window {
     title = if rival == @best { "Best that fits, and best overall" } else { "Best that fits" }
-    <Rival title={title} week={week} length={length} window={rival} beside={assessment} scale={@scale}/>
+    <Rival
+      title={title}
+      week={week}
+      length={length}
+      window={rival}
+      beside={assessment}
+      scale={@scale}
+    />
   }
   if @best != assessment.window and best_fit != @best {
-    <Rival title="Best overall" week={week} length={length} window={@best} beside={assessment} scale={@scale}/>
+    <Rival
+      title="Best overall"
+      week={week}
+      length={length}
+      window={@best}
+      beside={assessment}
+      scale={@scale}
+    />
   }
 }
 
@@ -69,7 +114,9 @@ view Rival(title: Str, week: Week, length: Int, window: Candidate, beside: Asses
         <li class="team-{team.name}">
           <div>
             <span class="team-name">{team.label}</span>
-            <strong>if beside.causes.get(team) is none { "–" } else { {pain.with_commas()} }</strong>
+            <strong>
+              if beside.causes.get(team) is none { "–" } else { {pain.with_commas()} }
+            </strong>
           </div>
           <Bar pain={pain} scale={scale}/>
         </li>
