@@ -1,14 +1,16 @@
 // A manager announces a pause through the page.
 import test_tabs { css, role }
 import server/scenarios { move_clock, wait }
+import ../share/limits { limits_of, night_crew }
 import ../share/teams { Team }
 import ./account { signed_in }
 import ./announcing { announcement, loaded }
+import ./limiting { set_limits }
 import ./main { play }
 import ./notices
 import ./people { invited }
 import ./points { market_from, rate, this_week }
-import ./sample_week { crew_that_has_rated, new_crew }
+import ./sample_week { crew_in_vendor_week, crew_that_has_rated, new_crew }
 
 with scenarios
 
@@ -329,5 +331,80 @@ test "an announcement that's begun late on Sunday can be finished after midnight
     tab.click("Announce")
     expect tab.texts(css(".notice h2")) == ["Thu 11 Mar, 02:00–06:00"]
     expect tab.is_visible("Balances are safe.")
+  })
+}
+
+test "the best window that fits is announced with no reason, but another needs one" with test_tabs {
+  play(() => {
+    manager = crew_in_vendor_week().manager
+    set_limits(manager, night_crew())
+    tab = manager.open_tab("/ranking")
+    for step in ["Mon 8 Mar, 22:00 – Tue 02:00", "Announce this window", "Announce"] {
+      tab.click(step)
+    }
+
+    expect tab.is_visible("Say why the least painful window won't do.")
+
+    for step in ["Cancel", "Back to the best", "Announce this window"] { tab.click(step) }
+    expect not tab.is_visible("Why not the least painful window?")
+    tab.click("Announce")
+    expect tab.texts(css(".notice h2")) == ["Tue 9 Mar, 22:00 – Wed 02:00"]
+  })
+}
+
+test "there's no button to announce a window that doesn't fit" with test_tabs {
+  play(() => {
+    (manager, _) = invited("ann", :manager)
+    set_limits(manager, night_crew(deadline: 25))
+    tab = manager.open_tab("/ranking")
+    expect not tab.is_visible("Announce this window")
+    tab.type("Hours to pause", "3")
+    expect tab.is_visible("Announce this window")
+    tab.click(css("#hour-23"))
+    expect not tab.is_visible("Announce this window")
+  })
+}
+
+test "a window runs out of notice while it's being announced, and the screen suggests the next"
+    with test_tabs {
+  play(() => {
+    manager = crew_in_vendor_week().manager
+    set_limits(manager, limits_of([], notice: 48))
+    move_clock(176h + 59m)  // to Monday 8 March, just before 21:00
+    tab = manager.open_tab("/ranking?week=2027-03-08")
+    expect tab.is_visible("1st of 96 that fit")
+    expect tab.texts(css(".window h2")) == ["Wed 10 Mar, 21:00 – Thu 01:00"]
+    if each(false, true) { tab.click(css("#hour-69")) }
+    tab.click("Announce this window")
+
+    wait(2m)
+    expect tab.has_text(css(".window"), "1st of 95 that fit")
+    tab.click("Announce")
+    expect tab.has_text(css("dialog"), "That window gives too little notice.")
+    for step in ["Cancel", "Announce this window", "Announce"] { tab.click(step) }
+    expect tab.texts(css(".notice h2")) == ["Wed 10 Mar, 22:00 – Thu 02:00"]
+  })
+}
+
+test "a manager has to accept the new ranking after another changes the limits and puts them back"
+    with test_tabs {
+  play(() => {
+    (ann, (bo, _)) = (crew_in_vendor_week().manager, invited("bo", :manager))
+    set_limits(bo, night_crew())
+    tab = ann.open_tab("/ranking")
+    tab.click("Announce this window")
+    tab.set_network(:late_request(2s))
+    tab.click("Announce")
+    for wanted in [night_crew(deadline: 108), night_crew()] { set_limits(bo, wanted) }
+    wait(5s)
+    expect tab.has_text(css("dialog"), "Nothing was announced, because the limits changed")
+    expect tab.is_disabled("Announce")
+
+    tab.click("See the new ranking")
+    expect tab.has_text(css(".window"), "The limits changed after you loaded this ranking")
+    expect not tab.is_visible("Announce this window")
+    for step in ["Use the new ranking", "Announce this window", "Announce"] { tab.click(step) }
+    wait(5s)
+    expect tab.texts(css(".notice h2")) == ["Tue 9 Mar, 22:00 – Wed 02:00"]
   })
 }

@@ -4,16 +4,17 @@ import router
 import widgets/dialog
 import widgets/toasts
 import ../../share/assessments { Assessment }
+import ../../share/fits { Fit }
 import ../../share/labels
 import ../../share/teams { Team }
 import ../../share/weeks { Length }
 import ../../src/announcing { Choice }
 import ../../src/points { WeekPoints }
-import ./window_card { RankBadge, TeamPains }
+import ./window_card { FitBadges, RankBadge, Standing, TeamPains }
 
 // What the manager was looking at when they pressed the button. It doesn't follow later changes, so
 // they can't announce something other than what they read.
-data Proposal { choice: Choice, assessment: Assessment }
+data Proposal { choice: Choice, limits_revision: Int, assessment: Assessment, fit: Fit? }
 
 // What the manager has typed. It outlasts the dialog, which they have to close to see a new
 // ranking.
@@ -23,6 +24,7 @@ pub view Announcer(
   rated: WeekPoints,
   length: Length,
   assessment: Assessment,
+  standing: Standing,
   has_pause: Bool,
   edit loaded: WeekPoints,
   edit words: Words,
@@ -35,18 +37,20 @@ pub view Announcer(
     (week, start) = (rated.calendar.week, assessment.window.start)
     @proposal = Proposal {
       choice: Choice { week, revision: @loaded.revision, start, length },
+      limits_revision: @loaded.limits.revision,
       assessment,
+      fit: if standing is :fits(fit) { fit } else { none },
     }
   }
 
   if has_pause {
     <p class="muted">"To announce another window in this week, call off the one that's planned."</p>
-  } else if @loaded.revision != rated.revision {
+  } else if (@loaded.revision, @loaded.limits.revision) != (rated.revision, rated.limits.revision) {
     <p class="alert warning" role="alert">
-      "{who_changed(@loaded, rated)} changed their points after you loaded this ranking, so it has been worked out again."
+      "{what_changed(@loaded, rated)} after you loaded this ranking, so it has been worked out again."
     </p>
     <button on.click={@loaded = rated}>"Use the new ranking"</button>
-  } else {
+  } else if standing is not :breaks(_, _) {
     <button class="primary" on.click={propose()}>
       <Icon name={icons.megaphone}/>"Announce this window"
     </button>
@@ -55,9 +59,19 @@ pub view Announcer(
     <AnnounceDialog
       proposal={proposal}
       words={edit @words}
-      is_stale={proposal.choice.revision != rated.revision}
+      latest={rated}
       on.close={@proposal = none}
     />
+  }
+}
+
+fn what_changed(loaded: WeekPoints, latest: WeekPoints) -> Text {
+  if loaded.revision == latest.revision { return "The limits changed" }
+  points = "{who_changed(loaded, latest)} changed their points"
+  if loaded.limits.revision == latest.limits.revision {
+    points
+  } else {
+    "{points} and the limits changed"
   }
 }
 
@@ -67,7 +81,9 @@ fn who_changed(loaded: WeekPoints, latest: WeekPoints) -> Text {
   changed.map(entry => entry.team.label).join(" and ")
 }
 
-view AnnounceDialog(proposal: Proposal, edit words: Words, is_stale: Bool, on.close) {
+view AnnounceDialog(proposal: Proposal, edit words: Words, latest: WeekPoints, on.close) {
+  live has_new_points = proposal.choice.revision != latest.revision
+  live is_stale = @has_new_points or proposal.limits_revision != latest.limits.revision
   live choice = proposal.choice
   live assessment = proposal.assessment
   live unrated = Team.all.filter(team => @assessment.causes.get(team) is none)
@@ -75,14 +91,19 @@ view AnnounceDialog(proposal: Proposal, edit words: Words, is_stale: Bool, on.cl
   <dialog.AlertDialog aria-label="Announce a pause" on.close={on.close()}>
     <form
       on.submit={
-        await Server.announcing.announce(@choice, form)
+        // allow(unchecked-edit): the fields start from what was typed, and replace nothing saved.
+        await Server.announcing.announce(@choice, form, limits_revision: proposal.limits_revision)
         toasts.show("The pause is announced.", kind: :success)
         router.push("/announcements")
       }
     >
       <hgroup>
         <h2>"Pause on {labels.window(@choice.week, @choice.start, @choice.length)}?"</h2>
-        <p><RankBadge assessment={@assessment}/></p>
+        if proposal.fit is some(fit) {
+          <p class="row"><FitBadges assessment={@assessment} fit={fit}/></p>
+        } else {
+          <p><RankBadge assessment={@assessment}/></p>
+        }
       </hgroup>
       <TeamPains assessment={@assessment}/>
       if not @unrated.is_empty() {
@@ -90,7 +111,7 @@ view AnnounceDialog(proposal: Proposal, edit words: Words, is_stale: Bool, on.cl
           "No points yet from: {@unrated.map(team => team.label).join(", ")}. This window may hurt them badly."
         </p>
       }
-      if @assessment.rank > 1 {
+      if (proposal.fit?.place else @assessment.rank) > 1 {
         <label>
           "Why not the least painful window?"
           <textarea
@@ -110,15 +131,16 @@ view AnnounceDialog(proposal: Proposal, edit words: Words, is_stale: Bool, on.cl
           placeholder="Such as what the work is for"
         ></textarea>
       </label>
-      if is_stale {
+      if @is_stale {
         <p class="alert warning" role="alert">
-          "Points have just changed, so this ranking is out of date."
+          if @has_new_points { "Points" } else { "The limits" }
+          " have just changed, so this ranking is out of date."
         </p>
       }
       <footer>
-        <button class="primary" disabled={is_stale}>"Announce"</button>
+        <button class="primary" disabled={@is_stale}>"Announce"</button>
         <button type="button" on.click={on.close()}>
-          if is_stale { "See the new ranking" } else { "Cancel" }
+          if @is_stale { "See the new ranking" } else { "Cancel" }
         </button>
       </footer>
     </form>

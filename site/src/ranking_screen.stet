@@ -166,6 +166,7 @@ view Ranking(rated: WeekPoints, length: Length, may_announce: Bool, has_pause: B
               rated={rated}
               length={length}
               assessment={assessment}
+              standing={standing}
               has_pause={has_pause}
               loaded={edit @loaded}
               words={edit @words}
