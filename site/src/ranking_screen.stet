@@ -14,6 +14,7 @@ import ../../src/points { WeekPoints }
 import ./announcer { Announcer, Words }
 import ./held_week
 import ./layout { Shell }
+import ./limits_panel { LimitsPanel }
 import ./notice_card
 import ./pain_map { PainMap }
 import ./ranking_table { RankingTable }
@@ -21,10 +22,10 @@ import ./week_picker { WeekPicker }
 import ./window_card { Standing, WindowCard }
 
 view RankingScreen(edit week: Week? = none, edit hours: Length = 4) at "/ranking" in Shell {
-  var is_announcing = false
+  var has_begun_work = false
 
   live latest = await Server.points.of_week(@week)
-  live held = held_week.hold(@latest, @is_announcing, on.turn: @week = value)
+  live held = held_week.hold(@latest, @has_begun_work, on.turn: @week = value)
   live rated = @held.rated
   live me = await Server.account.me()
   live announced = await Server.notices.list()
@@ -79,7 +80,7 @@ view RankingScreen(edit week: Week? = none, edit hours: Length = 4) at "/ranking
     length={@hours}
     may_announce={@me.rights.may_announce}
     has_pause={@planned is not none}
-    on.begin={@is_announcing = true}
+    on.begin={@has_begun_work = true}
   />
 }
 
@@ -146,6 +147,14 @@ view Ranking(rated: WeekPoints, length: Length, may_announce: Bool, has_pause: B
     :fits(fits.among(current, @fitting, start) else panic("it breaks no limit"))
   }
 
+  if may_announce {
+    <LimitsPanel
+      calendar={rated.calendar}
+      latest={rated.limits}
+      on.begin={on.begin()}
+      on.saved={@loaded.limits.revision = value}
+    />
+  }
   if @terms is some(terms) and @fitting.is_empty() {
     <NothingFits terms={terms} length={length} hours_begun={rated.calendar.hours_begun}/>
   }
