@@ -175,3 +175,20 @@ test "only a manager is offered the form, and only for this week and the next" w
     }
   })
 }
+
+test "on a phone, the form and a row of the ranking fit the screen" with test_tabs {
+  set_time_limit(2m)
+  play(() => {
+    tab = crew_in_vendor_week().manager.open_tab("/ranking")
+    tab.resize(360, 740)
+    for step in ["Set limits", "Add a shift", "Shift 1 starts on Tue"] { tab.click(step) }
+    remove = tab.bounding_box("Remove shift 1")
+    expect remove.x + remove.width <= 360.0
+    save_with_reason(tab)
+
+    // The five figures are side by side.
+    first = tab.bounding_box(css("tbody tr:first-child td:nth-child(4)"))
+    last = tab.bounding_box(css("tbody tr:first-child td:nth-child(8)"))
+    expect (first.y - last.y).abs() < 4.0 and last.x + last.width <= 360.0
+  })
+}

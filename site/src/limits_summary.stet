@@ -5,7 +5,7 @@ import ../../share/limits { Limits, Shift }
 pub view LimitsSummary(limits: Limits) {
   <dl class="limits">
     if limits.notice is some(hours) {
-      <div><dt>"Notice"</dt><dd>{hours.with_noun("hour", "hours")}</dd></div>
+      <div><dt>"Notice needed"</dt><dd>{hours.with_noun("hour", "hours")}</dd></div>
     }
     if limits.deadline is some(deadline) {
       <div><dt>"Deadline"</dt><dd>{labels.end_name(deadline)}</dd></div>
@@ -16,7 +16,7 @@ pub view LimitsSummary(limits: Limits) {
         for i, shift in limits.shifts key i { <dd>{describe(shift)}</dd> }
       </div>
     }
-    <div class="why"><dt>"Reason"</dt><dd>{limits.reason}</dd></div>
+    <div class="why"><dt>"Why these limits"</dt><dd>{limits.reason}</dd></div>
   </dl>
 }
 

@@ -45,8 +45,16 @@ fn columns(has_limits: Bool) -> List<data_table.Column> {
   days = List
     .filled_by(7, day => labels.day_name(day))
     .map(name => data_table.FilterOption { value: name, label: name })
-  var all: List<data_table.Column> = [
-    data_table.column("rank", if has_limits { "Overall" } else { "Rank" }, cell_class: "card-top"),
+  ranks: List<data_table.Column> = if has_limits {
+    [
+      data_table.column("place", "Place", cell_class: "card-top"),
+      data_table.column("rank", "Overall", cell_class: "overall"),
+    ]
+  } else {
+    [data_table.column("rank", "Rank", cell_class: "card-top")]
+  }
+
+  ranks + [
     data_table.column("window", "Window", cell_class: "card-top when"),
     data_table.column("day", "Day", options: days, hidden: true),
     data_table.column("agents", Team.agents.label),
@@ -55,11 +63,6 @@ fn columns(has_limits: Bool) -> List<data_table.Column> {
     data_table.column("worst", "Worst"),
     data_table.column("total", "Total"),
   ]
-  if has_limits {
-    all.insert(0, data_table.column("place", "Place", cell_class: "card-top place"))
-  }
-
-  all
 }
 
 // `fitting` is none if the week has no limits.
@@ -92,7 +95,7 @@ pub view RankingTable(
 
   fn show(all: Bool) { (@shows_all, @query) = (all, @query.with_page(1)) }
 
-  <section class="stack">
+  <section class="stack" class.limited={fitting is not none}>
     <div class="row">
       <hgroup>
         <h2>
@@ -110,7 +113,7 @@ pub view RankingTable(
       }
       <div class="end"><data_table.Filter table={@table} field="day"/></div>
     </div>
-    <data_table.Table table={@table} label="Windows">
+    <data_table.Table table={@table} label="Windows" empty="No window fits">
       view cell(row, field) {
         text = @table.cell_text(row, field)
         if field == "window" {
