@@ -77,6 +77,14 @@ pub fn Terms.longest_pause(self, first_start: Int) -> Int {
 
   var longest = 0, from = first_start
   for hour in first_start..hours_per_week {
+    invariant first_start <= from <= hour and hour - from <= longest
+    invariant from == hour or @allow(from, hour - from)
+    invariant from == first_start or not @allow(from - 1, 1)
+    invariant longest == 0 or any start in first_start..=168 - longest { @allow(start, longest) }
+    invariant every start in first_start..hour {
+      every end in start + 1..=hour { end - start <= longest or not @allow(start, end - start) }
+    }
+
     if @broken_by(hour, 1) is not none { from = hour + 1 }
     longest = max(longest, hour + 1 - from)
   }

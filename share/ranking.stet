@@ -20,6 +20,10 @@ pub fn rank(ratings: ByTeam<Ratings>, length: Length, first_start: Int) -> List<
   }
 
   claim every window in result { first_start <= window.start <= 168 - length }
+  claim is_permutation(
+    result.map(window => Int(window.start)),
+    range_list(first_start, 169 - length),
+  )
 
   // Each has every team's true pain, and they're in the brief's order.
   claim every window in result { window.has_true_pain(ratings, length) }
@@ -130,6 +134,10 @@ proof fn places_count_better(
     every i in 0..later { is_no_worse(ranked[i], ranked[later]) }
   }
 
+  claim is_permutation(
+    ranked.map(window => Int(window.start)),
+    range_list(first_start, 169 - length),
+  )
   claim every place, window in ranked {
     place == count_better(ratings, length, first_start, window.start)
   }
@@ -157,7 +165,7 @@ proof fn places_count_better(
   }
 }
 
-proof fn sum_of_first(items: [Int], count: Int, value: fn(Int) -> Int) {
+pub proof fn sum_of_first(items: [Int], count: Int, value: fn(Int) -> Int) {
   require count >= 0 and every i, item in items { value(item) == Int(i < count) }
   claim items.sum(value) == min(count, items.size)
 
