@@ -1,4 +1,5 @@
-// Proves that no reply to a colleague depends on the teams' points. Nothing calls this code.
+// Proves that no reply to a colleague depends on the teams' points, and that only those to a
+// manager depend on the saved limits. Nothing calls this code.
 import calls { CallError, Edit }
 import error
 import server/backend { Now, Tx, User }
@@ -53,6 +54,30 @@ pub fn colleague_cannot_tell(
 
   one = outcome_of(user, call, edit first, edit first_tx)
   other = outcome_of(user, call, edit second, edit second_tx)
+  proof_only(identical(one, other))
+}
+
+// The two States may differ in every week's saved limits, and in how often those have changed.
+pub fn only_a_manager_can_tell(
+  user: User,
+  call: Call,
+  edit first: State,
+  edit second: State,
+  edit first_tx: Tx,
+  edit second_tx: Tx,
+) -> ProofOnly<Bool> fails nothing {
+  proved require identical(first, State { ..second, limits: first.limits })
+  proved require first_tx.now == second_tx.now
+  claim result
+
+  // This is a manager's rank.
+  if user.role == 4 { return proof_only(true) }
+
+  one = outcome_of(user, call, edit first, edit first_tx)
+  other = outcome_of(user, call, edit second, edit second_tx)
+  prove if call is :of_week(_) { identical(one, other) }
+  prove if call is :list_notices { identical(one, other) }
+  prove if call is :save(_, _, _) { identical(one, other) }
   proof_only(identical(one, other))
 }
 
