@@ -5,7 +5,7 @@ import server/scenarios { TestClient, anonymous, kill, move_clock, start, stored
 import ../share/limits { limits_of, night_crew }
 import ../share/spreads { ratings_of }
 import ./account { joined, signed_in }
-import ./limiting { limits_revision, set_limits }
+import ./limiting { limits_revision, saved_limits, set_limits }
 import ./main { play }
 import ./people { invited }
 import ./points { first_save, market_from, next_week, rate, saved_ratings, this_week }
@@ -269,5 +269,26 @@ test "an announcement is refused after any change to its week's limits, but not 
     fresh = within_limits(ann, 22, why: "It can't wait.")
     set_limits(bo, limits_of([], deadline: 0), this_week)
     ann.send(fresh)
+  })
+}
+
+test "an announcement that races new limits is refused, or records those that were loaded" {
+  play(() => {
+    ((ann, _), (bo, _)) = (invited("ann", :manager), invited("bo", :manager))
+    set_limits(bo, night_crew())
+    var racers = [
+      ann.new_call(within_limits(ann, 22)),
+      bo.new_call(Server.limiting.set(next_week, 1, night_crew(deadline: 25))),
+    ]
+    if each(false, true) { racers.reverse() }
+    replies = simulate(only: [], () => tasks.map_index(2, i => racers[i].send()))
+
+    expect saved_limits(ann) == night_crew(deadline: 25)
+    notices = ann.send(Server.notices.list())
+    if replies.any(reply => reply.contains("ends after the deadline")) {
+      expect notices.is_empty()
+    } else {
+      expect notices.size == 1 and notices[0].grounds?.fit?.limits == night_crew()
+    }
   })
 }

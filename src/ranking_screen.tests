@@ -1,7 +1,7 @@
 // Reading the ranking through the page. The figures were worked out by hand from sample_week.tests.
 import test_tabs { BrowserTab, css }
-import server/scenarios { wait }
-import ../share/limits { night_crew, weekend_crew }
+import server/scenarios { move_clock, wait }
+import ../share/limits { limits_of, night_crew, weekend_crew }
 import ./account { joined, signed_in }
 import ./limiting { set_limits }
 import ./main { play }
@@ -250,5 +250,19 @@ test "a lead and an admin keep the whole ranking, and only managers are sent the
     }
 
     expect crew.manager.open_tab("/ranking").received_text().contains("Vendor on site.")
+  })
+}
+
+test "notice runs out by the server's clock, even if the device's hour hasn't turned"
+    with test_tabs {
+  play(() => {
+    manager = new_crew().manager
+    tab = manager.open_tab("/ranking")
+    move_clock(59m)
+    set_limits(manager, limits_of([], notice: 168))
+    wait(5s)
+    expect tab.is_visible("1st of 152 that fit")
+    wait(1m)
+    expect tab.is_visible("1st of 151 that fit")
   })
 }
