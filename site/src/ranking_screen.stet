@@ -110,19 +110,18 @@ view Ranking(rated: WeekPoints, length: Length, may_announce: Bool, has_pause: B
   var shows_all = false
   var words = Words {}
 
-  // The ranking follows the leads' changes by itself, which the manager may not notice. So it only
-  // counts as loaded again once they say that they've seen it.
+  // The ranking follows other people's changes by itself, which the manager may not notice. So it
+  // only counts as loaded again once they say that they've seen it.
   var loaded = rated
 
   live ratings = teams.for_each(team => spreads.or_unrated(rated.teams[Int(team)].saved?.spread))
   live ranked = ranking.rank(@ratings, length, rated.calendar.hours_begun)
   live terms = rated.limits.terms
   live fitting = if @terms is some(terms) { fits.narrow(terms, @ranked, length) } else { @ranked }
-  live place = @ranked.find_where(
-    window => @picked == (window.start, length, is_fitting(window.start))
-  )
-    else @ranked.find_where(window => @fitting.first() == window)
-    else 0
+
+  // If nothing fits, the card shows the best overall, and why that won't do.
+  live best_place = @ranked.find_where(window => @fitting.first() == window) else 0
+  live place = @ranked.find_where(window => @picked == as_pick(window.start)) else @best_place
 
   // The layout goes by the device's clock. If that's fast, it asks before the hour has turned, and
   // a window would go on being suggested with too little notice.
@@ -134,11 +133,12 @@ view Ranking(rated: WeekPoints, length: Length, may_announce: Bool, has_pause: B
     Server.refresh()
   }
 
-  fn is_fitting(start: Int) -> Bool { @fitting.any(window => window.start == start) }
+  fn as_pick(start: Int) -> (Int, Int, Bool) {
+    (start, length, @fitting.any(window => window.start == start))
+  }
 
   fn pick(hour: Int) {
-    start = hour.clamp(rated.calendar.hours_begun, weeks.hours_per_week - length)
-    @picked = (start, length, is_fitting(start))
+    @picked = as_pick(hour.clamp(rated.calendar.hours_begun, weeks.hours_per_week - length))
   }
 
   fn standing_of(start: Hour) -> Standing {
