@@ -47,14 +47,14 @@ fn open<T: Owned + Copy>(_insider: Insider, stored: Private<T>) -> T {
 
 pub fn decision(reader: Insider, pause: Pause) -> Decision { open(reader, pause.decision) }
 
-// Returns none if the team hasn't rated that week.
+// The sheet may be carried over. Returns none if the team rated neither that week nor the one before.
 pub fn sheet(db: State, reader: Insider, week: Week, team: Team) -> Sheet? {
-  open(reader, try db.sheets.get((week, team.name)))
+  open(reader, try state.counted_sheet(db.sheets, week, team.name))
 }
 
-// A team that hasn't rated the week has no points on any hour.
+// A team that has no such sheet has no points on any hour.
 pub fn ratings(db: State, _reader: Insider, week: Week, team: Team) -> Ratings {
-  state.ratings_in(db.sheets.get((week, team.name)))
+  state.ratings_in(state.counted_sheet(db.sheets, week, team.name))
 }
 
 pub fn week_ratings(db: State, _reader: Insider, week: Week) -> ByTeam<Ratings> {

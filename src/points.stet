@@ -11,7 +11,8 @@ import ./account
 import ./roles
 import ./state { Sheet, State }
 
-pub data SavedPoints { spread: Spread, saved_by: Text, saved_at: Moment }
+// If they're carried over, they were saved for the week before.
+pub data SavedPoints { spread: Spread, saved_by: Text, saved_at: Moment, is_carried: Bool }
 pub data TeamPoints { key team: Team, saved: SavedPoints? }
 
 // A week's limits, as they'd apply to an announcement at the moment when they were read.
@@ -38,7 +39,7 @@ export query of_week(user: User, db: State, now: Now, wanted: Week?) -> WeekPoin
       and every team: Team {
         result.teams[Int(team)].team == team
           and result.teams[Int(team)].saved?.spread
-            == db.sheets.row((result.calendar.week, team.name))
+            == state.counted_sheet(db.sheets, result.calendar.week, team.name)
               .map(sheet => state.inside(sheet).spread)
       }
   }
@@ -73,6 +74,7 @@ fn saved_points(db: State, reader: Insider, week: Week, team: Team) -> SavedPoin
     spread: sheet.spread,
     saved_by: account.name_of(db, sheet.saved_by),
     saved_at: sheet.saved_at,
+    is_carried: db.carried(week).get(team),
   }
 }
 
@@ -86,7 +88,7 @@ export mutation save(
   change: Edit<List<Stretch>>,
 ) -> List<Stretch> {
   spec key = (week, Text(team.name))
-  spec stored = state.ratings_in((old db).sheets.row(key))
+  spec stored = state.ratings_in(state.counted_sheet(old db.sheets, week, team.name))
 
   // The rules would all hold if every save were refused, so this says exactly when one passes.
   // `over` returns what the lead sent, if their form began from what's stored.
@@ -112,9 +114,11 @@ export mutation save(
       and state.inside(sheet).saved_by == user.id
       and state.inside(sheet).saved_at == old tx.now)
 
-  // A ranking goes stale only if its week's points really change.
+  // A ranking goes stale only if its week's points really change, or become the team's own.
   claim every other: time.Date {
-    if other != week or state.ratings_in(db.sheets.row(key)) == stored {
+    if other != week
+        or ((old db).sheets.row(key) is not none
+          and state.ratings_in(db.sheets.row(key)) == stored) {
       db.revision(other) == (old db).revision(other)
     }
   }
@@ -129,7 +133,7 @@ export mutation save(
   saved = access.ratings(db, lead, week, team)
   wanted = spreads.from_stretches(change.over(spreads.to_stretches(saved)))
   spread = checked_spread(saved, wanted, weeks.hours_begun(week, tx.now))
-  if spread != saved {
+  if spread != saved or not db.sheets.has((week, team.name)) {
     sheet = state.sealed(team.name, Sheet { spread, saved_by: user.id, saved_at: tx.now })
     db.sheets.put((week, team.name), sheet)
     db.revisions.put(week, db.revision(week) + 1)

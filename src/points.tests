@@ -2,7 +2,7 @@
 import calls { ExportCall }
 import tasks
 import time
-import server/scenarios { TestClient, anonymous, kill, start, wait }
+import server/scenarios { TestClient, anonymous, kill, move_clock, start, wait }
 import ../share/spreads { ratings_of }
 import ./account { joined, signed_in }
 import ./main { play }
@@ -11,13 +11,19 @@ import ./people { invited }
 pub const this_week: Week = time.Date { year: 2027, month: 3, day: 1 }
 pub const next_week: Week = time.Date { year: 2027, month: 3, day: 8 }
 
+pub fn counted_points(reader: TestClient, team: Team, week: Week = next_week) -> SavedPoints? {
+  reader.send(Server.points.of_week(week)).teams[Int(team)].saved
+}
+
+// The team's own ratings for the week, and not any that are carried over.
 pub fn saved_ratings(reader: TestClient, team: Team, week: Week = next_week) -> Ratings {
-  reader.send(Server.points.of_week(week)).teams[Int(team)].saved?.spread else spreads.unrated()
+  counted = counted_points(reader, team, week)
+  if counted is some(own) and not own.is_carried { own.spread } else { spreads.unrated() }
 }
 
 // Saves these ratings over whatever the team has.
 pub fn rate(lead: TestClient, team: Team, ratings: Ratings, week: Week = next_week) {
-  saved = spreads.to_stretches(saved_ratings(lead, team, week))
+  saved = spreads.to_stretches(spreads.or_unrated(counted_points(lead, team, week)?.spread))
   _ = lead.send(Server.points.save(week, team, Edit.of(saved, spreads.to_stretches(ratings))))
 }
 
@@ -158,5 +164,19 @@ test "a hand-written request can't get round a rating's limits" with scenarios {
     }
 
     expect ann.post("/_calls/points/save", honest).status() == 200
+  })
+}
+
+test "carried-over points on an hour that has begun can be kept, but not spent again"
+    with scenarios {
+  play(() => {
+    (ann, _) = invited("ann", :agents_lead)
+    rate(ann, :agents, market_from(13), this_week)
+    move_clock(169h)
+    expect rate(ann, :agents, market_from(14)) fails e and e.message.contains("begun")
+    wanted = each(market_from(13), ratings_of([(13, 1, 100, "Market day"), (99, 1, 900, "Payday")]))
+    rate(ann, :agents, wanted)
+    expect saved_ratings(ann, :agents) == wanted
+    expect saved_ratings(ann, :agents, this_week) == market_from(13)
   })
 }

@@ -8,15 +8,24 @@ import ./points { market_from, rate, saved_ratings, this_week }
 
 with scenarios
 
-// Selects the hours between two corners, and rates them.
-fn paint(tab: BrowserTab, first: Int, last: Int, points: Int, reason: Str) {
+// Selects the hours between two corners.
+fn select(tab: BrowserTab, first: Int, last: Int) {
   tab.click(css("#hour-{first}"))
   tab.key_down("shift")
   tab.click(css("#hour-{last}"))
   tab.key_up("shift")
+}
+
+fn paint(tab: BrowserTab, first: Int, last: Int, points: Int, reason: Str) {
+  select(tab, first, last)
   tab.type("Points an hour", "{points}")
   tab.type("Reason", reason)
   tab.click("Set points")
+}
+
+fn clear(tab: BrowserTab, first: Int, last: Int) {
+  select(tab, first, last)
+  tab.click("Clear these hours")
 }
 
 fn meter(tab: BrowserTab) -> Text { tab.texts(css(".meter"))[0] }
@@ -79,12 +88,42 @@ test "a new week starts from the one before, and is saved though a reply is lost
     (ann, _) = invited("ann", :merchants_lead)
     rate(ann, :merchants, market_from(128), this_week)
     tab = ann.open_tab("/points")
-    tab.click("Copy the week before")
+    expect meter(tab) == "1,000 of 1,000 points Carried over" and tab.is_disabled("Undo changes")
     tab.set_network(:lost_reply(1))
     tab.click("Save points")
     wait(45s)
     expect meter(tab) == "1,000 of 1,000 points Saved" and not tab.is_visible("Keep mine")
     expect saved_ratings(ann, :merchants) == market_from(128)
+  })
+}
+
+test "a lead changes carried-over points, and can go back to them until they save" with test_tabs {
+  play(() => {
+    (ann, _) = invited("ann", :agents_lead)
+    rate(ann, :agents, market_from(128), this_week)
+    tab = ann.open_tab("/points")
+    clear(tab, 128, 137)
+    expect tab.is_disabled("Save points")
+    tab.click(each("Undo changes", "Copy the week before"))
+    expect meter(tab) == "1,000 of 1,000 points Carried over"
+
+    paint(tab, 136, 137, 100, "Payday")
+    expect meter(tab) == "1,000 of 1,000 points Not saved yet"
+    tab.click("Save points")
+    expect saved_ratings(ann, :agents)
+      == ratings_of([(128, 8, 100, "Market day"), (136, 2, 100, "Payday")])
+    expect saved_ratings(ann, :agents, this_week) == market_from(128)
+  })
+}
+
+test "points that were only carried over to the week before aren't offered" with test_tabs {
+  play(() => {
+    (ann, _) = invited("ann", :agents_lead)
+    rate(ann, :agents, market_from(128), this_week)
+    move_clock(168h)
+    tab = ann.open_tab("/points")
+    expect meter(tab) == "0 of 1,000 points 1,000 left to place"
+    expect not tab.is_visible("Copy the week before")
   })
 }
 
@@ -162,12 +201,15 @@ test "points that a lead begins late on Sunday are saved to the week that they b
   set_time_limit(2m)
   play(() => {
     (ann, _) = invited("ann", :agents_lead)
-    rate(ann, :agents, market_from(32), this_week)
+    way = each("by hand", "copied", "offline", "reloaded", "hidden")
+    payday = ratings_of([(32, 10, 100, "Payday")])
+    rate(ann, :agents, if way == "copied" { market_from(32) } else { payday }, this_week)
+    if way == "copied" { rate(ann, :agents, payday) }
     move_clock(155h + 55m)
     tab = ann.open_tab("/points")
-    way = each("by hand", "copied", "offline", "reloaded", "hidden")
     if way == "offline" { tab.set_network(:offline, optional: true) }
     if way == "copied" {
+      clear(tab, 32, 41)
       tab.click("Copy the week before")
     } else {
       paint(tab, 32, 41, 100, "Market day")

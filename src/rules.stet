@@ -9,11 +9,28 @@ fn only_own_points(before: State, after: State, role: Int) -> Bool {
   })
 }
 
+// A sheet counts in its own week, and may be carried over into the next.
 fn past_is_fixed(before: State, after: State, now: Moment) -> Bool {
-  after.sheets.all_changes(before.sheets, (key, old_sheet, new_sheet) => {
-    begun = weeks.hours_begun(key.0, now)
-    spreads.agree_before(begun, ratings_in(old_sheet), ratings_in(new_sheet))
+  after.sheets.all_changes(before.sheets, (key, _, _) => {
+    (week, team_name) = key
+    if not keeps_begun_hours(before, after, week, team_name, now) { return false }
+    next = week.plus_days(7) else return true
+    keeps_begun_hours(before, after, next, team_name, now)
   })
+}
+
+fn keeps_begun_hours(
+  before: State,
+  after: State,
+  week: time.Date,
+  team_name: Str,
+  now: Moment,
+) -> Bool {
+  spreads.agree_before(
+    weeks.hours_begun(week, now),
+    ratings_in(counted_sheet(before.sheets, week, team_name)),
+    ratings_in(counted_sheet(after.sheets, week, team_name)),
+  )
 }
 
 // A revision never comes back, so if it's the same as before, no points have changed in between.

@@ -83,6 +83,13 @@ pub fn State.revision(self, week: time.Date) -> Int {
   @revisions.get(week) else 0
 }
 
+// Whether each team counts with its points for the week before.
+pub fn State.carried(self, week: time.Date) -> ByTeam<Bool> {
+  teams.for_each(team => {
+    not @sheets.has((week, team.name)) and counted_sheet(@sheets, week, team.name) is not none
+  })
+}
+
 // Whether there's such a pause, and it hasn't ended or been called off.
 pub fn State.is_ahead(self, week: time.Date, number: Int, now: Moment) -> Bool {
   claim result == (@pauses.row((week, number)) is some(pause) and pause.is_pending(week, now))
@@ -225,14 +232,27 @@ pub State is saved_state.Stored {
   }
 }
 
+// The sheet that a team counts with in a week. Carried-over points are never copied into the week's
+// own row, so they follow the week before, and can't be carried a second time.
+pub fn counted_sheet(
+  sheets: store.Table<(time.Date, Text), Private<Sheet>>,
+  week: time.Date,
+  team_name: Str,
+) -> Private<Sheet>? {
+  if sheets.get((week, team_name)) is some(own) { return own }
+  sheets.get((try week.plus_days(-7), team_name))
+}
+
 // The claim in main.stet lets only the rules and access.stet call these three.
 pub fn week_ratings(
   sheets: store.Table<(time.Date, Text), Private<Sheet>>,
   week: time.Date,
 ) -> ByTeam<Ratings> {
-  claim every team: Team { has_ratings(sheets.row((week, team.name)), result.get(team)) }
+  claim every team: Team {
+    has_ratings(counted_sheet(sheets, week, team.name), result.get(team))
+  }
 
-  teams.for_each(team => ratings_in(sheets.get((week, team.name))))
+  teams.for_each(team => ratings_in(counted_sheet(sheets, week, team.name)))
 }
 
 pub fn ratings_in(sheet: Private<Sheet>?) -> Ratings {

@@ -4,6 +4,9 @@ import ../share/limits { night_crew }
 import ../share/spreads { ratings_of }
 
 const week = time.Date { year: 2027, month: 3, day: 8 }
+const last_week = time.Date { year: 2027, month: 3, day: 1 }
+const two_weeks_ago = time.Date { year: 2027, month: 2, day: 22 }
+const next_week = time.Date { year: 2027, month: 3, day: 15 }
 
 // It's Tuesday at 09:30, so the last hour that has begun is number 33.
 fn sample_time() -> Moment { weeks.moment_at(week, 33) + 30m }
@@ -16,11 +19,11 @@ fn sample_state(pause_start: Hour) -> State {
   sample
 }
 
-fn put_points(edit current: State, team: Team, hour: Int) {
+fn put_points(edit current: State, team: Team, hour: Int, monday: time.Date = week) {
   spread = Spread.of(ratings_of([(hour, 1, 1_000, "Market day")])) else never
   sheet = Sheet { spread, saved_by: "ann", saved_at: sample_time() }
-  current.sheets.put((week, team.name), Private(team.name, sheet))
-  current.revisions.put(week, current.revision(week) + 1)
+  current.sheets.put((monday, team.name), Private(team.name, sheet))
+  current.revisions.put(monday, current.revision(monday) + 1)
 }
 
 fn put_limits(edit current: State, wanted: Limits?, revision: Int = 1) {
@@ -106,6 +109,37 @@ test "an hour that has begun keeps its points" {
   expect is_allowed(:agents_lead, current => put_points(edit current, :agents, 34))
   expect not is_allowed(:agents_lead, current => put_points(edit current, :agents, 33))
   expect not is_allowed(:bills_lead, current => put_points(edit current, :bills, 0))
+}
+
+test "an hour that has begun keeps the points that were carried over to it" {
+  var before = State {}
+  put_points(edit before, :bills, 33, monday: last_week)
+  expect is_allowed_from(before, :bills_lead, current => put_points(edit current, :bills, 33))
+  expect broken_rule(before, :bills_lead, current => put_points(edit current, :bills, 34))
+    == "an hour that has begun keeps its points"
+}
+
+test "points can't be carried onto an hour that has begun, by saving them for a week that's over" {
+  var before = State {}
+  put_points(edit before, :bills, 33, monday: two_weeks_ago)
+  expect broken_rule(
+    before,
+    :bills_lead,
+    current => put_points(edit current, :bills, 33, monday: last_week),
+  ) == "an hour that has begun keeps its points"
+}
+
+test "a team counts with its own points, or else its own for the week before, or else none" {
+  (has_own, has_last) = (each(false, true), each(false, true))
+  var sample = State {}
+  put_points(edit sample, :agents, 0)
+  for monday in [two_weeks_ago, next_week] { put_points(edit sample, :bills, 1, monday: monday) }
+  if has_last { put_points(edit sample, :bills, 2, monday: last_week) }
+  if has_own { put_points(edit sample, :bills, 3) }
+
+  hours: List<Int> = if has_own { [3] } else if has_last { [2] } else { [] }
+  expect spreads.hours_for(week_ratings(sample.sheets, week).bills, "Market day") == hours
+  expect sample.carried(week) == ByTeam { agents: false, merchants: false, bills: hours == [2] }
 }
 
 test "every change to a week's points is counted" {

@@ -11,7 +11,8 @@ import ./rating_form { RatingForm }
 import ./selection { Selection }
 import ./team_points { PointsGrid, ReasonList }
 
-pub view PointsEditor(calendar: Calendar, team: Team, saved: Ratings, on.unsaved: Bool) {
+// If the `saved` points are carried over, they can be saved as they are.
+pub view PointsEditor(calendar: Calendar, team: Team, saved: Ratings, is_carried: Bool, on.unsaved: Bool) {
   var draft = Draft.of(spreads.to_stretches(saved))
   var selected = Selection {}
   var each_hour: spreads.Points? = 10
@@ -57,11 +58,12 @@ pub view PointsEditor(calendar: Calendar, team: Team, saved: Ratings, on.unsaved
       toasts.show("Your points are saved.", kind: :success)
     }
   >
-    <BudgetMeter spent={@spent} is_changed={@is_changed}/>
+    <BudgetMeter spent={@spent} is_changed={@is_changed} is_carried={is_carried}/>
     <div class="row">
       if @spent == 0
           and @week_before is some(earlier)
-          and earlier.teams[Int(team)].saved is some(sheet) {
+          and earlier.teams[Int(team)].saved is some(sheet)
+          and not sheet.is_carried {
         <button type="button" on.click={show(sheet.spread)}>"Copy the week before"</button>
       }
       if @spent != budget and @scaled is some(scaled) {
@@ -76,7 +78,7 @@ pub view PointsEditor(calendar: Calendar, team: Team, saved: Ratings, on.unsaved
       <button type="button" class="ghost" disabled={not @is_changed} on.click={form.reset()}>
         "Undo changes"
       </button>
-      <button class="primary" disabled={not @is_changed or @spent != budget}>"Save points"</button>
+      <button class="primary" disabled={not (@is_changed or is_carried) or @spent != budget}>"Save points"</button>
     </div>
     <drafts.Autosave name="{team.label}, week of {calendar.week}"/>
   </form>
@@ -98,7 +100,7 @@ pub view PointsEditor(calendar: Calendar, team: Team, saved: Ratings, on.unsaved
   <ReasonList ratings={@ratings}/>
 }
 
-view BudgetMeter(spent: Int, is_changed: Bool) {
+view BudgetMeter(spent: Int, is_changed: Bool, is_carried: Bool) {
   <div class="meter" class.over={spent > budget}>
     <p role="status">
       <strong>"{spent.with_commas()} of {budget.with_commas()} points"</strong>
@@ -109,6 +111,8 @@ view BudgetMeter(spent: Int, is_changed: Bool) {
         <span class="badge danger">"{(spent - budget).with_commas()} too many"</span>
       } else if is_changed {
         <span class="badge warning">"Not saved yet"</span>
+      } else if is_carried {
+        <span class="badge warning">"Carried over"</span>
       } else {
         <span class="badge success">"Saved"</span>
       }

@@ -52,6 +52,7 @@ view PointsScreen(edit week: Week? = none, edit team: Team? = none) at "/points"
         calendar={@rated.calendar}
         team={@shown}
         saved={@ratings}
+        is_carried={@saved?.is_carried == true}
         on.unsaved={@has_unsaved = value}
       />
     } else {
