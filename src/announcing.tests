@@ -73,6 +73,25 @@ test "saving the same points, or another week's, doesn't refuse an announcement"
   })
 }
 
+test "an announcement is refused after any change to the points that are carried over" {
+  play(() => {
+    Crew { agents, bills, manager, .. } = new_crew()
+    rate(agents, :agents, market_from(100), this_week)
+    choice = loaded(manager, 0)
+    match each("newly carried", "moved", "new reason", "saved as they are", "put back") {
+      "newly carried" => rate(bills, :bills, market_from(100), this_week)
+      "moved" => rate(agents, :agents, market_from(101), this_week)
+      "new reason" => rate(agents, :agents, ratings_of([(100, 10, 100, "Payday")]), this_week)
+      "saved as they are" => rate(agents, :agents, market_from(100))
+      else => {
+        for hour in [101, 100] { rate(agents, :agents, market_from(hour), this_week) }
+      }
+    }
+
+    expect manager.send(announcement(choice)) fails e and e.message == stale
+  })
+}
+
 test "nobody but a manager can announce" {
   play(() => {
     crew = new_crew()
@@ -180,6 +199,28 @@ test "an announcement that races a save is refused, or has the figures that were
       expect notices.is_empty()
     } else {
       expect notices.size == 1 and notices[0].grounds?.assessment.window.pain.agents == 0
+    }
+  })
+}
+
+test "an announcement that races a save for the week before is refused, or has what was loaded" {
+  play(() => {
+    ((manager, _), (lead, _)) = (invited("ann", :manager), invited("bo", :agents_lead))
+    var racers = [
+      manager.new_call(announcement(loaded(manager, 100))),
+      lead.new_call(first_save(market_from(100), week: this_week)),
+    ]
+    if each(false, true) { racers.reverse() }
+    replies = simulate(only: [], () => tasks.map_index(2, i => racers[i].send()))
+
+    expect saved_ratings(lead, :agents, this_week) == market_from(100)
+    notices = manager.send(Server.notices.list())
+    if replies.any(reply => reply.contains(stale)) {
+      expect notices.is_empty()
+    } else {
+      grounds = notices[0].grounds else panic("a manager sees them")
+      expect grounds.assessment.window.pain.agents == 0
+      expect grounds.reassessment?.window.pain.agents == 400
     }
   })
 }

@@ -114,12 +114,10 @@ export mutation save(
       and state.inside(sheet).saved_by == user.id
       and state.inside(sheet).saved_at == old tx.now)
 
-  // A ranking goes stale only if its week's points really change, or become the team's own.
-  claim every other: time.Date {
-    if other != week
-        or ((old db).sheets.row(key) is not none
-          and state.ratings_in(db.sheets.row(key)) == stored) {
-      db.revision(other) == (old db).revision(other)
+  // A ranking goes stale exactly when the points in it really change, or become the team's own.
+  claim if weeks.is_on_calendar(old tx.now) {
+    every other: time.Date {
+      (db.revision(other) == (old db).revision(other)) == counts_alike(old db, db, other, team)
     }
   }
 
@@ -137,6 +135,10 @@ export mutation save(
     sheet = state.sealed(team.name, Sheet { spread, saved_by: user.id, saved_at: tx.now })
     db.sheets.put((week, team.name), sheet)
     db.revisions.put(week, db.revision(week) + 1)
+
+    // They're in the next week's ranking too, until the team rates that.
+    next = weeks.week_after(week)
+    if not db.sheets.has((next, team.name)) { db.revisions.put(next, db.revision(next) + 1) }
   }
 
   spreads.to_stretches(spread)
@@ -149,6 +151,12 @@ spec fn is_good(week: Week, now: Moment, stored: Ratings, wanted: Ratings) -> Bo
     and every hour in 0..168 {
       if weeks.has_come(week, hour, now) { wanted[hour] == stored[hour] }
     }
+}
+
+spec fn counts_alike(before: State, after: State, week: time.Date, team: Team) -> Bool {
+  before.carried(week).get(team) == after.carried(week).get(team)
+    and state.ratings_in(state.counted_sheet(before.sheets, week, team.name))
+      == state.ratings_in(state.counted_sheet(after.sheets, week, team.name))
 }
 
 fn checked_spread(saved: Ratings, wanted: Ratings, hours_begun: Int) -> Spread {

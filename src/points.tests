@@ -27,9 +27,9 @@ pub fn rate(lead: TestClient, team: Team, ratings: Ratings, week: Week = next_we
   _ = lead.send(Server.points.save(week, team, Edit.of(saved, spreads.to_stretches(ratings))))
 }
 
-// The call that the agents' lead makes to rate next week for the first time.
-pub fn first_save(ratings: Ratings) -> ExportCall<List<Stretch>> {
-  Server.points.save(next_week, :agents, Edit.of(List<Stretch>(), spreads.to_stretches(ratings)))
+// The call that the agents' lead makes to rate a week for the first time.
+pub fn first_save(ratings: Ratings, week: Week = next_week) -> ExportCall<List<Stretch>> {
+  Server.points.save(week, :agents, Edit.of(List<Stretch>(), spreads.to_stretches(ratings)))
 }
 
 // All the points, on ten hours in a row.

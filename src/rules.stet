@@ -45,6 +45,13 @@ fn changes_are_counted(before: State, after: State) -> Bool {
     )
 }
 
+fn carried_changes_are_counted(before: State, after: State) -> Bool {
+  after.sheets.all_changes(before.sheets, (key, _, _) => {
+    next = key.0.plus_days(7) else return true
+    after.sheets.has((next, key.1)) or after.revision(next) > before.revision(next)
+  })
+}
+
 // ## Limits
 
 fn only_managers_set_limits(before: State, after: State, role: Int) -> Bool {

@@ -64,7 +64,7 @@ pub type State {
   // By the week and the team's name, which is also the row's owner.
   pub sheets: store.Table<(time.Date, Text), Private<Sheet>> = store.Table(),
 
-  // How many times each week's points have changed.
+  // How many times each week's points have changed, including those that are carried over into it.
   pub revisions: store.Table<time.Date, Int> = store.Table(),
 
   // By the week, and a number that counts its announcements from 1.
@@ -150,6 +150,12 @@ pub State is saved_state.Stored {
       changes_are_counted(before, after),
     )
     proved require kept_count
+
+    kept_carried_count = tx.keeps_rule(
+      "a change to carried-over points is counted in the week that they're carried into",
+      carried_changes_are_counted(before, after),
+    )
+    proved require kept_carried_count
 
     kept_limits = tx.keeps_rule(
       "only a manager changes a week's limits",

@@ -23,7 +23,9 @@ fn put_points(edit current: State, team: Team, hour: Int, monday: time.Date = we
   spread = Spread.of(ratings_of([(hour, 1, 1_000, "Market day")])) else never
   sheet = Sheet { spread, saved_by: "ann", saved_at: sample_time() }
   current.sheets.put((monday, team.name), Private(team.name, sheet))
-  current.revisions.put(monday, current.revision(monday) + 1)
+  for counted in [monday, monday.plus_days(7) else never] {
+    current.revisions.put(counted, current.revision(counted) + 1)
+  }
 }
 
 fn put_limits(edit current: State, wanted: Limits?, revision: Int = 1) {
@@ -101,7 +103,7 @@ test "only a team's own lead changes its points" {
   expect is_allowed(role, current => put_points(edit current, :bills, 50)) == (role == :bills_lead)
   expect is_allowed(role, current => {
     current.sheets.remove((week, "agents"))
-    current.revisions.put(week, 2)
+    for counted in [week, next_week] { current.revisions.put(counted, 2) }
   }) == (role == :agents_lead)
 }
 
@@ -147,6 +149,16 @@ test "every change to a week's points is counted" {
   expect not is_allowed(:agents_lead, current => {
     put_points(edit current, :agents, 50)
     current.revisions.put(week, 1)
+  })
+}
+
+test "a change to points is counted in the next week too, unless the team has rated that" {
+  var before = sample_state(2)
+  has_rated_next = each(false, true)
+  if has_rated_next { put_points(edit before, :agents, 9, monday: next_week) }
+  expect has_rated_next == is_allowed_from(before, :agents_lead, current => {
+    put_points(edit current, :agents, 50)
+    current.revisions.put(next_week, before.revision(next_week))
   })
 }
 
