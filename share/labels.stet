@@ -21,6 +21,9 @@ pub fn week_dates(week: Week) -> Text {
   "{day_and_month(week)} – {day_and_month(sunday)} {sunday.year}"
 }
 
+// As in "the week of 8 Mar", for the week of 15 March.
+pub fn week_before(week: Week) -> Text { "the week of {day_and_month(weeks.week_before(week))}" }
+
 // As in "Tue 02:00".
 pub fn hour_name(hour: Int) -> Text { "{day_name(hour / 24)} {clock(hour % 24)}" }
 

@@ -18,3 +18,4 @@ test "a window names a second day only if it runs past midnight" {
 
 expect [0, 24, 26, 168].map(end_name) == ["Mon 00:00", "Mon 24:00", "Tue 02:00", "Sun 24:00"]
 expect [1, 11, 52, 77, 112, 133].map(ordinal) == ["1st", "11th", "52nd", "77th", "112th", "133rd"]
+expect week_before(time.Date { year: 2027, month: 1, day: 4 }) == "the week of 28 Dec"

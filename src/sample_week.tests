@@ -1,8 +1,10 @@
 // A week that the three leads have rated, for scenes and for screenshots. Monday starts at hour 0,
 // Tuesday at 24, Wednesday at 48, Thursday at 72, Friday at 96, Saturday at 120 and Sunday at 144.
-import server/scenarios { TestClient }
+import time
+import server/scenarios { TestClient, move_clock }
 import ../share/fits { vendor_week }
 import ../share/spreads { Ratings, ratings_of }
+import ../share/weeks { Week }
 import ./people { invited }
 import ./points { rate }
 
@@ -60,4 +62,17 @@ pub fn bills_week() -> Ratings {
     (8, 8, 20, "School fees"), (55, 11, 36, "Rent day"), (72, 4, 5, "Biller settlement"),
   ])
   ratings_of(entries)
+}
+
+pub const missed_week: Week = time.Date { year: 2027, month: 3, day: 15 }
+
+// Moves on to noon on Monday 8 March. The bills' lead rated that week, and has missed the next.
+pub fn crew_in_missed_week() -> Crew {
+  crew = new_crew()
+  rate(crew.agents, :agents, ratings_of([(69, 4, 250, "Stock-take")]))
+  rate(crew.bills, :bills, vendor_week().bills)
+  move_clock(168h)
+  rate(crew.agents, :agents, vendor_week().agents, missed_week)
+  rate(crew.merchants, :merchants, vendor_week().merchants, missed_week)
+  crew
 }

@@ -1,6 +1,7 @@
 // Each team's points for a week.
 import widgets/relative_time { RelativeTime }
 import widgets/tabs
+import ../../share/labels
 import ../../share/spreads
 import ../../share/teams { Team }
 import ../../share/weeks { Week }
@@ -43,7 +44,7 @@ view PointsScreen(edit week: Week? = none, edit team: Team? = none) at "/points"
     >
       view label(tab) { <span class="team-name team-{tab.name}">{tab.label}</span> }
     </tabs.Tabs>
-    <LastSaved saved={@saved}/>
+    <LastSaved week={@rated.calendar.week} saved={@saved}/>
   </div>
   <tabs.Panel id="teams" class="stack team-{@shown.name}">
     if @me.rights.led_team == @shown and @rated.calendar.is_open() {
@@ -61,9 +62,11 @@ view PointsScreen(edit week: Week? = none, edit team: Team? = none) at "/points"
   </tabs.Panel>
 }
 
-view LastSaved(saved: SavedPoints?) {
+view LastSaved(week: Week, saved: SavedPoints?) {
   <p class="muted last-saved">
-    if saved is some(latest) {
+    if saved?.is_carried == true {
+      "Carried over from {labels.week_before(week)}, until the lead saves."
+    } else if saved is some(latest) {
       "Saved by {latest.saved_by}, " <RelativeTime at={latest.saved_at} is_past={true}/> "."
     } else {
       "Not rated yet. Until it is, the ranking can't protect this team."

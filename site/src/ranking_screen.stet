@@ -3,6 +3,7 @@
 import widgets/relative_time { RelativeTime }
 import ../../share/assessments
 import ../../share/fits
+import ../../share/labels
 import ../../share/limits { Terms }
 import ../../share/ranking
 import ../../share/spreads
@@ -91,7 +92,9 @@ view Readiness(rated: WeekPoints) {
         <a class="team-name" href="/points?team={entry.team.name}&week={rated.calendar.week}">
           {entry.team.label}
         </a>
-        if entry.saved is some(saved) {
+        if entry.saved?.is_carried == true {
+          <span class="badge warning">"Carried over from {labels.week_before(rated.calendar.week)}"</span>
+        } else if entry.saved is some(saved) {
           <small>
             "Rated by {saved.saved_by}, " <RelativeTime at={saved.saved_at} is_past={true}/>
           </small>
