@@ -7,6 +7,8 @@ pub table Team | label: Str {
 
 pub data ByTeam<T> { agents: T, merchants: T, bills: T }
 
+pub const no_team = ByTeam { agents: false, merchants: false, bills: false }
+
 pub fn for_each<T: Owned>(value_for: fn(Team) -> T) -> ByTeam<T> {
   ByTeam { agents: value_for(:agents), merchants: value_for(:merchants), bills: value_for(:bills) }
 }

@@ -101,7 +101,8 @@ export mutation announce(
     fail calls.invalid("Say why the least painful window won't do.", field: "why_not_best")
   }
 
-  decision = Decision { made_by: user.id, assessment, why_not_best, fit }
+  carried = db.carried(choice.week)
+  decision = Decision { made_by: user.id, assessment, why_not_best, fit, carried }
   db.pauses.insert((choice.week, number), Pause {
     start: choice.start,
     length: choice.length,

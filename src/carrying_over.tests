@@ -1,12 +1,15 @@
 // The owner's cases for a team whose lead misses a week, played through the page.
 import test_tabs { BrowserTab, css }
-import server/scenarios { move_clock, wait }
+import server/scenarios { kill, move_clock, start, wait }
 import ../share/fits { vendor_week }
 import ../share/labels
-import ./account { signed_in }
+import ../share/limits { night_crew }
+import ../share/spreads { ratings_of }
+import ./account { joined, signed_in }
+import ./limiting { set_limits }
 import ./main { play }
-import ./points { counted_points, next_week, saved_ratings }
-import ./sample_week { crew_in_missed_week, missed_week }
+import ./points { counted_points, next_week, rate, saved_ratings }
+import ./sample_week { Crew, crew_in_missed_week, missed_week }
 
 with scenarios
 
@@ -81,5 +84,70 @@ test "points are carried over for one week only" with test_tabs {
     expect rows(tab)[0] == "1 Mon 22 Mar, 00:00–04:00 0 20 – 20 20"
     tab.click("Announce this window")
     expect tab.is_visible("No points yet from: Bill payments. This window may hurt them badly.")
+    tab.click("Announce")
+    expect tab.texts(css(".grounds .pains small.warning")) == [
+      "Carried over from the week of 15 Mar",
+      "Carried over from the week of 15 Mar",
+      "Not rated, so counted as no pain",
+    ]
+  })
+}
+
+// The manager saves the night crew's shift, and announces the window that's suggested.
+fn announce_for_night_crew(crew: Crew) {
+  set_limits(crew.manager, night_crew(), missed_week)
+  tab = crew.manager.open_tab("/ranking")
+  expect tab.texts(css(".window h2")) == ["Tue 16 Mar, 22:00 – Wed 02:00"]
+  tab.click("Announce this window")
+  expect not tab.is_visible("Why not the least painful window?")
+  tab.type("Message for everyone (optional)", "Balances are safe.")
+  tab.click("Announce")
+  expect_first_figures(tab)
+}
+
+fn expect_first_figures(tab: BrowserTab) {
+  expect tab.is_visible("1st of 8 that fitted") and tab.is_visible("77th of 165 overall")
+  expect tab.texts(css(".grounds > .pains strong")) == ["0", "20", "40"]
+  expect tab.texts(css(".grounds > .pains small")) == [
+    "No points on these hours",
+    "Shops (20)",
+    "Biller settlement (40)",
+    "Carried over from the week of 8 Mar",
+  ]
+}
+
+test "the record says whose points were carried over, but not to a colleague" with test_tabs {
+  play(() => {
+    crew = crew_in_missed_week()
+    announce_for_night_crew(crew)
+    kill()
+    start([])
+    expect_first_figures(crew.agents.open_tab("/announcements"))
+
+    tab = joined("mal").open_tab("/announcements")
+    tab.click("Copy the notice")
+    expect tab.copied()
+      == "Our service will be paused for maintenance on Tue 16 Mar, 22:00 – Wed 02:00 EAT. Balances are safe."
+    expect tab.count(css(".grounds")) == 0
+    for secret in ["carried", "Biller settlement"] {
+      expect not tab.received_text().contains(secret)
+    }
+  })
+}
+
+test "the record still says so once the team has rated the week" with test_tabs {
+  play(() => {
+    crew = crew_in_missed_week()
+    announce_for_night_crew(crew)
+    rate(crew.bills, :bills, ratings_of([(40, 10, 100, "School fees")]), missed_week)
+    tab = crew.bills.open_tab("/ranking")
+    expect rows(tab)[0] == "1 Mon 15 Mar, 00:00–04:00 0 20 0 20 20"
+    expect not tab.screen().contains("Carried over")
+
+    tab.click("Announcements")
+    expect_first_figures(tab)
+    expect tab.texts(css(".alert.warning")) == [
+      "Points have changed since. This window is now 8th of 8 that fit and 160th of 165 overall. Its pain is now: Cash agents 0, Merchants 20, Bill payments 400.",
+    ]
   })
 }

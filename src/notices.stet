@@ -4,6 +4,7 @@ import server/backend { Now, User }
 import ../share/assessments { Assessment }
 import ../share/fits { Fit }
 import ../share/limits { Terms }
+import ../share/teams { ByTeam }
 import ../share/weeks { Calendar, Hour, Length, Week }
 import ./access { Insider }
 import ./account
@@ -31,6 +32,7 @@ pub data Grounds {
   made_by: Text,
   called_off_by: Text?,
   assessment: Assessment,
+  carried: ByTeam<Bool>,
   why_not_best: Text,
   reassessment: Assessment?,
   fit: Fit?,
@@ -82,6 +84,7 @@ spec fn shows(notice: Notice, user: User, row: Row, now: Moment) -> Bool {
     and (notice.grounds is none) == (roles.with_rank(user.role) == :colleague)
     and if notice.grounds is some(grounds) {
       identical(grounds.assessment, inside(pause.decision).assessment)
+        and grounds.carried == inside(pause.decision).carried
         and identical(grounds.fit, inside(pause.decision).fit)
         and grounds.why_not_best == inside(pause.decision).why_not_best
     }
@@ -111,6 +114,7 @@ fn grounds_for(db: State, reader: Insider, calendar: Calendar, pause: Pause) -> 
     made_by: account.name_of(db, decision.made_by),
     called_off_by: pause.call_off.map(call_off => account.name_of(db, call_off.made_by)),
     assessment: decision.assessment,
+    carried: decision.carried,
     why_not_best: decision.why_not_best,
     reassessment: if is_outdated {
       announcing.assess(db, reader, calendar, pause.start, pause.length)

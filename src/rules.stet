@@ -103,6 +103,13 @@ fn figures_are_true(before: State, after: State, now: Moment) -> Bool {
   })
 }
 
+fn carried_is_true(before: State, after: State) -> Bool {
+  after.pauses.all_changes(before.pauses, (key, old_pause, new_pause) => {
+    (none, some(pause)) = (old_pause, new_pause) else return true
+    decision_for(pause).carried == after.carried(key.0)
+  })
+}
+
 fn announced_within_limits(before: State, after: State, now: Moment) -> Bool {
   after.pauses.all_changes(before.pauses, (key, old_pause, new_pause) => {
     (none, some(pause)) = (old_pause, new_pause) else return true

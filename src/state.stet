@@ -36,8 +36,15 @@ pub fn WeekLimits.terms(self, week: time.Date, now: Moment) -> Terms? {
 pub type Note = Text where it.char_count() <= 300, "Keep this to 300 characters."
 
 // What an announcement was based on, as it stood at the time. `fit` is none if the week had no
-// limits, and otherwise the best window is the best that fitted them.
-pub data Decision { made_by: Text, assessment: Assessment, why_not_best: Note, fit: Fit? = none }
+// limits, and otherwise the best window is the best that fitted them. `carried` says whose points
+// came from the week before, which earlier releases never counted.
+pub data Decision {
+  made_by: Text,
+  assessment: Assessment,
+  why_not_best: Note,
+  fit: Fit? = none,
+  carried: ByTeam<Bool> = teams.no_team,
+}
 
 pub data CallOff { made_by: Text, at: Moment, reason: Note }
 
@@ -196,6 +203,12 @@ pub State is saved_state.Stored {
       figures_are_true(before, after, tx.now),
     )
     proved require kept_figures
+
+    kept_carried = tx.keeps_rule(
+      "an announcement records which teams' points were carried over",
+      carried_is_true(before, after),
+    )
+    proved require kept_carried
 
     kept_inside = tx.keeps_rule(
       "no pause is announced outside its week's limits",

@@ -216,6 +216,23 @@ test "an announcement's figures come from the saved points" {
     == "an announcement's figures come from the saved points"
 }
 
+test "an announcement records which teams' points were carried over" {
+  // The agents have rated both weeks, the bills team just the one before, and the merchants
+  // neither.
+  var before = sample_state(2)
+  for team in [Team.agents, Team.bills] { put_points(edit before, team, 50, monday: last_week) }
+  carried = ByTeam {
+    agents: each(false, true),
+    merchants: each(false, true),
+    bills: each(false, true),
+  }
+
+  decision = Decision { ..true_decision(before, 50), carried }
+  pause = pause_for(50, decision, before.revision(week))
+  expect is_allowed_from(before, :manager, current => current.pauses.put((week, 2), pause))
+    == (carried == ByTeam { agents: false, merchants: false, bills: true })
+}
+
 test "any window but the best has a reason" {
   (best, second) = (true_decision(sample_state(2), 34), true_decision(sample_state(2), 35))
   why_not_best = each("", " ")

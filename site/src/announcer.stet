@@ -6,7 +6,7 @@ import widgets/toasts
 import ../../share/assessments { Assessment }
 import ../../share/fits { Fit }
 import ../../share/labels
-import ../../share/teams { Team }
+import ../../share/teams { ByTeam, Team }
 import ../../share/weeks { Length }
 import ../../src/announcing { Choice }
 import ../../src/points { WeekPoints }
@@ -14,7 +14,7 @@ import ./window_card { FitBadges, RankBadge, Standing, TeamPains }
 
 // What the manager was looking at when they pressed the button. It doesn't follow later changes, so
 // they can't announce something other than what they read.
-data Proposal { choice: Choice, limits_revision: Int, assessment: Assessment, fit: Fit? }
+data Proposal { choice: Choice, limits_revision: Int, assessment: Assessment, carried: ByTeam<Bool>, fit: Fit? }
 
 // What the manager has typed. It outlasts the dialog, which they have to close to see a new
 // ranking.
@@ -24,6 +24,7 @@ pub view Announcer(
   rated: WeekPoints,
   length: Length,
   assessment: Assessment,
+  carried: ByTeam<Bool>,
   standing: Standing,
   has_pause: Bool,
   edit loaded: WeekPoints,
@@ -39,6 +40,7 @@ pub view Announcer(
       choice: Choice { week, revision: @loaded.revision, start, length },
       limits_revision: @loaded.limits.revision,
       assessment,
+      carried,
       fit: if standing is :fits(fit) { fit } else { none },
     }
   }
@@ -105,7 +107,7 @@ view AnnounceDialog(proposal: Proposal, edit words: Words, latest: WeekPoints, o
           <p><RankBadge assessment={@assessment}/></p>
         }
       </hgroup>
-      <TeamPains assessment={@assessment}/>
+      <TeamPains week={@choice.week} assessment={@assessment} carried={proposal.carried}/>
       if not @unrated.is_empty() {
         <p class="alert warning">
           "No points yet from: {@unrated.map(team => team.label).join(", ")}. This window may hurt them badly."

@@ -92,7 +92,7 @@ view GroundsPanel(notice: Notice, grounds: Grounds) {
   if grounds.fit is some(fit) {
     <GroundsWithLimits notice={notice} grounds={grounds} fit={fit}/>
   } else {
-    <PlainGrounds grounds={grounds}/>
+    <PlainGrounds notice={notice} grounds={grounds}/>
   }
 }
 
@@ -110,6 +110,7 @@ view GroundsWithLimits(notice: Notice, grounds: Grounds, fit: Fit) {
       week={notice.week}
       length={notice.length}
       assessment={grounds.assessment}
+      carried={grounds.carried}
       best_fit={fit.best}
     />
   </div>
@@ -125,7 +126,7 @@ view GroundsWithLimits(notice: Notice, grounds: Grounds, fit: Fit) {
   }
 }
 
-view PlainGrounds(grounds: Grounds) {
+view PlainGrounds(notice: Notice, grounds: Grounds) {
   <div class="stack grounds">
     <div class="row">
       <RankBadge assessment={grounds.assessment}/>
@@ -134,7 +135,7 @@ view PlainGrounds(grounds: Grounds) {
     if grounds.assessment.rank > 1 {
       <p><strong>"Why not the best: "</strong>{grounds.why_not_best}</p>
     }
-    <TeamPains assessment={grounds.assessment}/>
+    <TeamPains week={notice.week} assessment={grounds.assessment} carried={grounds.carried}/>
   </div>
   if grounds.reassessment is some(latest) {
     <p class="alert" class.warning={latest.rank > grounds.assessment.rank}>

@@ -118,6 +118,7 @@ view Ranking(rated: WeekPoints, length: Length, may_announce: Bool, has_pause: B
   var loaded = rated
 
   live ratings = teams.for_each(team => spreads.or_unrated(rated.teams[Int(team)].saved?.spread))
+  live carried = teams.for_each(team => rated.teams[Int(team)].saved?.is_carried == true)
   live ranked = ranking.rank(@ratings, length, rated.calendar.hours_begun)
   live terms = rated.limits.terms
   live fitting = if @terms is some(terms) { fits.narrow(terms, @ranked, length) } else { @ranked }
@@ -170,6 +171,7 @@ view Ranking(rated: WeekPoints, length: Length, may_announce: Bool, has_pause: B
           week={rated.calendar.week}
           length={length}
           assessment={assessment}
+          carried={@carried}
           standing={standing}
           on.reset={@picked = none}
         >
@@ -178,6 +180,7 @@ view Ranking(rated: WeekPoints, length: Length, may_announce: Bool, has_pause: B
               rated={rated}
               length={length}
               assessment={assessment}
+              carried={@carried}
               standing={standing}
               has_pause={has_pause}
               loaded={edit @loaded}

@@ -5,7 +5,7 @@ import ../../share/labels
 import ../../share/limits { Limit }
 import ../../share/ranking { Candidate }
 import ../../share/spreads { Cause }
-import ../../share/teams { Team }
+import ../../share/teams { ByTeam, Team }
 import ../../share/weeks { Week }
 
 // How a window stands with its week's limits.
@@ -15,6 +15,7 @@ pub view WindowCard(
   week: Week,
   length: Int,
   assessment: Assessment,
+  carried: ByTeam<Bool>,
   standing: Standing,
   on.reset,
   children: view(),
@@ -41,9 +42,9 @@ pub view WindowCard(
     </div>
     <h2>{labels.window(week, assessment.window.start, length)}</h2>
     if standing is :unlimited {
-      <TeamPains assessment={assessment}/>
+      <TeamPains week={week} assessment={assessment} carried={carried}/>
     } else {
-      <ComparedPains week={week} length={length} assessment={assessment} best_fit={@suggested}/>
+      <ComparedPains week={week} length={length} assessment={assessment} carried={carried} best_fit={@suggested}/>
     }
     <p class="verdict">{verdict(assessment, has_limits: standing is not :unlimited)}</p>
     if standing is :breaks(limit, _) {
@@ -77,11 +78,11 @@ pub fn overall_rank(assessment: Assessment) -> Text {
 
 // Shows a window with the best that fits and the best overall. All the bars have one scale, so that
 // the limits' cost is plain.
-pub view ComparedPains(week: Week, length: Int, assessment: Assessment, best_fit: Candidate?) {
+pub view ComparedPains(week: Week, length: Int, assessment: Assessment, carried: ByTeam<Bool>, best_fit: Candidate?) {
   live best = assessment.best
   live scale = max(assessment.window.worst(), best_fit?.worst() else 0)
 
-  <TeamPains assessment={assessment} scale={@scale}/>
+  <TeamPains week={week} assessment={assessment} carried={carried} scale={@scale}/>
   if best_fit is some(rival) and rival != assessment.window {
     title = if rival == @best { "Best that fits, and best overall" } else { "Best that fits" }
     <Rival
@@ -130,7 +131,7 @@ view Bar(pain: Int, scale: Int) {
 }
 
 // `scale` is the pain that fills a bar. By default it's the worst-hit team's.
-pub view TeamPains(assessment: Assessment, scale: Int? = none) {
+pub view TeamPains(week: Week, assessment: Assessment, carried: ByTeam<Bool>, scale: Int? = none) {
   live worst = assessment.window.worst()
 
   <ul class="pains">
@@ -147,6 +148,9 @@ pub view TeamPains(assessment: Assessment, scale: Int? = none) {
         </div>
         <Bar pain={pain} scale={scale else @worst}/>
         <small class.warning={causes is none}>{describe(causes)}</small>
+        if carried.get(team) {
+          <small class="warning">"Carried over from {labels.week_before(week)}"</small>
+        }
       </li>
     }
   </ul>
