@@ -47,7 +47,7 @@ fn open<T: Owned + Copy>(_insider: Insider, stored: Private<T>) -> T {
 
 pub fn decision(reader: Insider, pause: Pause) -> Decision { open(reader, pause.decision) }
 
-// The sheet may be carried over. Returns none if the team rated neither that week nor the one before.
+// The team's own sheet, or else the one that's carried over, if there's either.
 pub fn sheet(db: State, reader: Insider, week: Week, team: Team) -> Sheet? {
   open(reader, try state.counted_sheet(db.sheets, week, team.name))
 }

@@ -297,6 +297,22 @@ test "a manager is told of both teams that changed their points" with test_tabs 
   })
 }
 
+test "a manager has to accept the new ranking after carried-over points change" with test_tabs {
+  play(() => {
+    crew = new_crew()
+    rate(crew.bills, :bills, market_from(100), this_week)
+    tab = crew.manager.open_tab("/ranking?hours=24")
+    tab.click("Announce this window")
+    rate(crew.bills, :bills, market_from(14), this_week)
+    wait(5s)
+    expect tab.is_disabled("Announce")
+    tab.click("See the new ranking")
+    expect tab.has_text(css(".window .alert"), "Bill payments changed their points")
+    for step in ["Use the new ranking", "Announce this window", "Announce"] { tab.click(step) }
+    expect tab.texts(css(".notice h2")) == ["Tue 9 Mar, 00:00–24:00"]
+  })
+}
+
 test "the warning names just the teams that have changed their points" with test_tabs {
   set_time_limit(2m)
   play(() => {

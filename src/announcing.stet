@@ -5,6 +5,7 @@ import ../share/assessments { Assessment }
 import ../share/fits { Fit }
 import ../share/limits { Terms }
 import ../share/ranking
+import ../share/teams { ByTeam }
 import ../share/weeks { Calendar, Hour, Length, Week, hours_per_week }
 import ./access { Insider }
 import ./notice_mail
@@ -15,8 +16,9 @@ import ./state { CallOff, Decision, Note, Pause, State, inside }
 pub data Choice { week: Week, revision: Int, start: Hour, length: Length }
   where start + length <= hours_per_week, "That window runs past the end of the week."
 
-// `limits_revision` is that of the limits in the ranking. A page that an earlier release served
-// doesn't send it, and so can only announce in a week that has never had any.
+// `limits_revision` is that of the limits in the ranking, and `carried` says whose points the
+// manager was told are carried over. A page that an earlier release served may not send these, and
+// then can only announce in a week that has never had limits, and has nothing carried over.
 export mutation announce(
   user: User,
   edit db: State,
@@ -25,12 +27,13 @@ export mutation announce(
   message: Note,
   why_not_best: Note,
   limits_revision: Int = 0,
+  carried: ByTeam<Bool> = teams.no_team,
 ) {
   // The rules would all hold if every call were refused, so this says exactly when one passes.
   claim if weeks.is_on_calendar(old tx.now) {
     succeeds
       == (user.role == Role.manager.rank
-        and is_good(old db, old tx.now, choice, why_not_best, limits_revision))
+        and is_good(old db, old tx.now, choice, why_not_best, limits_revision, carried))
   }
 
   // The rules can't see the request, so these tie the record to it. Its revision is the manager's.
@@ -91,6 +94,11 @@ export mutation announce(
   current = saved.terms(choice.week, tx.now)
   check_limits(choice, current, limits_revision != saved.revision)
   check_choice(choice, calendar, db.revision(choice.week), db.has_pause_ahead(choice.week, tx.now))
+  if carried != db.carried(choice.week) {
+    fail calls.invalid(
+      "Nothing was announced, because this ranking doesn't show which points are carried over. Reload the page."
+    )
+  }
 
   // The figures on record are the server's own, and never the page's.
   assessed = assess(db, manager, calendar, choice.start, choice.length)
@@ -101,7 +109,6 @@ export mutation announce(
     fail calls.invalid("Say why the least painful window won't do.", field: "why_not_best")
   }
 
-  carried = db.carried(choice.week)
   decision = Decision { made_by: user.id, assessment, why_not_best, fit, carried }
   db.pauses.insert((choice.week, number), Pause {
     start: choice.start,
@@ -122,6 +129,7 @@ spec fn is_good(
   choice: Choice,
   why_not_best: Str,
   limits_revision: Int,
+  carried: ByTeam<Bool>,
 ) -> Bool {
   Choice { week, revision, start, length } = choice
   ratings = state.week_ratings(db.sheets, week)
@@ -132,6 +140,7 @@ spec fn is_good(
     and not db.has_pause_ahead(week, now)
     and revision == db.revision(week)
     and limits_revision == limits.revision
+    and carried == db.carried(week)
     and is_within(terms, start, length)
     and (not why_not_best.is_blank() or every other in weeks.hours_begun(week, now)..=168 - length {
       not (is_within(terms, other, length) and ranking.beats(ratings, length, other, start))

@@ -92,6 +92,27 @@ test "an announcement is refused after any change to the points that are carried
   })
 }
 
+test "an announcement is refused unless the manager was told whose points are carried over" {
+  play(() => {
+    Crew { bills, manager, .. } = new_crew()
+    rate(bills, :bills, market_from(100), this_week)
+    choice = loaded(manager, 0)
+
+    // The first is what a page from an earlier release sends.
+    for call in [
+      Server.announcing.announce(choice, "", ""),
+      Server.announcing.announce(choice, "", "", carried: ByTeam { ..teams.no_team, agents: true }),
+    ] {
+      expect manager.send(call) fails e and e.message.contains("which points are carried over")
+    }
+
+    manager.send(Server.announcing.announce(choice, "", "", carried: ByTeam {
+      ..teams.no_team,
+      bills: true,
+    }))
+  })
+}
+
 test "nobody but a manager can announce" {
   play(() => {
     crew = new_crew()

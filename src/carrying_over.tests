@@ -83,7 +83,10 @@ test "points are carried over for one week only" with test_tabs {
     ]
     expect rows(tab)[0] == "1 Mon 22 Mar, 00:00–04:00 0 20 – 20 20"
     tab.click("Announce this window")
-    expect tab.is_visible("No points yet from: Bill payments. This window may hurt them badly.")
+    expect tab.texts(css("dialog .alert")) == [
+      "Points are carried over from the week of 15 Mar for: Cash agents, Merchants.",
+      "No points yet from: Bill payments. This window may hurt them badly.",
+    ]
     tab.click("Announce")
     expect tab.texts(css(".grounds .pains small.warning")) == [
       "Carried over from the week of 15 Mar",
@@ -99,6 +102,8 @@ fn announce_for_night_crew(crew: Crew) {
   tab = crew.manager.open_tab("/ranking")
   expect tab.texts(css(".window h2")) == ["Tue 16 Mar, 22:00 – Wed 02:00"]
   tab.click("Announce this window")
+  expect tab.texts(css("dialog .alert"))
+    == ["Points are carried over from the week of 8 Mar for: Bill payments."]
   expect not tab.is_visible("Why not the least painful window?")
   tab.type("Message for everyone (optional)", "Balances are safe.")
   tab.click("Announce")

@@ -5,7 +5,7 @@ import error
 import server/backend { Now, Tx, User }
 import ../share/limits { Limits }
 import ../share/spreads { Stretch }
-import ../share/teams { Team }
+import ../share/teams { ByTeam, Team }
 import ../share/weeks { Week }
 import ./account { Me }
 import ./announcing { Choice }
@@ -21,7 +21,13 @@ pub type Call =
   | list_notices
   | save(week: Week, team: Team, change: Edit<List<Stretch>>)
   | set_limits(week: Week, revision: Int, wanted: Limits?)
-  | announce(choice: Choice, message: Note, why_not_best: Note, limits_revision: Int)
+  | announce(
+    choice: Choice,
+    message: Note,
+    why_not_best: Note,
+    limits_revision: Int,
+    carried: ByTeam<Bool>,
+  )
   | call_off(week: Week, number: Int, reason: Note)
 
 type Reply =
@@ -98,7 +104,7 @@ fn reply_to(user: User, call: Call, edit db: State, edit tx: Tx) -> Reply {
     :save(week, team, change) => :saved(points.save(user, edit db, edit tx, week, team, change))
     :set_limits(week, revision, wanted) =>
       :revised(limiting.set(user, edit db, edit tx, week, revision, wanted))
-    :announce(choice, message, why_not_best, limits_revision) => {
+    :announce(choice, message, why_not_best, limits_revision, carried) => {
       announcing.announce(
         user,
         edit db,
@@ -107,6 +113,7 @@ fn reply_to(user: User, call: Call, edit db: State, edit tx: Tx) -> Reply {
         message,
         why_not_best,
         limits_revision: limits_revision,
+        carried: carried,
       )
       :done
     }

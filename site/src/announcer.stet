@@ -14,7 +14,13 @@ import ./window_card { FitBadges, RankBadge, Standing, TeamPains }
 
 // What the manager was looking at when they pressed the button. It doesn't follow later changes, so
 // they can't announce something other than what they read.
-data Proposal { choice: Choice, limits_revision: Int, assessment: Assessment, carried: ByTeam<Bool>, fit: Fit? }
+data Proposal {
+  choice: Choice,
+  limits_revision: Int,
+  assessment: Assessment,
+  carried: ByTeam<Bool>,
+  fit: Fit?,
+}
 
 // What the manager has typed. It outlasts the dialog, which they have to close to see a new
 // ranking.
@@ -88,13 +94,19 @@ view AnnounceDialog(proposal: Proposal, edit words: Words, latest: WeekPoints, o
   live is_stale = @has_new_points or proposal.limits_revision != latest.limits.revision
   live choice = proposal.choice
   live assessment = proposal.assessment
+  live carried_teams = Team.all.filter(team => proposal.carried.get(team))
   live unrated = Team.all.filter(team => @assessment.causes.get(team) is none)
 
   <dialog.AlertDialog aria-label="Announce a pause" on.close={on.close()}>
     <form
       on.submit={
         // allow(unchecked-edit): the fields start from what was typed, and replace nothing saved.
-        await Server.announcing.announce(@choice, form, limits_revision: proposal.limits_revision)
+        await Server.announcing.announce(
+          @choice,
+          form,
+          limits_revision: proposal.limits_revision,
+          carried: proposal.carried,
+        )
         toasts.show("The pause is announced.", kind: :success)
         router.push("/announcements")
       }
@@ -108,6 +120,11 @@ view AnnounceDialog(proposal: Proposal, edit words: Words, latest: WeekPoints, o
         }
       </hgroup>
       <TeamPains week={@choice.week} assessment={@assessment} carried={proposal.carried}/>
+      if not @carried_teams.is_empty() {
+        <p class="alert">
+          "Points are carried over from {labels.week_before(@choice.week)} for: {@carried_teams.map(team => team.label).join(", ")}."
+        </p>
+      }
       if not @unrated.is_empty() {
         <p class="alert warning">
           "No points yet from: {@unrated.map(team => team.label).join(", ")}. This window may hurt them badly."

@@ -12,7 +12,13 @@ import ./selection { Selection }
 import ./team_points { PointsGrid, ReasonList }
 
 // If the `saved` points are carried over, they can be saved as they are.
-pub view PointsEditor(calendar: Calendar, team: Team, saved: Ratings, is_carried: Bool, on.unsaved: Bool) {
+pub view PointsEditor(
+  calendar: Calendar,
+  team: Team,
+  saved: Ratings,
+  is_carried: Bool,
+  on.unsaved: Bool,
+) {
   var draft = Draft.of(spreads.to_stretches(saved))
   var selected = Selection {}
   var each_hour: spreads.Points? = 10
@@ -78,7 +84,9 @@ pub view PointsEditor(calendar: Calendar, team: Team, saved: Ratings, is_carried
       <button type="button" class="ghost" disabled={not @is_changed} on.click={form.reset()}>
         "Undo changes"
       </button>
-      <button class="primary" disabled={not (@is_changed or is_carried) or @spent != budget}>"Save points"</button>
+      <button class="primary" disabled={not (@is_changed or is_carried) or @spent != budget}>
+        "Save points"
+      </button>
     </div>
     <drafts.Autosave name="{team.label}, week of {calendar.week}"/>
   </form>

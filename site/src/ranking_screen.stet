@@ -93,7 +93,9 @@ view Readiness(rated: WeekPoints) {
           {entry.team.label}
         </a>
         if entry.saved?.is_carried == true {
-          <span class="badge warning">"Carried over from {labels.week_before(rated.calendar.week)}"</span>
+          <span class="badge warning">
+            "Carried over from {labels.week_before(rated.calendar.week)}"
+          </span>
         } else if entry.saved is some(saved) {
           <small>
             "Rated by {saved.saved_by}, " <RelativeTime at={saved.saved_at} is_past={true}/>

@@ -44,7 +44,13 @@ pub view WindowCard(
     if standing is :unlimited {
       <TeamPains week={week} assessment={assessment} carried={carried}/>
     } else {
-      <ComparedPains week={week} length={length} assessment={assessment} carried={carried} best_fit={@suggested}/>
+      <ComparedPains
+        week={week}
+        length={length}
+        assessment={assessment}
+        carried={carried}
+        best_fit={@suggested}
+      />
     }
     <p class="verdict">{verdict(assessment, has_limits: standing is not :unlimited)}</p>
     if standing is :breaks(limit, _) {
@@ -78,7 +84,13 @@ pub fn overall_rank(assessment: Assessment) -> Text {
 
 // Shows a window with the best that fits and the best overall. All the bars have one scale, so that
 // the limits' cost is plain.
-pub view ComparedPains(week: Week, length: Int, assessment: Assessment, carried: ByTeam<Bool>, best_fit: Candidate?) {
+pub view ComparedPains(
+  week: Week,
+  length: Int,
+  assessment: Assessment,
+  carried: ByTeam<Bool>,
+  best_fit: Candidate?,
+) {
   live best = assessment.best
   live scale = max(assessment.window.worst(), best_fit?.worst() else 0)
 
