@@ -2,7 +2,7 @@
 .length input { width: 4.5rem; height: 2.75rem; font-size: 1.125rem; font-weight: 600 }
 
 .readiness { display: flex; flex-wrap: wrap; gap: 0.375rem 2rem; max-width: none; padding: 0; list-style: none }
-.readiness li { display: flex; align-items: baseline; gap: 0.5rem; margin: 0 }
+.readiness li { display: flex; flex-wrap: wrap; align-items: baseline; gap: 0.125rem 0.5rem; margin: 0 }
 .readiness a { color: inherit; font-weight: 600; text-decoration: none }
 .readiness a:hover { text-decoration: underline }
 .readiness small { color: var(--muted-foreground) }
