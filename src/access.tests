@@ -12,6 +12,9 @@ import ./people { invited }
 import ./points { first_save, market_from, next_week, rate, this_week }
 import ./notices
 
+// For tests that read a State of their own, with no server.
+pub fn fake_insider() -> Insider { Insider {} }
+
 // This fails if a colleague can see or change what's another's, or if a role can use an export that
 // isn't listed for it below. It finds each export by itself.
 test "each route keeps users apart" with scenarios {

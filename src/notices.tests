@@ -1,14 +1,18 @@
 // Reading the announcements through the page.
 import test_tabs { css }
 import server/scenarios { kill, move_clock, start, wait }
-import ../share/fits { agents_with_top_ups_at }
+import ../share/fits { agents_with_top_ups_at, vendor_week }
 import ../share/limits { night_crew }
+import ../share/spreads { Spread }
+import ../share/teams { Team }
+import ./access { fake_insider }
 import ./account { joined, signed_in }
 import ./announcing { Choice, announcement, loaded, within_limits }
 import ./limiting { set_limits }
 import ./main { play }
 import ./points { market_from, next_week, rate, this_week }
-import ./sample_week { crew_in_vendor_week, crew_that_has_rated, new_crew }
+import ./sample_week { crew_in_vendor_week, crew_that_has_rated, missed_week, new_crew }
+import ./state { Decision, Sheet }
 
 with scenarios
 
@@ -160,4 +164,34 @@ test "after points change, a window is placed by the recorded limits and the ann
     tab.reload()
     expect tab.has_text(css(".alert"), "now 1st of 7 that fit")
   })
+}
+
+test "an announcement from before points were carried over still says that a team wasn't rated" {
+  now = weeks.moment_at(next_week, 12)
+  var db = State {}
+  for team in Team.all {
+    week = if team == :bills { next_week } else { missed_week }
+    spread = Spread.of(vendor_week().get(team)) else never
+    sheet = state.sealed(team.name, Sheet { spread, saved_by: "ann", saved_at: now })
+    db.sheets.put((week, team.name), sheet)
+    db.revisions.put(week, db.revision(week) + 1)
+  }
+
+  // This is what that release saved.
+  counted_then = ByTeam { ..vendor_week(), bills: spreads.unrated() }
+  assessment = assessments.of_window(counted_then, 4, 0, 0) else never
+  pause = Pause {
+    start: 0,
+    length: 4,
+    revision: 2,
+    message: "",
+    announced_at: now,
+    decision: state.sealed("bo", Decision { made_by: "bo", assessment, why_not_best: "" }),
+  }
+
+  grounds = grounds_for(db, fake_insider(), Calendar(missed_week, now), pause)
+  expect grounds.assessment.window.pain == ByTeam { agents: 0, merchants: 20, bills: 0 }
+  expect (grounds.assessment.rank, grounds.assessment.window_count) == (1, 165)
+  expect grounds.assessment.causes.bills is none and not grounds.carried.bills
+  expect grounds.reassessment is none
 }
