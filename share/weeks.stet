@@ -79,6 +79,10 @@ pub spec fn is_this_week_or_next(week: time.Date, now: Moment) -> Bool {
   has_come(week, -168, now) and not has_come(week, 168, now)
 }
 
+pub spec fn is_week_before(earlier: time.Date, week: time.Date) -> Bool {
+  earlier.day_number() + 7 == week.day_number()
+}
+
 // Dates stop at the year 9999, so claims about which week it is are for a clock from 1970 to 9000.
 pub spec fn is_on_calendar(now: Moment) -> Bool { 0 <= now.seconds() < 221_845_392_000 }
 

@@ -1,11 +1,12 @@
 // Announcing a pause, and calling one off.
 import calls
+import time
 import server/backend { Tx, User }
 import ../share/assessments { Assessment }
 import ../share/fits { Fit }
 import ../share/limits { Terms }
 import ../share/ranking
-import ../share/teams { ByTeam }
+import ../share/teams { ByTeam, Team }
 import ../share/weeks { Calendar, Hour, Length, Week, hours_per_week }
 import ./access { Insider }
 import ./notice_mail
@@ -58,6 +59,26 @@ export mutation announce(
   spec first_start = weeks.hours_begun(choice.week, old tx.now)
   claim if succeeds and db.pauses.row(key) is some(pause) {
     inside(pause.decision).assessment.is_true(ratings, choice.length, first_start, choice.start)
+  }
+
+  // It says whose points were carried over, which is what the manager was told.
+  claim if succeeds and db.pauses.row(key) is some(pause) {
+    inside(pause.decision).carried == carried and carried == (old db).carried(choice.week)
+  }
+
+  // A lead's absence can't hide what the pause would have cost their team the week before.
+  claim if succeeds and db.pauses.row(key) is some(pause) {
+    every team: Team {
+      every earlier: time.Date {
+        if weeks.is_week_before(earlier, choice.week)
+            and (old db).sheets.row((choice.week, team.name)) is none
+            and (old db).sheets.row((earlier, team.name)) is some(sheet) {
+          hours = inside(sheet).spread[choice.start..choice.start + choice.length]
+          inside(pause.decision).assessment.window.pain.get(team)
+            == hours.sum(rating => rating.points)
+        }
+      }
+    }
   }
 
   // It's within the week's limits as they stand, and records them, with its true place.

@@ -44,6 +44,13 @@ export query of_week(user: User, db: State, now: Now, wanted: Week?) -> WeekPoin
       }
   }
 
+  claim if succeeds {
+    every team: Team {
+      (result.teams[Int(team)].saved?.is_carried == true)
+        == db.carried(result.calendar.week).get(team)
+    }
+  }
+
   claim if succeeds and user.role == roles.Role.manager.rank {
     week = result.calendar.week
     saved = state.limits_in(db.limits.row(week))
@@ -107,6 +114,9 @@ export mutation save(
       }
   }
 
+  // They're then the team's own, even if they were carried over and haven't changed.
+  claim if succeeds { db.sheets.row(key) is not none }
+
   // No other team's or week's sheet changes, and this one says who saved it and when.
   claim identical(db.sheets, old db.sheets)
     or (db.sheets.differs_only_at(old db.sheets, key)
@@ -114,11 +124,18 @@ export mutation save(
       and state.inside(sheet).saved_by == user.id
       and state.inside(sheet).saved_at == old tx.now)
 
+  // No hour that has begun gains or loses points, in this week or one that they're carried into.
+  claim every other: time.Date {
+    spreads.agree_before(
+      weeks.hours_begun(other, old tx.now),
+      state.ratings_in(state.counted_sheet(old db.sheets, other, team.name)),
+      state.ratings_in(state.counted_sheet(db.sheets, other, team.name)),
+    )
+  }
+
   // A ranking goes stale exactly when the points in it really change, or become the team's own.
-  claim if weeks.is_on_calendar(old tx.now) {
-    every other: time.Date {
-      (db.revision(other) == (old db).revision(other)) == counts_alike(old db, db, other, team)
-    }
+  claim every other: time.Date {
+    (db.revision(other) == (old db).revision(other)) == counts_alike(old db, db, other, team)
   }
 
   claim if tx.saves_nothing() { (old tx).saves_nothing() }

@@ -92,6 +92,13 @@ pub fn State.revision(self, week: time.Date) -> Int {
 
 // Whether each team counts with its points for the week before.
 pub fn State.carried(self, week: time.Date) -> ByTeam<Bool> {
+  claim every team: Team {
+    result.get(team)
+      == (@sheets.row((week, team.name)) is none and any earlier: time.Date {
+        weeks.is_week_before(earlier, week) and @sheets.row((earlier, team.name)) is not none
+      })
+  }
+
   teams.for_each(team => {
     not @sheets.has((week, team.name)) and counted_sheet(@sheets, week, team.name) is not none
   })
@@ -258,6 +265,15 @@ pub fn counted_sheet(
   week: time.Date,
   team_name: Str,
 ) -> Private<Sheet>? {
+  // The rules, the exports and their claims all call this, so only this claim would notice a slip.
+  claim if sheets.row((week, team_name)) is not none {
+    identical(result, sheets.row((week, team_name)))
+  } else {
+    every earlier: time.Date {
+      if weeks.is_week_before(earlier, week) { identical(result, sheets.row((earlier, team_name))) }
+    }
+  }
+
   if sheets.get((week, team_name)) is some(own) { return own }
   sheets.get((try week.plus_days(-7), team_name))
 }
