@@ -116,6 +116,20 @@ test "a lead changes carried-over points, and can go back to them until they sav
   })
 }
 
+test "a lead who is back in mid-week can save what was carried over, but not move its past"
+    with test_tabs {
+  play(() => {
+    (ann, _) = invited("ann", :agents_lead)
+    rate(ann, :agents, market_from(13), this_week)
+    move_clock(170h)
+    tab = ann.open_tab("/points?week=2027-03-08")
+    clear(tab, 13, 22)
+    expect meter(tab) == "200 of 1,000 points 800 left to place"
+    for step in ["Undo changes", "Save points"] { tab.click(step) }
+    expect saved_ratings(ann, :agents) == market_from(13)
+  })
+}
+
 test "points that were only carried over to the week before aren't offered" with test_tabs {
   play(() => {
     (ann, _) = invited("ann", :agents_lead)
