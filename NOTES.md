@@ -1,7 +1,7 @@
 # Notes
 
 ## Open questions
-None.
+- Should a lead who comes back in mid-week get back the carried-over points on hours that have begun? They don't, by rule 3, since those points have already protected the team. So they can move only the rest, though they never chose any of them for that week.
 
 ## Rules that must always hold
 
@@ -40,7 +40,7 @@ None.
 - Two pauses can join up over Sunday midnight, one in each week. Each is ranked alone, so nobody sees what the whole outage costs.
 - A team has 1,000 points a week, and can't save more or fewer.
 - A team can have two leads, who share its 1,000 points.
-- A team that rates this week late, with nothing carried over, can outweigh the others. It puts all 1,000 points on the hours that are left, while most of theirs are fixed on hours that have begun. So can a team that keeps moving its points ahead.
+- A team that rates this week late, with nothing carried over, can outweigh the others. It puts all 1,000 points on the hours that are left, while most of theirs are fixed on hours that have begun. So can a team that keeps moving its points ahead. If it then misses the next week, they're carried over as they ended up.
 - A pause can be announced before every team has rated the week, so that an absent lead can't block urgent work. If that team has nothing to carry over, its pain counts as nothing, the manager is warned, and the record says so.
 - An announcement is refused unless the manager was told just which teams' points are carried over.
 - Saving carried-over points as they are is the team's first rating of that week, and counts as a change. The manager has to accept the ranking again, and an earlier announcement says that points have changed since.
