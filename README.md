@@ -18,37 +18,52 @@ Earlier releases' data opens as it is. But an earlier release refuses data that 
 While you work on it, use `stet run --watch` and `stet test`, which need Node 22.15 or later. Run `stet accept` after changing a saved type.
 
 ## What's proved
-- **The ranking is right for the points that it's given.** It has every unbroken window from a given hour on, once each, with each team's true total, in the brief's order. No other window is easier on its worst-hit team than the first.
-- **A team counts with its own points for a week, or else its own for the week before, or else none.** Reading a week gives those points, with their revision, and says whose are carried over.
-- **Time goes by Nairobi's clock.** That covers which hours have begun, which weeks are this one and the next, and whether a pause is still ahead.
-- **A save goes through exactly when it should:** it's from the team's own lead, for this week or the next, from a form that began with the points that the team counts with, and it spends 1,000 and leaves alone the hours that have begun. It stores each hour as it was sent, as the team's own, and changes no other team's or week's saved points. It makes a week's ranking stale exactly when it changes the points that count there, or makes them the team's own.
-- **A window meets the limits exactly when** it starts at least the notice after the given moment, ends by the deadline, and has every hour in a shift, for each of those that's set. Narrowing a ranking keeps just those windows, in order. The longest pause that would fit does fit, and no longer one does.
-- **Limits are saved or cleared exactly when** a manager asks, for this week or the next, with their latest revision. They're stored as they were sent, and no other week's change. A manager who reads the week gets them, with their revision.
-- **An announcement goes through exactly when it should:** it's from a manager, for a window in this week or the next that hasn't begun and meets the week's limits at that moment, with the latest revisions of the week's points and limits, naming just the teams whose points are carried over, while none of that week's pauses is ahead, and with a reason unless it's the best window that fits.
-- **Its record is true.** It has the start, length, revision, message and reason that the manager sent. Each team's pain and reasons, its rank, the number of windows and the best window are right for the points that counted at the time, and it says whose were carried over. It has the limits that were saved at the time, if any, with its true place among the windows that fitted, their number and the best of them. If it gives no reason, no window that fitted is easier on its worst-hit team.
-- **A pause is called off exactly when** a manager gives a reason, and it hasn't ended or been called off.
-- **The list of announcements has each one,** with its recorded window and message, and its recorded figures, carried-over teams and limits for everyone but a colleague.
-- **A colleague can't tell the points from the server's replies.** Whatever the points, their reasons, their revisions and the announcements' grounds are, a colleague gets the same answer or refusal on asking for their own account, the points or the announcements, or on trying to save points or limits, announce or call off. The grounds include any recorded limits.
-- **Only a manager can tell the saved limits from the server's replies.** Whatever they are, and however often they've changed, everyone else gets the same answer or refusal to each of those calls.
-- **Mail about a pause is only sent for an account that's a lead's,** has accepted its invitation and isn't disabled. Looking the account up afresh at each try, and addressing the mail to it, are only tested.
-- **No change to the saved data can break these rules,** whichever route makes it:
-  - Only a team's own lead changes its points, and never those of an hour that has begun, even if they were carried over to it.
-  - Each change to a week's points raises that week's revision, and the next week's if they're carried into it. An announcement is only recorded with the latest revision.
-  - Only a manager changes a week's limits, and each change raises their revision.
-  - Only a manager announces a pause or calls one off.
-  - A pause isn't announced once it has begun, or while another in its week is still ahead.
-  - No pause is announced outside its week's limits.
-  - An announcement's figures come from the saved points and limits, and any window but the best that fits has a reason.
-  - An announcement records just which teams' points were carried over.
-  - An announcement is never removed, and never changed except by being called off, once, before it ends.
-  - Every announcement and call-off records the account that made it and the time when it did, and every call-off has a reason.
+A window *fits* if it hasn't begun and meets its week's limits. A pause is *planned* until it ends or is called off. A week's points and its limits each have a *revision*, which is a number that goes up whenever they change.
+
+**Points and the ranking**
+- **The ranking is right for the points that it's given.** It has every unbroken window from a given hour on, once each, with each team's true total. They're in order of the worst-hit team's pain, then the total, then the earliest start.
+- **A team counts with its own points for a week, or else its own for the week before, or else none.** Whoever reads the week gets those points and their revision, and is told whose are carried over.
+- **Points are saved exactly when** the team's own lead asks, for this week or the next, from a form that began with the points that count now. They have to add up to 1,000, and leave alone the hours that have begun.
+- **A save stores each hour as it was sent,** as the team's own, and changes no other team's or week's saved points. It puts a week's ranking out of date exactly when it changes the points that count there, or makes carried-over points the team's own.
+- **Nairobi's clock decides** which hours have begun, which weeks are this one and the next, and whether a pause has ended.
+
+**Limits**
+- **A window meets the limits exactly when** it gives enough notice, ends by the deadline and has every hour in a shift, for each of those that's set. The list of windows that fit has just those, in the ranking's order. The longest pause that would fit is worked out correctly.
+- **Limits are saved or cleared exactly when** a manager asks, for this week or the next, with the limits' latest revision. They're stored as they were sent, and no other week's change. Any manager who reads the week gets them.
+
+**Announcements**
+- **An announcement goes through exactly when** all of these hold:
+  - It's from a manager, for a window in this week or the next that fits at that moment.
+  - It has the latest revisions of the week's points and limits, and names just the teams whose points are carried over.
+  - No other pause is planned in that week.
+  - It gives a reason, unless it's the best window that fits. So with no reason, no window that fitted was easier on its worst-hit team.
+- **Its record is true.** It has the window, message and reason that the manager sent. Each team's pain and reasons, the window's rank and the best window are right for the points that counted then, and it says whose were carried over. If the week had limits, it has those too, with the window's place among those that fitted, and the best of them.
+- **A pause is called off exactly when** it's still planned, and a manager asks and gives a reason.
+- **The list of announcements has every one,** with its recorded window and message. Everyone but a colleague also gets its recorded figures, carried-over teams and limits.
+
+**Who finds out what**
+- **The server's replies about points, limits and announcements tell a colleague nothing** about any team's points or reasons, or about what an announcement was based on. Nor do its refusals.
+- **Those replies tell only a manager what limits are saved.** But an announcement records its week's limits, and leads and admins can then read them, even after it's called off.
+- **Mail about a pause is only sent for a lead** who has accepted their invitation and isn't disabled. Looking up their account afresh at each try, and addressing the mail to it, are only tested.
+
+**No change to the saved data can break these rules,** whichever route makes it:
+- Only a team's own lead changes its points, and never those of an hour that has begun, even if they were carried over to it.
+- Only a manager changes a week's limits, announces a pause or calls one off.
+- Each change to a week's points or limits raises their revision. So does a change to points that are carried over into the week.
+- No pause is announced once it has begun, outside its week's limits, or while another is planned in its week.
+- An announcement records the points' latest revision, figures that come from the saved points and limits, and just which teams' points were carried over. Any window but the best that fits has a reason.
+- An announcement is never removed, and never changed except by being called off, once, before it ends.
+- Every announcement and call-off records who made it and when, and every call-off has a reason.
 
 ### Where the proofs stop
-- They trust Stet's store and sign-in, and take the caller's role and the clock as given. Which weeks are open is proved for a clock between the years 1970 and 9000.
-- They're about calls that return or refuse. That a good request doesn't panic, and that what it saves reaches the disk, are only tested.
+- They don't cover the page. So it's only tested that the screen shows the right ranking, and that it sends the window and the revisions that the manager was looking at.
+- They don't cover the dates and times that are written on a screen, in a mail or in the copied notice.
+- They don't say that any mail arrives. REVIEWS.md has a case where it doesn't.
 - A team that has rated neither the week nor the one before counts as having no pain, so the proofs don't protect it.
-- The rules are about each change. They don't recheck rows that an earlier release saved.
-- The proofs about what people can tell cover the calls that src/privacy.stet lists. They say nothing of timing, such as when the page hears that something has changed, or of what a manager's choice of window and own words give away.
+- The proofs about replies cover the calls that src/privacy.stet lists. They say nothing of timing, or of what a manager's choice of window and own words give away. Nor do they cover what a browser keeps, and a lead's unsaved points stay in theirs after they sign out.
+- They're about calls that return or refuse. That a good request doesn't crash, and that what it saves reaches the disk, are only tested.
+- The rules are about each change. They don't recheck what an earlier release saved.
+- They trust Stet's store and sign-in, and take the caller's role and the clock as given. Which weeks are open is proved for a clock between the years 1970 and 9000.
 
 ## What's checked
 - A team's points add up to exactly 1,000, and have reasons, because the saved type allows nothing else. That's checked on every save.
@@ -63,7 +78,7 @@ Everything else. Scenes play several people at once, with races, stale screens, 
 - Where an announced window ranks after the points change, overall and within its recorded limits, and the names beside an announcement.
 - That an announcement from before points were carried over keeps its figures, and marks no team as carried over.
 - That a refusal's words name the limit that was broken.
-- That the leads do get their mail, that it's only about what happened after they accepted, that each call-off comes once, and that a lead's latest one is true after an outage.
+- That the leads do get their mail, that it's only about what happened after they accepted, that each call-off comes once, and that a lead's latest one is true after a short outage.
 - Scaling to 1,000, accounts, and giving and taking away roles.
 - That the other routes, such as those for accounts, tell a colleague or a visitor nothing about the points. Their replies are compared under two different sets of points. The same goes for what they tell anyone but a manager about the limits.
 
