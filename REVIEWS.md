@@ -27,3 +27,32 @@ README.md or NOTES.md names each of these. I tried them, and each could hurt a t
 - **Callers:** a visitor and each role on calls that they may not make, eight announcements at once, a kill and a restart, and an upgrade from the previous release's data.
 - **Large and odd input:** 168 different reasons of 60 emoji (about 10 ms a save), and weeks in the years 0 and 9999. Also messages with control characters, lone dots and mail commands, and reasons of only invisible characters.
 - **On the page:** unsaved points whose carried-over start changes, a save that races a deputy's, and editing during a slow save. Also the week's last windows running out, a device that's 30 seconds fast at the turn of the hour, odd numbers and addresses, and the longest text on a phone.
+
+## 8 January 2027, at 72dc130
+A second review of the same code, which looked where the first didn't. I found two more bugs, and neither is in the ranking or in an announcement's figures. The first review's two are still open.
+
+### Bugs
+**3. If a mailbox is full or the relay is over its limit for a few seconds, a lead may never be told of a call-off.**
+- *Input,* on the built server with a relay on the same machine: a manager announces Sat 16 Jan 02:00–06:00, and the three leads get their mail. The manager calls it off. For eight seconds, the relay answers the agents' lead's address with `552 5.2.2 Mailbox full`, and after that it takes everything.
+- *Right answer:* that lead gets "Pause called off", with the window still a week away. README.md says that leads are "told of each call-off once", and neither it nor NOTES.md makes an exception for a refusal.
+- *What happened:* the server tried once, and not again in the next 12 minutes or after a restart. The lead's latest mail still says "Pause announced", the call-off succeeded with no warning, and only the server's log says that it gave up. With `550 Domain example.com has exceeded the max emails per hour` for every address, none of the three leads was told. Unlike bug 1, this needs no long outage.
+
+**4. An announcement's tooltip gives its start in the reader's time zone, and doesn't say so.**
+- *Input,* in Chromium set to Europe/London: a manager announces Mon 11 Jan 00:00–04:00, and opens Announcements. The tooltip is the `title` of "Starts in 2 days".
+- *Right answer:* 11 January at 00:00. NOTES.md says "Every time is Nairobi time, wherever the reader is", and the screen itself says "All times are Nairobi time".
+- *What happened:* it says "Jan 10, 2027, 9:00 PM", with no zone, which is three hours early and on the wrong day. The ranking's "Rated by" tooltips are off in the same way. The card's heading is right, so this misleads only someone who hovers, on a device that isn't on Nairobi time.
+
+### For the owner to decide
+README.md or NOTES.md names or allows each of these. I tried them, and each could hurt a team.
+- **A stranger who joined an earlier release still reads every announcement.** One who joined at 0f895c2 kept their session through the upgrade, and read a new pause's time and message. They couldn't read the points.
+- **A new lead isn't mailed about a pause that's already planned.** They get only their invitation, and have to look under Announcements.
+- **With no limits, a pause can start before anyone has read its mail.** At 12:59 the app suggested 13:00 in a week that nobody had rated, and announced it with no reason and no word about the short notice.
+- **New limits don't flag a planned pause that breaks them.** With Saturday announced, a manager saved a deadline of Tuesday. The ranking still said "A pause is planned", and neither screen had a warning.
+- **Mail that's held up can announce a pause that's over.** After a seven-hour outage, a lead got "Pause announced: Mon 1 Mar, 13:00–17:00" at about 19:00, though NOTES.md has such mail say "how things stand by then".
+
+### What else I tried, and found right
+- **Mail:** nine other kinds of refusal or delay were retried, and each lead got the call-off once. One lead's stalled mail didn't hold up the others'. Invitations reached addresses with accents, apostrophes and capitals.
+- **Accounts:** two admins demoting each other at once, 30 times, and inviting an address that's taken. Also a disabled invitee's link, a changed password's other session, and a restart with ADMIN_EMAIL set to a disabled admin or a colleague.
+- **Data:** a second server on the same folder, each data file cut short or removed, and an upgrade from 0f895c2. Each time the server refused to start, or still had the announcement.
+- **In Chromium:** Back after a colleague signs in, signing out in another tab, and a manager who is disabled with a dialog open. Also nine tabs at once, plain HTTP under a local name, and tablet and sideways-phone sizes.
+- **In scenes:** unsaved points across teams, weeks, tabs and a lost network, and two leads changing different hours. Also a role taken away from an open screen, odd numbers in the forms, sorting and paging as windows run out, and 22 runs of 80 random steps.
