@@ -5,6 +5,7 @@ import server/scenarios {
 }
 import ./account { signed_in }
 import ./announcing { announcement, loaded }
+import ./fussy_relay { FussyRelay, Troubles, play_with_fussy_relay }
 import ./main { play, play_with }
 import ./people { invited, send_invitation }
 import ./points { next_week }
@@ -408,5 +409,56 @@ test "mail that an earlier release left waiting goes out, to leads who have acce
     news = if is_called_off { "called off" } else { "announced" }
     expect subjects_to("bo", since) == ["Pause {news}: Tue 9 Mar, 02:00–06:00"]
     expect subjects_to("", since).size == 1
+  })
+}
+
+// Announces Saturday 13 March, from 02:00 to 06:00.
+fn announce_saturday(manager: TestClient) { manager.send(announcement(loaded(manager, 122))) }
+
+const leads: [Str] = ["achieng", "kamau", "halima"]
+const saturday_is_on = "Pause announced: Sat 13 Mar, 02:00–06:00"
+const saturday_is_off = "Pause called off: Sat 13 Mar, 02:00–06:00"
+
+test "mail that's refused for a few seconds still comes, and holds up nobody else's"
+    with scenarios, FussyRelay = Troubles {} {
+  play_with_fussy_relay(() => {
+    manager = new_crew().manager
+    announce_saturday(manager)
+    wait(20s)
+    since = checkpoint()
+    over_limit = "550 Domain example.com has exceeded the max emails per hour"
+    FussyRelay.set("achieng", :recipient, :refusal("552 5.2.2 Mailbox full"))
+    FussyRelay.set("kamau", :recipient, :refusal(over_limit))
+    manager.send(Server.announcing.call_off(next_week, 1, "Not ready."))
+    wait(8s)
+    expect leads.map(lead => subjects_to(lead, since)) == [[], [], [saturday_is_off]]
+
+    FussyRelay.end()
+    for _ in 0..2 {
+      wait(1h)
+      for lead in leads { expect subjects_to(lead, since) == [saturday_is_off] }
+    }
+  })
+}
+
+test "mail outlasts a restart and an outage of 100 hours" with scenarios {
+  play(() => {
+    (manager, is_called_off) = (new_crew().manager, each(true, false))
+    if is_called_off { announce_saturday(manager) }
+    wait(20s)
+    since = checkpoint()
+    set_peer("smtp", :down)
+    if is_called_off {
+      manager.send(Server.announcing.call_off(next_week, 1, "Not ready."))
+    } else {
+      announce_saturday(manager)
+    }
+
+    start([])
+    wait(100h)
+    set_peer("smtp", :ok)
+    wait(1h)
+    news = if is_called_off { saturday_is_off } else { saturday_is_on }
+    for lead in leads { expect subjects_to(lead, since) == [news] }
   })
 }
