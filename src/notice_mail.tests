@@ -5,7 +5,7 @@ import server/scenarios {
 }
 import ./account { signed_in }
 import ./announcing { announcement, loaded }
-import ./fussy_relay { FussyRelay, Troubles, play_with_fussy_relay }
+import ./fussy_relay { FussyRelay, Step, Trouble, Troubles, play_with_fussy_relay }
 import ./main { play, play_with }
 import ./people { invited, send_invitation }
 import ./points { next_week }
@@ -460,5 +460,75 @@ test "mail outlasts a restart and an outage of 100 hours" with scenarios {
     wait(1h)
     news = if is_called_off { saturday_is_off } else { saturday_is_on }
     for lead in leads { expect subjects_to(lead, since) == [news] }
+  })
+}
+
+// Some of these blame the mail, some the address and some the relay, for now or for good.
+const troubles: List<Trouble> = [
+  :refusal("421 4.3.2 Shutting down"),
+  :refusal("450 4.2.1 Try again later"),
+  :refusal("452 4.2.2 Over quota"),
+  :refusal("530 5.7.0 Authentication required"),
+  :refusal("550 5.1.1 No such user"),
+  :refusal("552 5.3.4 Message too big"),
+  :refusal("553 5.1.3 Bad address"),
+  :refusal("554 5.7.1 Looks like spam"),
+  :refusal("Not a reply at all"),
+  :hang_up,
+  :silence,
+]
+
+test "however a lead's mail fails, it comes once the relay takes it, and the others' doesn't wait"
+    with scenarios, FussyRelay = Troubles {} {
+  set_time_limit(3m)
+  play_with_fussy_relay(() => {
+    (manager, since) = (new_crew().manager, checkpoint())
+    (step, trouble) = (each(Step.all), each(troubles))
+    for lead in leads[..2] { FussyRelay.set(lead, step, trouble) }
+    announce_saturday(manager)
+    wait(5s)
+    expect subjects_to("halima", since) == [saturday_is_on]
+
+    manager.send(Server.announcing.call_off(next_week, 1, "Not ready."))
+    wait(5s)
+    expect subjects_to("halima", since) == [saturday_is_on, saturday_is_off]
+
+    // The trouble outlasts a crash, and goes on until Saturday at 04:45, in the window.
+    wait(1h)
+    kill()
+    start([])
+    scenarios.move_clock(24h * 11 + 15h)
+    wait(45m)
+    FussyRelay.end()
+    wait(1h)
+    for lead in leads[..2] { expect subjects_to(lead, since) == [saturday_is_off] }
+  })
+}
+
+test "mail to an address with an accent waits for a relay that can take one"
+    with scenarios, FussyRelay = Troubles {} {
+  play_with_fussy_relay(() => {
+    usual_relay: Text = "SMTP={scenarios.mail_relay_address("smtp")}"
+    start([usual_relay])
+    ((manager, _), _) = (invited("ann", :manager), invited("zoë", :agents_lead))
+    since = checkpoint()
+    start(["SMTP=127.0.0.1:2525"])
+    announce_saturday(manager)
+    wait(1h)
+    expect subjects_to("", since) == []
+    start([usual_relay])
+    wait(1h)
+    expect subjects_to("", since) == [saturday_is_on]
+  })
+}
+
+test "nothing that a manager writes keeps their mail from coming" (words: state.Note)
+    with scenarios {
+  play(() => {
+    ((manager, _), _) = (invited("ann", :manager), invited("bo", :agents_lead))
+    since = checkpoint()
+    manager.send(Server.announcing.announce(loaded(manager, 122), words, "The vendor's choice."))
+    wait(5s)
+    expect subjects_to("bo", since) == [saturday_is_on]
   })
 }
