@@ -44,10 +44,11 @@ pub fn tell_leads(edit tx: Tx, week: Week, number: Int, event: Event) {
 }
 
 // Runs until the server stops. A lead's mails go one at a time, so that the last to come is the
-// newest.
+// newest. A refusal that sounds final may only be a full mailbox, so no mail is given up. Each lead
+// counts as a peer, or trouble with one's mail would slow the others'.
 pub fn send_all() {
-  options = jobs.Options { max_concurrent_per_owner: 1 }
-  Deliveries {}.run_calls(database, :one_peer, job => send(job.value), options: options)
+  options = jobs.Options { give_up: :not_ever, max_concurrent_per_owner: 1 }
+  Deliveries {}.run_calls(database, :peer_per_owner, job => send(job.value), options: options)
 }
 
 data Letter { to: members.Member, subject: Text, detail: Text }
@@ -78,8 +79,7 @@ fn mail_lead(letter: Letter, is_still_right: fn() -> Bool) {
   proved require not letter.to.invited and not letter.to.disabled
 
   Letter { to, subject, detail } = letter
-  address =
-    smtp.Address.parse_international(to.name) else fail jobs.give_up(error.other("bad address"))
+  address = smtp.Address.parse_international(to.name) else fail error.other("bad address")
 
   mailer = mail_settings.mailer()
   link: Href = "{mail_settings.site_url()}/announcements"
