@@ -8,7 +8,7 @@ import ./announcing { announcement, loaded }
 import ./fussy_relay { FussyRelay, Step, Trouble, Troubles, play_with_fussy_relay }
 import ./main { play, play_with }
 import ./people { invited, send_invitation }
-import ./points { next_week }
+import ./points { next_week, this_week }
 import ./sample_week { new_crew }
 import ./state
 
@@ -530,5 +530,45 @@ test "nothing that a manager writes keeps their mail from coming" (words: state.
     manager.send(Server.announcing.announce(loaded(manager, 122), words, "The vendor's choice."))
     wait(5s)
     expect subjects_to("bo", since) == [saturday_is_on]
+  })
+}
+
+// Announces today, Monday 1 March, from 13:00 to 17:00.
+fn announce_today(manager: TestClient) {
+  manager.send(announcement(loaded(manager, 13, this_week)))
+}
+
+test "a late announcement is mailed during its window, but not after it" with scenarios {
+  play(() => {
+    (manager, since) = (new_crew().manager, checkpoint())
+    set_peer("smtp", :down)
+    announce_today(manager)
+    outage = each(2h, 7h)
+    wait(outage)
+    set_peer("smtp", :ok, optional: true)
+    wait(1h)
+    start([])
+    wait(24h)
+    due: List<Text> = if outage == 2h { ["Pause announced: Mon 1 Mar, 13:00–17:00"] } else { [] }
+    for lead in leads { expect subjects_to(lead, since) == due }
+  })
+}
+
+test "a call-off's mail doesn't announce a replacement that has ended" with scenarios {
+  play(() => {
+    manager = new_crew().manager
+    manager.send(announcement(loaded(manager, 122, this_week)))
+    wait(20s)
+    since = checkpoint()
+    set_peer("smtp", :down)
+    manager.send(Server.announcing.call_off(this_week, 1, "Not ready."))
+    announce_today(manager)
+    wait(7h)
+    set_peer("smtp", :ok)
+    wait(2h)
+    for lead in leads {
+      expect mails_to(lead, since)
+        == ["Pause called off: Sat 6 Mar, 02:00–06:00, Nairobi time. Not ready."]
+    }
   })
 }
