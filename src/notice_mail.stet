@@ -11,7 +11,7 @@ import ../share/teams { Team }
 import ../share/weeks { Week }
 import ./mail_settings
 import ./roles
-import ./state { Pause, database }
+import ./state { Pause, State, database }
 
 pub type Event = announced | called_off
 
@@ -64,13 +64,32 @@ fn send(delivery: Delivery) {
 fn letter_for(delivery: Delivery) -> Letter? {
   member = try database.members().get(delivery.member_id)
   if not is_active_lead(member) { return none }
-  pause = try database.state().pauses.get((delivery.week, delivery.number))
+  (pause, replacement) = try news_for(database.state(), delivery, Clock.now())
+  (subject, detail) = wording(delivery.week, pause, replacement)
+  Letter { to: member, subject, detail }
+}
+
+// The pause that the mail is about, and any that has replaced it.
+fn news_for(db: State, delivery: Delivery, now: Moment) -> (Pause, Pause?)? {
+  // A mail is due until its pause's window ends, unless it announces one that's been called off.
+  spec recorded = db.pauses.row((delivery.week, delivery.number))
+  claim (result is not none)
+    == (recorded is some(pause)
+      and not weeks.has_come(delivery.week, pause.start + pause.length, now)
+      and (pause.call_off is none or delivery.event != :announced))
+
+  // It never has a lead prepare for a replacement that's off or over.
+  claim if result is some((pause, replacement)) {
+    identical(some(pause), recorded)
+      and if replacement is some(planned) { planned.is_pending(delivery.week, now) }
+  }
+
+  pause = try db.pauses.get((delivery.week, delivery.number))
 
   // The call-off has a mail of its own.
   if delivery.event == :announced and pause.call_off is not none { return none }
 
-  (subject, detail) = wording(delivery.week, pause, replacement_for(delivery))
-  Letter { to: member, subject, detail }
+  (pause, replacement_for(db, delivery))
 }
 
 // By a claim in main.stet, all mail but the links to choose a password goes through here.
@@ -94,9 +113,9 @@ fn mail_lead(letter: Letter, is_still_right: fn() -> Bool) {
 }
 
 // The newest of the week's later pauses that hasn't been called off.
-fn replacement_for(delivery: Delivery) -> Pause? {
+fn replacement_for(db: State, delivery: Delivery) -> Pause? {
   Delivery { week, number, .. } = delivery
-  later = database.state().pauses.all().under(week).after((week, number)).values()
+  later = db.pauses.all().under(week).after((week, number)).values()
   later.last_where(pause => pause.call_off is none)
 }
 

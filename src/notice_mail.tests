@@ -332,11 +332,13 @@ test "a mail is abandoned if it stops being wanted while the relay keeps it wait
     scenarios.listen_at("relay", 2525)
     manager.send(announcement(loaded(manager, 26)))
     wait(5s)
-    change = each("nothing", "called off", "disabled")
+    change = each("nothing", "called off", "disabled", "over")
     if change == "called off" {
       manager.send(Server.announcing.call_off(next_week, 1, "Not ready."))
     } else if change == "disabled" {
       signed_in("admin").send(Server.people.set_disabled(id, true))
+    } else if change == "over" {
+      scenarios.move_clock(24h * 7 + 18h)
     }
 
     var received = ""
@@ -570,5 +572,35 @@ test "a call-off's mail doesn't announce a replacement that has ended" with scen
       expect mails_to(lead, since)
         == ["Pause called off: Sat 6 Mar, 02:00–06:00, Nairobi time. Not ready."]
     }
+  })
+}
+
+// One pause today ends at 17:00 and the other at 23:00. The second replaces the first.
+test "whenever the relay comes back, a lead hears of just the pauses that haven't ended"
+    with scenarios {
+  set_time_limit(2m)
+  play(() => {
+    ((manager, _), _) = (invited("ann", :manager), invited("bo", :agents_lead))
+    (first, second) = each((13, 19), (19, 13))
+    (step_count, back_at) = (each(1..=4), each(16, 17, 22, 23))
+    since = checkpoint()
+    set_peer("smtp", :down)
+    for step in 0..step_count {
+      manager.send(match step {
+        0 => Server.announcing.announce(loaded(manager, first, this_week), "1st is on.", "Vendor.")
+        1 => Server.announcing.call_off(this_week, 1, "1st is off.")
+        2 => Server.announcing.announce(loaded(manager, second, this_week), "2nd is on.", "Vendor.")
+        else => Server.announcing.call_off(this_week, 2, "2nd is off.")
+      })
+    }
+
+    wait(1h * (back_at - 12))
+    set_peer("smtp", :ok, optional: true)
+    wait(1h)
+    heard = since.outgoing_calls("MAIL bo").map(call => call.body).join("")
+    expect heard.contains("1st is on.") == (step_count == 1 and back_at < first + 4)
+    expect heard.contains("1st is off.") == (step_count >= 2 and back_at < first + 4)
+    expect heard.contains("2nd is on.") == (step_count == 3 and back_at < second + 4)
+    expect heard.contains("2nd is off.") == (step_count == 4 and back_at < second + 4)
   })
 }
