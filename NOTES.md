@@ -34,7 +34,7 @@
 19. A change to a week's limits is refused if they changed after its form was loaded.
 20. A team counts with its own points for a week if it has any, or else with its own for the week before, which are then carried over, or else with none.
 21. An announcement's record says truly which teams' points were carried over when it was made.
-22. Mail that a lead is due is never given up before its pause's window ends.
+22. Mail that a lead is due is never given up before its pause's window ends, and never sent afterwards.
 
 ## Other rules that a user would notice
 - A week runs from Monday 00:00 to Sunday 24:00, Nairobi time. The app opens on next week, and what's left of this week can be used too. A pause can't run from a Sunday into the next Monday.
@@ -68,9 +68,9 @@
 - Each account has one role at a time.
 - Scaling to 1,000 rounds each hour, and one that rounds to nothing loses its reason.
 - Each lead is mailed when a pause is announced or called off. Everyone with an account can read a call-off's reason.
-- A lead is told of each call-off once, within the limit that README.md gives. If a pause is called off while its announcement's mail is still waiting, that mail isn't sent.
+- A lead is told of each call-off once, within the limits that README.md gives. If a pause is called off while its announcement's mail is still waiting, that mail isn't sent.
 - A lead's mail comes within an hour of the relay taking it again, however it failed before. Trouble with one lead's mail doesn't hold up another's.
 - A lead is mailed only about what happens after they accept. They can read the earlier announcements in the app.
-- Mail that's held up goes only to those who are still leads, and says how things stand by then. If a call-off's pause has been replaced by then, its mail announces the new one, and says why the old one was called off.
+- Mail that's held up goes only to those who are still leads, and says how things stand by then. If a call-off's pause has been replaced by then, and the new one hasn't ended or been called off, its mail announces the new one, and says why the old one was called off.
 - What a manager has typed for an announcement is kept if they close its dialog, for as long as they stay on that week's ranking.
 - At midnight on Sunday, an open screen moves on to the new coming week, unless it has unsaved points, or an announcement or a change to the limits was begun on it. Carried-over points that the lead hasn't changed don't hold it back.

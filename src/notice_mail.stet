@@ -44,8 +44,8 @@ pub fn tell_leads(edit tx: Tx, week: Week, number: Int, event: Event) {
 }
 
 // Runs until the server stops. A lead's mails go one at a time, so that the last to come is the
-// newest. A refusal that sounds final may only be a full mailbox, so no mail is given up. Each lead
-// counts as a peer, or trouble with one's mail would slow the others'.
+// newest. A refusal that sounds final may only be a full mailbox, so a mail is tried until it's no
+// longer wanted. Each lead counts as a peer, or trouble with one's mail would slow the others'.
 pub fn send_all() {
   options = jobs.Options { give_up: :not_ever, max_concurrent_per_owner: 1 }
   Deliveries {}.run_calls(database, :peer_per_owner, job => send(job.value), options: options)
@@ -85,11 +85,12 @@ fn news_for(db: State, delivery: Delivery, now: Moment) -> (Pause, Pause?)? {
   }
 
   pause = try db.pauses.get((delivery.week, delivery.number))
+  if pause.has_ended(delivery.week, now) { return none }
 
   // The call-off has a mail of its own.
   if delivery.event == :announced and pause.call_off is not none { return none }
 
-  (pause, replacement_for(db, delivery))
+  (pause, replacement_for(db, delivery, now))
 }
 
 // By a claim in main.stet, all mail but the links to choose a password goes through here.
@@ -112,11 +113,11 @@ fn mail_lead(letter: Letter, is_still_right: fn() -> Bool) {
   jobs.require_sent(mail.try_send_smtp_if(mailer.relay, "", message, () => is_still_right()))
 }
 
-// The newest of the week's later pauses that hasn't been called off.
-fn replacement_for(db: State, delivery: Delivery) -> Pause? {
+// The newest of the week's later pauses that hasn't ended or been called off.
+fn replacement_for(db: State, delivery: Delivery, now: Moment) -> Pause? {
   Delivery { week, number, .. } = delivery
   later = db.pauses.all().under(week).after((week, number)).values()
-  later.last_where(pause => pause.call_off is none)
+  later.last_where(pause => pause.call_off is none and not pause.has_ended(week, now))
 }
 
 fn wording(week: Week, pause: Pause, replacement: Pause?) -> (Text, Text) {

@@ -59,6 +59,11 @@ pub data Pause {
   call_off: CallOff? = none,
 } where start + length <= hours_per_week
 
+// Whether its window has ended, even if it was called off.
+pub fn Pause.has_ended(self, week: time.Date, now: Moment) -> Bool {
+  now >= weeks.moment_at(week, @start + @length)
+}
+
 // What claims mean by a pause that's ahead. They don't use the code's `is_ahead`.
 pub spec fn Pause.is_pending(self, week: time.Date, now: Moment) -> Bool {
   @call_off is none and not weeks.has_come(week, @start + @length, now)
@@ -109,7 +114,7 @@ pub fn State.is_ahead(self, week: time.Date, number: Int, now: Moment) -> Bool {
   claim result == (@pauses.row((week, number)) is some(pause) and pause.is_pending(week, now))
 
   pause = @pauses.get((week, number)) else return false
-  pause.call_off is none and now < weeks.moment_at(week, pause.start + pause.length)
+  pause.call_off is none and not pause.has_ended(week, now)
 }
 
 // Whether any of the week's pauses is ahead. It needn't be the last, since a clock can be set back.
