@@ -1,7 +1,8 @@
 // A lead spreads their points through the page.
-import test_tabs { BrowserTab, css }
+import test_tabs { BrowserTab, TabStorageArea, css, open_tab }
 import server/scenarios { move_clock, wait }
 import ../share/spreads { ratings_of }
+import ./account { sign_in_by_form, signed_in }
 import ./main { play }
 import ./people { invited }
 import ./points { market_from, rate, saved_ratings, this_week }
@@ -177,6 +178,44 @@ test "unsaved points last through a reload, until they're discarded" with test_t
     expect tab.texts(css(".reasons li")) == ["Payday Mon 08:00–10:00 20"]
     tab.click("Undo changes")
     expect meter(tab) == "0 of 1,000 points 1,000 left to place"
+  })
+}
+
+// A scene sees only what's stored for whoever is signed in.
+fn has_stored(tab: BrowserTab, text: Str) -> Bool {
+  TabStorageArea.all.any(area => {
+    tab.stored_keys(area).any(key => tab.stored(area, key)?.contains(text) == true)
+  })
+}
+
+test "unsaved points leave the browser with their lead" with test_tabs {
+  play(() => {
+    ((ann, id), _) = (invited("ann", :agents_lead), invited("mal", :colleague))
+    rate(ann, :agents, ratings_of([(128, 10, 100, "Cash truck arrives")]))
+    move_clock(168h)
+    tab = open_tab("/points?week=2027-03-15")
+    sign_in_by_form(tab, "ann", "a-password")
+    clear(tab, 128, 128)
+    wait(2s)
+    tab.reload()
+    expect meter(tab) == "900 of 1,000 points 100 left to place" and has_stored(tab, "Cash truck")
+
+    ending = each("signs out", "signs out for a colleague", "session ends")
+    if ending == "session ends" {
+      admin = signed_in("admin")
+      for is_disabled in [true, false] { admin.send(Server.people.set_disabled(id, is_disabled)) }
+      wait(1m)
+    } else {
+      tab.click("Sign out")
+    }
+
+    if ending != "signs out" {
+      sign_in_by_form(tab, "mal", "a-password")
+      tab.click("Sign out")
+    }
+
+    sign_in_by_form(tab, "ann", "a-password")
+    expect meter(tab) == "1,000 of 1,000 points Carried over" and not has_stored(tab, "Cash truck")
   })
 }
 
