@@ -1,7 +1,7 @@
 #!/usr/bin/env python3
 # Leaves unsaved work in a real browser, ends the session, and looks through all that the site has
 # stored there. A scene can't, since it sees only the keys of whoever is signed in.
-import json, os, re, shutil, subprocess, sys, time, urllib.request
+import json, os, pathlib, re, shutil, subprocess, sys, time, urllib.request
 
 URL = os.environ["URL"]
 SECRET = "Cash truck"
@@ -216,6 +216,10 @@ def main():
         for process in [browser.process, server]:
             process.terminate()
             process.wait()
+
+    # Chromium saves what was in a tab's fields, in UTF-16, so that it can reopen the tab.
+    for saved in pathlib.Path("profile/Default/Sessions").iterdir():
+        assert SECRET.encode("utf-16-le") not in saved.read_bytes(), "The browser saved a field."
 
 
 main()
