@@ -35,6 +35,7 @@
 20. A team counts with its own points for a week if it has any, or else with its own for the week before, which are then carried over, or else with none.
 21. An announcement's record says truly which teams' points were carried over when it was made.
 22. Mail that a lead is due is never given up before its pause's window ends, and never sent afterwards.
+23. Nobody can get points, reasons or limits from a browser after its user signs out, or after their session has expired and someone else has signed in there.
 
 ## Other rules that a user would notice
 - A week runs from Monday 00:00 to Sunday 24:00, Nairobi time. The app opens on next week, and what's left of this week can be used too. A pause can't run from a Sunday into the next Monday.
@@ -73,4 +74,5 @@
 - A lead is mailed only about what happens after they accept. They can read the earlier announcements in the app.
 - Mail that's held up goes only to those who are still leads, and says how things stand by then. If a call-off's pause has been replaced by then, and the new one hasn't ended or been called off, its mail announces the new one, and says why the old one was called off.
 - What a manager has typed for an announcement is kept if they close its dialog, for as long as they stay on that week's ranking.
+- A lead's unsaved points outlast a reload, but not a sign-out, and may be lost when their session expires. A reload loses the limits that a manager was typing, and their reason for passing over the best window.
 - At midnight on Sunday, an open screen moves on to the new coming week, unless it has unsaved points, or an announcement or a change to the limits was begun on it. Carried-over points that the lead hasn't changed don't hold it back.

@@ -133,8 +133,11 @@ view AnnounceDialog(proposal: Proposal, edit words: Words, latest: WeekPoints, o
       if (proposal.fit?.place else @assessment.rank) > 1 {
         <label>
           "Why not the least painful window?"
+          // A colleague mayn't read this, so it's kept off the device, as limits are.
           <textarea
             name="why_not_best"
+            data-never-store=""
+            autocomplete="off"
             value={edit @words.why_not_best}
             placeholder="The leads will see this"
           ></textarea>

@@ -11,7 +11,8 @@ import ./ranking_screen
 import ./reset_screens
 import ./sign_in { SignInForm }
 
-const config = site.Config {}
+// A draft holds a team's points and reasons, and a colleague may use the browser next.
+const config = site.Config { erase_unsent_at_sign_out: true }
 
 // This takes a screen's place if there's no such address, or if a query that the screen awaits is
 // refused.

@@ -84,7 +84,14 @@ pub view LimitsForm(
   }
 
   <dialog.AlertDialog aria-label="The week's limits" on.close={on.close()}>
-    <form edits={edit @draft} key={week} on.submit={await save(form)}>
+    // The page and the browser each keep typing with its tab, where a sign-out may not reach it.
+    <form
+      edits={edit @draft}
+      key={week}
+      data-never-store=""
+      autocomplete="off"
+      on.submit={await save(form)}
+    >
       <hgroup>
         <h2>"Limits for {labels.week_dates(week)}"</h2>
         <p>"A pause has to meet every limit that you set."</p>

@@ -32,7 +32,13 @@ pub view RatingForm(
     on.rate(Rating { points: each_hour, reason: why })
   }
 
-  <form class="card rating" aria-label="Rate some hours" data-never-store="" on.submit={rate()}>
+  <form
+    class="card rating"
+    aria-label="Rate some hours"
+    data-never-store=""
+    autocomplete="off"
+    on.submit={rate()}
+  >
     <HourFields selection={edit @selection}/>
     <div class="points">
       <label>"Points an hour" <input type="number" min="0" value={edit @points}/></label>
