@@ -36,7 +36,7 @@ pub fn crew_in_vendor_week() -> Crew {
   crew
 }
 
-fn daily(start: Int, length: Int, points: Int, reason: Str) -> List<(Int, Int, Int, Str)> {
+pub fn daily(start: Int, length: Int, points: Int, reason: Str) -> List<(Int, Int, Int, Str)> {
   List.filled_by(7, day => (day * 24 + start, length, points, reason))
 }
 
