@@ -4,7 +4,7 @@ import server/scenarios { move_clock }
 import ../share/spreads { Ratings, ratings_of }
 import ./main { play }
 import ./points { rate, this_week }
-import ./sample_week { Crew, daily, new_crew }
+import ./sample_week { Crew, daily, missed_week, new_crew }
 
 with scenarios
 
@@ -67,5 +67,43 @@ test "a late change isn't a late rating, if an hour that had begun has points" w
     rate(crew.bills, :bills, ratings_of([(56, 1, 500, "Rent"), (165, 1, 500, "Tokens")]), this_week)
     tab = crew.manager.open_tab("/ranking")
     for hour in [0, 12, 56, 163, 164] { expect alerts_for(tab, hour) == [carried] }
+  })
+}
+
+// Each team rates the week of 8 March at its own time, and the merchants may rate the next one too.
+test "the warning names just the teams that had no chance to rate some of the window"
+    with test_tabs {
+  set_time_limit(2m)
+  play(() => {
+    crew = new_crew()
+    move_clock(155h + 30m)  // to Sunday at 23:30, before the week begins
+    rate(crew.agents, :agents, sunday_night())
+    move_clock(1h)
+    rate(crew.merchants, :merchants, sunday_night())
+    last_missed = each(0, 50)
+    move_clock(1h * last_missed)
+    rate(crew.bills, :bills, sunday_night())
+    is_own = each(false, true)
+    if is_own {
+      rate(crew.merchants, :merchants, sunday_night(), missed_week)
+    }
+
+    tab = crew.manager.open_tab("/ranking")
+    for hour in [0, 1, 50, 51] {
+      warning = alerts_for(tab, hour).filter(it => it.contains(" late: ")).join("")
+      expect not warning.contains("Cash agents")
+      expect warning.contains("Merchants") == (hour == 0 and not is_own)
+      expect warning.contains("Bill payments") == (hour <= last_missed)
+    }
+  })
+}
+
+test "a late rating draws no warning in its own week" with test_tabs {
+  play(() => {
+    crew = new_crew()
+    rate(crew.bills, :bills, sunday_night(), this_week)
+    tab = crew.manager.open_tab("/ranking?week={this_week}")
+    expect alerts_for(tab, 13)
+      == ["No points yet from: Cash agents, Merchants. This window may hurt them badly."]
   })
 }
