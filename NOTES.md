@@ -44,6 +44,7 @@
 - A team can have two leads, who share its 1,000 points.
 - A team that rates this week late, with nothing carried over, can outweigh the others. It puts all 1,000 points on the hours that are left, while most of theirs are fixed on hours that have begun. So can a team that keeps moving its points ahead. If it then misses the next week, they're carried over as they ended up.
 - A pause can be announced before every team has rated the week, so that an absent lead can't block urgent work. If that team has nothing to carry over, its pain counts as nothing, the manager is warned, and the record says so.
+- A team rated a week late if its points were last saved after that week began, and have nothing on any hour that had begun by then. If they're carried over, the manager is warned before announcing a window that has one of those hours. That needs no extra reason, and changes neither the ranking nor the record.
 - An announcement is refused unless the manager was told just which teams' points are carried over.
 - Saving carried-over points as they are is the team's first rating of that week, and counts as a change. The manager has to accept the ranking again, and an earlier announcement says that points have changed since.
 - A lead who clears every hour in the form can copy the week before, if the team saved points of its own for it.

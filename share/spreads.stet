@@ -1,5 +1,5 @@
 // How a team spreads its pain points over a week.
-import ./weeks { Hour, Length, hours_per_week }
+import ./weeks { Hour, Length, Week, hours_per_week }
 
 // Every team has the same number, so none can outshout the others.
 pub const budget = 1_000
@@ -30,6 +30,22 @@ claim every spread: Spread {
 pub fn unrated() -> Ratings { List.filled(hours_per_week, Rating {}) }
 pub fn is_rated(ratings: Ratings) -> Bool { ratings.any(rating => rating.points > 0) }
 pub fn or_unrated(spread: Spread?) -> Ratings { spread else unrated() }
+
+// Whether a team rated `week` too late for a window from `start` on. Its lack of points there then
+// says nothing about its pain.
+pub fn was_too_late(ratings: Ratings, week: Week, saved_at: Moment, start: Hour) -> Bool {
+  claim result
+    == (any hour in start..168 { weeks.has_come(week, hour, saved_at) }
+      and every hour, rating in ratings {
+        if weeks.has_come(week, hour, saved_at) { rating.points == 0 }
+      })
+
+  // Nobody is warned about a team that had the whole week to choose from.
+  claim if not weeks.has_come(week, 0, saved_at) { not result }
+
+  begun = weeks.hours_begun(week, saved_at)
+  start < begun and ratings[..begun].all(rating => rating.points == 0)
+}
 
 // Whether the two rate every hour before `hour` alike.
 pub fn agree_before(hour: Int, first: Ratings, second: Ratings) -> Bool {

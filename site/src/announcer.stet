@@ -6,8 +6,9 @@ import widgets/toasts
 import ../../share/assessments { Assessment }
 import ../../share/fits { Fit }
 import ../../share/labels
+import ../../share/spreads
 import ../../share/teams { ByTeam, Team }
-import ../../share/weeks { Length }
+import ../../share/weeks { Hour, Length }
 import ../../src/announcing { Choice }
 import ../../src/points { WeekPoints }
 import ./window_card { FitBadges, RankBadge, Standing, TeamPains }
@@ -19,6 +20,7 @@ data Proposal {
   limits_revision: Int,
   assessment: Assessment,
   carried: ByTeam<Bool>,
+  late_teams: List<Team>,
   fit: Fit?,
 }
 
@@ -47,6 +49,7 @@ pub view Announcer(
       limits_revision: @loaded.limits.revision,
       assessment,
       carried,
+      late_teams: too_late_for(rated, start),
       fit: if standing is :fits(fit) { fit } else { none },
     }
   }
@@ -73,6 +76,15 @@ pub view Announcer(
   }
 }
 
+// The teams whose carried-over points were saved too late to protect the window at `start`.
+fn too_late_for(rated: WeekPoints, start: Hour) -> List<Team> {
+  own_week = weeks.week_before(rated.calendar.week)
+  Team.all.filter(team => {
+    saved = rated.teams[Int(team)].saved else return false
+    saved.is_carried and spreads.was_too_late(saved.spread, own_week, saved.saved_at, start)
+  })
+}
+
 fn what_changed(loaded: WeekPoints, latest: WeekPoints) -> Text {
   if loaded.revision == latest.revision { return "The limits changed" }
   points = "{who_changed(loaded, latest)} changed their points"
@@ -88,6 +100,8 @@ fn who_changed(loaded: WeekPoints, latest: WeekPoints) -> Text {
   changed = latest.teams.filter(entry => not loaded.teams.has(entry))
   changed.map(entry => entry.team.label).join(" and ")
 }
+
+fn names(some_teams: [Team]) -> Text { some_teams.map(team => team.label).join(", ") }
 
 view AnnounceDialog(proposal: Proposal, edit words: Words, latest: WeekPoints, on.close) {
   live has_new_points = proposal.choice.revision != latest.revision
@@ -122,12 +136,17 @@ view AnnounceDialog(proposal: Proposal, edit words: Words, latest: WeekPoints, o
       <TeamPains week={@choice.week} assessment={@assessment} carried={proposal.carried}/>
       if not @carried_teams.is_empty() {
         <p class="alert">
-          "Points are carried over from {labels.week_before(@choice.week)} for: {@carried_teams.map(team => team.label).join(", ")}."
+          "Points are carried over from {labels.week_before(@choice.week)} for: {names(@carried_teams)}."
+        </p>
+      }
+      if not proposal.late_teams.is_empty() {
+        <p class="alert warning">
+          "Rated {labels.week_before(@choice.week)} late: {names(proposal.late_teams)}. This window has hours that had begun by then, and may hurt them badly."
         </p>
       }
       if not @unrated.is_empty() {
         <p class="alert warning">
-          "No points yet from: {@unrated.map(team => team.label).join(", ")}. This window may hurt them badly."
+          "No points yet from: {names(@unrated)}. This window may hurt them badly."
         </p>
       }
       if (proposal.fit?.place else @assessment.rank) > 1 {
