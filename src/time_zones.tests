@@ -1,10 +1,11 @@
 // Every time that's shown is Nairobi's, wherever the reader is.
 import test_tabs { BrowserTab, css, open_blank_tab }
 import server/scenarios
+import server/scenarios { move_clock }
 import ./account { sign_in_by_form }
 import ./announcing { announcement, loaded }
 import ./main { play }
-import ./points { market_from, rate }
+import ./points { market_from, next_week, rate }
 import ./sample_week { new_crew }
 
 with scenarios
@@ -29,5 +30,32 @@ test "a tooltip gives Nairobi's date and time" with test_tabs {
     expect tab.attribute(css(".readiness time"), "title") == "1 Mar 2027 at 12:00"
     tab.click("Pain points")
     expect tab.attribute(css(".last-saved time"), "title") == "1 Mar 2027 at 12:00"
+  })
+}
+
+// All that a screen says, with the tooltip of each time on it.
+fn reading(tab: BrowserTab) -> (Text, List<Text>) {
+  holders: [Str] = [".stage", ".readiness", ".last-saved"]
+  times = holders.map(holder => css("{holder} time")).filter(time => tab.count(time) > 0)
+  expect times.size == tab.count(css("time"))
+  (tab.screen(), times.map(time => tab.attribute(time, "title") else ""))
+}
+
+// At 13:30 on Monday in Nairobi, it's still Sunday, or already Tuesday, in these zones.
+test "every screen reads the same in any zone as it does in Nairobi" with test_tabs {
+  set_time_limit(2m)
+  play(() => {
+    crew = new_crew()
+    rate(crew.agents, :agents, market_from(128))
+    crew.manager.send(announcement(loaded(crew.manager, 26)))
+    crew.manager.send(Server.announcing.call_off(next_week, 1, "Not ready."))
+    crew.manager.send(announcement(loaded(crew.manager, 0)))
+    (name, zone) = each(("achieng", "Pacific/Pago_Pago"), ("wanjiru", "Pacific/Kiritimati"))
+    move_clock(90m)
+    (here, away) = (device_in("Africa/Nairobi", name), device_in(zone, name))
+    for screen in ["Announcements", "Ranking", "Pain points"] {
+      for tab in [here, away] { tab.click(screen) }
+      expect reading(away) == reading(here)
+    }
   })
 }
