@@ -36,6 +36,7 @@
 21. An announcement's record says truly which teams' points were carried over when it was made.
 22. Mail that a lead is due is never given up before its pause's window ends, and never sent afterwards.
 23. Nobody can get points, reasons or limits from a browser after its user signs out, or after their session has expired and someone else has signed in there.
+24. Every time that's shown is Nairobi time, wherever the reader is.
 
 ## Other rules that a user would notice
 - A week runs from Monday 00:00 to Sunday 24:00, Nairobi time. The app opens on next week, and what's left of this week can be used too. A pause can't run from a Sunday into the next Monday.
@@ -65,7 +66,6 @@
 - The ranking follows changes to the points and the limits by itself, but the manager has to accept the new one before announcing. They needn't accept limits that they've just saved or cleared on that screen.
 - Leads can still change their points after an announcement, including those that it carried over. It keeps its figures, and shows where its window now ranks. If it recorded limits, it also shows the window's place among those that haven't begun and fit them, with notice counted from the announcement.
 - An announcement from before points were carried over is ranked again only once its week's points change, and carried-over points count then.
-- Every time is Nairobi time, wherever the reader is.
 - The sign-in screen says to ask an admin for an invitation. A request to join is refused, and sends no mail.
 - Each account has one role at a time.
 - Scaling to 1,000 rounds each hour, and one that rounds to nothing loses its reason.

@@ -87,7 +87,7 @@ Everything else. Scenes play several people at once, with races, stale screens, 
 - src/ is the server. state.stet has the saved data, rules.stet its rules, access.stet who may see and do what, and privacy.stet the proofs about what people can tell. The scenes are here too.
 - site/src/ is the page, which starts in app.stet.
 
-The page uses Stet's look, data table, dialogs, tabs, menus, tooltips, toasts and combobox. The grid of hours is drawn by hand, and not by the data table's `grid`. That edits a record's fields as text, one to a cell, while an hour here has points and a reason, and the grid turns on its side on a phone. Its arrow keys don't use widgets/list_keys, which moves along only one axis. A shift's days are seven checkboxes, and not the combobox's MultiSelect, so that they all show at once and a phone needs no keyboard.
+The page uses Stet's look, data table, dialogs, tabs, menus, tooltips, toasts and combobox. The grid of hours is drawn by hand, and not by the data table's `grid`. That edits a record's fields as text, one to a cell, while an hour here has points and a reason, and the grid turns on its side on a phone. Its arrow keys don't use widgets/list_keys, which moves along only one axis. A shift's days are seven checkboxes, and not the combobox's MultiSelect, so that they all show at once and a phone needs no keyboard. A time such as "3 minutes ago" doesn't use widgets/relative_time, whose tooltip is in the reader's zone and can't be replaced.
 
 ## Putting it online
 Stet's pages are experimental, and `stet doc KNOWN.pages` lists their known bugs.

@@ -19,9 +19,9 @@ limits src/main.stet
 // The sites that the page may load from or send to. It checks each address against this as it runs (stet doc NEEDS, Pages).
 limits site
   may connect to self
-  // These go by the reader's time zone, and every time that's shown is Nairobi's.
-  only site/src/nairobi_time may use relative_time.RelativeTime, locale.date_time
-  nobody may use locale.moment_date, locale.moment_time, locale.local_date
+  // These go by the reader's zone, and every time that's shown is Nairobi's.
+  nobody may use relative_time.RelativeTime
+  nobody may use locale.date_time, locale.moment_date, locale.moment_time, locale.local_date
 
 ui site/
 shared share/  // Both the server and the page may import these files, so anyone can read them.

@@ -1,11 +1,11 @@
 // Every time that's shown is Nairobi's, wherever the reader is.
 import test_tabs { BrowserTab, css, open_blank_tab }
 import server/scenarios
-import server/scenarios { move_clock }
+import server/scenarios { move_clock, wait }
 import ./account { sign_in_by_form }
 import ./announcing { announcement, loaded }
 import ./main { play }
-import ./points { market_from, next_week, rate }
+import ./points { market_from, next_week, rate, this_week }
 import ./sample_week { new_crew }
 
 with scenarios
@@ -57,5 +57,23 @@ test "every screen reads the same in any zone as it does in Nairobi" with test_t
       for tab in [here, away] { tab.click(screen) }
       expect reading(away) == reading(here)
     }
+  })
+}
+
+test "the words for a time keep up with the clock, and with a new save" with test_tabs {
+  play(() => {
+    crew = new_crew()
+    rate(crew.agents, :agents, market_from(128))
+    crew.manager.send(announcement(loaded(crew.manager, 13, this_week)))
+    (points, notices) = (crew.agents.open_tab("/points"), crew.agents.open_tab("/announcements"))
+    expect points.texts(css("time")) + notices.texts(css("time")) == ["now", "in 59 minutes"]
+    wait(3m + 5s)
+    expect points.texts(css("time")) + notices.texts(css("time"))
+      == ["3 minutes ago", "in 56 minutes"]
+
+    rate(crew.agents, :agents, market_from(8))
+    wait(5s)
+    expect points.texts(css("time")) == ["now"]
+    expect points.attribute(css("time"), "title") == "1 Mar 2027 at 12:03"
   })
 }

@@ -1,7 +1,6 @@
 // One announcement, and what it was based on.
 import icons { Icon }
 import widgets/dialog
-import widgets/relative_time { RelativeTime }
 import widgets/toasts
 import ../../share/fits { Fit }
 import ../../share/labels
@@ -10,6 +9,7 @@ import ../../share/weeks
 import ../../src/announcing
 import ../../src/notices { Grounds, Notice }
 import ./limits_summary { LimitsSummary }
+import ./nairobi_time { RelativeTime }
 import ./window_card { ComparedPains, FitBadges, RankBadge, TeamPains }
 
 pub fn is_current(notice: Notice) -> Bool { notice.stage is :ahead | :under_way }

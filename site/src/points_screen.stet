@@ -1,5 +1,4 @@
 // Each team's points for a week.
-import widgets/relative_time { RelativeTime }
 import widgets/tabs
 import ../../share/labels
 import ../../share/spreads
@@ -9,6 +8,7 @@ import ../../src/account
 import ../../src/points { SavedPoints }
 import ./held_week
 import ./layout { Shell }
+import ./nairobi_time { RelativeTime }
 import ./points_editor { PointsEditor }
 import ./team_points { PointsViewer }
 import ./week_picker { WeekPicker }

@@ -1,6 +1,5 @@
 // Ranks the windows for a pause of some length. The page works the ranking out from one reading of
 // the points, so it follows the length at once.
-import widgets/relative_time { RelativeTime }
 import ../../share/assessments
 import ../../share/fits
 import ../../share/labels
@@ -16,6 +15,7 @@ import ./announcer { Announcer, Words }
 import ./held_week
 import ./layout { Shell }
 import ./limits_panel { LimitsPanel }
+import ./nairobi_time { RelativeTime }
 import ./notice_card
 import ./pain_map { PainMap }
 import ./ranking_table { RankingTable }
