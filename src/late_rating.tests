@@ -9,7 +9,7 @@ import ./sample_week { Crew, daily, missed_week, new_crew }
 with scenarios
 
 const carried = "Points are carried over from the week of 1 Mar for: Bill payments."
-const late = "Rated the week of 1 Mar late: Bill payments. This window has hours that had begun by then, and may hurt them badly."
+const late = "Bill payments rated the week of 1 Mar late, so their points may miss these hours. This window may hurt them badly."
 
 // The agents and the merchants rate the week of 8 March.
 fn crew_without_bills() -> Crew {
@@ -90,7 +90,7 @@ test "the warning names just the teams that had no chance to rate some of the wi
 
     tab = crew.manager.open_tab("/ranking")
     for hour in [0, 1, 50, 51] {
-      warning = alerts_for(tab, hour).filter(it => it.contains(" late: ")).join("")
+      warning = alerts_for(tab, hour).filter(it => it.contains(" late, ")).join("")
       expect not warning.contains("Cash agents")
       expect warning.contains("Merchants") == (hour == 0 and not is_own)
       expect warning.contains("Bill payments") == (hour <= last_missed)

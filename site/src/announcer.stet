@@ -141,7 +141,7 @@ view AnnounceDialog(proposal: Proposal, edit words: Words, latest: WeekPoints, o
       }
       if not proposal.late_teams.is_empty() {
         <p class="alert warning">
-          "Rated {labels.week_before(@choice.week)} late: {names(proposal.late_teams)}. This window has hours that had begun by then, and may hurt them badly."
+          "{names(proposal.late_teams)} rated {labels.week_before(@choice.week)} late, so their points may miss these hours. This window may hurt them badly."
         </p>
       }
       if not @unrated.is_empty() {
