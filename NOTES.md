@@ -1,7 +1,7 @@
 # Notes
 
 ## Open questions
-- Should a lead who comes back in mid-week get back the carried-over points on hours that have begun? They don't, by rule 3, since those points have already protected the team. So they can move only the rest, though they never chose any of them for that week.
+None.
 
 ## Rules that must always hold
 
@@ -48,6 +48,7 @@
 - A team rated a week late if its points were last saved after that week began, and have nothing on any hour that had begun by then. If they're carried over, the manager is warned before announcing a window that has one of those hours. That needs no extra reason, and changes neither the ranking nor the record.
 - An announcement is refused unless the manager was told just which teams' points are carried over.
 - Saving carried-over points as they are is the team's first rating of that week, and counts as a change. The manager has to accept the ranking again, and an earlier announcement says that points have changed since.
+- A lead who comes back in mid-week can move only the carried-over points on hours that haven't begun, though they never chose any of them for that week.
 - A lead who clears every hour in the form can copy the week before, if the team saved points of its own for it.
 - The manager needn't announce the best window that fits, but to announce another they have to say why.
 - A week's limits have a reason, and at least one of these: 1 to 336 hours' notice, a deadline on the hour, and up to 20 crew shifts. They don't carry over to the next week.

@@ -1,6 +1,6 @@
 # The Least Painful Outage
 
-A web app in which a Kenyan mobile wallet's teams agree on when to pause for maintenance. The leads for cash agents, merchants and bill payments each spread 1,000 pain points over the week's hours, with reasons. If a lead misses a week, their team's points for the week before are carried over. An operations manager enters the pause's length, sees every window ranked so as to protect the worst-hit team, and announces one. Managers can also give a week limits, which are notice, a deadline and the crew's shifts, and the app then suggests the best window that fits them. NOTES.md has the rules, and the open questions.
+A web app in which a Kenyan mobile wallet's teams agree on when to pause for maintenance. The leads for cash agents, merchants and bill payments each spread 1,000 pain points over the week's hours, with reasons. If a lead misses a week, their team's points for the week before are carried over. An operations manager enters the pause's length, sees every window ranked so as to protect the worst-hit team, and announces one. Managers can also give a week limits, which are notice, a deadline and the crew's shifts, and the app then suggests the best window that fits them. NOTES.md has the rules.
 
 ## Starting it
 
@@ -9,13 +9,17 @@ A web app in which a Kenyan mobile wallet's teams agree on when to pause for mai
 
 Sign in as the admin, and invite three leads and a manager. With `SMTP=log`, their links are printed and not mailed. Nobody can join without an invitation. Invite anyone else as a colleague, who sees only the announcements. Admins can demote or disable each other, and could invite themselves as a lead under a second address.
 
-Once a lead has accepted, they're mailed each announcement, and told of each call-off once. A mail can come twice only if a crash or a lost confirmation leaves it unknown whether the relay took it.
+Once a lead has accepted, they're mailed each announcement, and told of each call-off once. A mail can come twice only if a crash or a lost confirmation leaves it unknown whether the relay took it. Mail that the relay refuses or can't take is tried again about every ten minutes, across restarts, **until the pause's window ends.** After that, neither its announcement nor its call-off is mailed, so a lead whose mail fails until then never hears of it. Only the server's log shows that mail is failing.
 
-**If you ran an earlier release,** anyone could join it, and those accounts still work. As an admin, look through them under People, and disable any stranger's. Mail that's waiting when you install this release still goes out, and may repeat. The exceptions are a code to join, and mail about a pause for a lead who still hasn't accepted.
+**A late rating.** A team that first rates a week on its Sunday can only put points on the last hours, and carried over, those make the rest look painless. So the manager is warned if a team's carried-over points were last saved after their week began, have nothing on the hours that had begun by then, and the window has one of those hours. The rule goes by the last save alone. One point on an hour that had begun means no warning at all, as when a team rates late and saves again after one of its hours has begun. And a team that rated in time does draw the warning if it changes its points before any of its hours has begun. The ranking still counts those hours as no pain, and the record doesn't mention it.
 
-Earlier releases' data opens as it is. But an earlier release refuses data that has this one's announcements, so take a backup before you install it. A tab that was left open has to be reloaded before it can announce in a week that has carried-over points.
+**A shared browser.** Signing out erases a lead's unsaved points, and the browser then has no points, reasons or limits. So does someone else's signing in after a session has expired. **In a browser that nobody signs out of,** the session lasts up to 30 days, and anyone there can use it. A lead's unsaved points stay in its storage in plain text, with the saved points and reasons that they began from. They stay after the session expires too, until the app is next opened afresh or someone else signs in. A tab that's left open keeps what it had loaded until then, though it hides it. A manager's unsent message or call-off reason, which are meant for everyone, can stay with their tab even after a sign-out. The app can't wipe the traces that erased data may leave in the browser's own files.
 
-While you work on it, use `stet run --watch` and `stet test`, which need Node 22.15 or later. Run `stet accept` after changing a saved type.
+**If you ran an earlier release,** anyone could join it, and those accounts still work. As an admin, look through them under People, and disable any stranger's. Mail that's waiting when you install this release still goes out, and may repeat. The exceptions are a code to join, mail about a pause that has ended or for a lead who still hasn't accepted, and mail that the earlier release had given up on. Unsaved points that it left in a browser after a sign-out are erased when the app is next opened there.
+
+Earlier releases' data opens as it is. But an earlier release refuses data that has this one's announcements, so take a backup before you install it. A tab that was left open has to be reloaded before it can announce in a week that has carried-over points, and before it warns of a late rating or erases unsaved points at a sign-out.
+
+While you work on it, use `stet run --watch` and `stet test`, which need Node 22.15 or later. `stet test --scripts` also needs Python 3.9 and Chromium. Run `stet accept` after changing a saved type.
 
 ## What's proved
 A window *fits* if it hasn't begun and meets its week's limits. A pause is *planned* until it ends or is called off. A week's points and its limits each have a *revision*, which is a number that goes up whenever they change.
@@ -25,6 +29,7 @@ A window *fits* if it hasn't begun and meets its week's limits. A pause is *plan
 - **A team counts with its own points for a week, or else its own for the week before, or else none.** Whoever reads the week gets those points and their revision, and is told whose are carried over.
 - **Points are saved exactly when** the team's own lead asks, for this week or the next, from a form that began with the points that count now. They have to add up to 1,000, and leave alone the hours that have begun.
 - **A save stores each hour as it was sent,** as the team's own, and changes no other team's or week's saved points. It puts a week's ranking out of date exactly when it changes the points that count there, or makes carried-over points the team's own.
+- **Points count as too late for a window exactly when** one of its hours had begun when they were saved, and no hour that had begun has any. Applying that to the carried-over points, and showing the warning, are only tested.
 - **Nairobi's clock decides** which hours have begun, which weeks are this one and the next, and whether a pause has ended.
 
 **Limits**
@@ -45,6 +50,7 @@ A window *fits* if it hasn't begun and meets its week's limits. A pause is *plan
 - **The server's replies about points, limits and announcements tell a colleague nothing** about any team's points or reasons, or about what an announcement was based on. Nor do its refusals.
 - **Those replies tell only a manager what limits are saved.** But an announcement records its week's limits, and leads and admins can then read them, even after it's called off.
 - **Mail about a pause is only sent for a lead** who has accepted their invitation and isn't disabled. Looking up their account afresh at each try, and addressing the mail to it, are only tested.
+- **At a given moment, a waiting mail is due exactly when** its pause's window hasn't ended, unless it announces a pause that's been called off. Any replacement that's chosen for it is still planned. Reading the clock at each try, and again just before the relay takes the mail, is only tested.
 
 **No change to the saved data can break these rules,** whichever route makes it:
 - Only a team's own lead changes its points, and never those of an hour that has begun, even if they were carried over to it.
@@ -58,9 +64,9 @@ A window *fits* if it hasn't begun and meets its week's limits. A pause is *plan
 ### Where the proofs stop
 - They don't cover the page. So it's only tested that the screen shows the right ranking, and that it sends the window and the revisions that the manager was looking at.
 - They don't cover the dates and times that are written on a screen, in a mail or in the copied notice.
-- They don't say that any mail arrives. REVIEWS.md has a case where it doesn't.
+- They don't say that any mail arrives, or is tried again.
 - A team that has rated neither the week nor the one before counts as having no pain, so the proofs don't protect it.
-- The proofs about replies cover the calls that src/privacy.stet lists. They say nothing of timing, or of what a manager's choice of window and own words give away. Nor do they cover what a browser keeps, and a lead's unsaved points stay in theirs after they sign out.
+- The proofs about replies cover the calls that src/privacy.stet lists. They say nothing of timing, or of what a manager's choice of window and own words give away. Nor do they cover what a browser keeps.
 - They're about calls that return or refuse. That a good request doesn't crash, and that what it saves reaches the disk, are only tested.
 - The rules are about each change. They don't recheck what an earlier release saved.
 - They trust Stet's store and sign-in, and take the caller's role and the clock as given. Which weeks are open is proved for a clock between the years 1970 and 9000.
@@ -71,6 +77,7 @@ A window *fits* if it hasn't begun and meets its week's limits. A pause is *plan
 - That only an admin sets someone else's name is checked on every change.
 - The points, the limits and the announcements' grounds are private rows, and the compiler checks that only src/access.stet and the rules open them.
 - The compiler checks that only an invitation and the admin setting make an account. It goes by a list of Stet's calls that can make one, in package.stet and src/main.stet, so look at that list when you upgrade Stet. That only an admin can invite is tested.
+- The compiler checks that the page doesn't use the library's usual ways to write a moment in the reader's zone. It goes by a list in package.stet.
 
 ## What's only tested
 Everything else. Scenes play several people at once, with races, stale screens, lost replies, crashes and restarts. They cover:
@@ -78,7 +85,10 @@ Everything else. Scenes play several people at once, with races, stale screens, 
 - Where an announced window ranks after the points change, overall and within its recorded limits, and the names beside an announcement.
 - That an announcement from before points were carried over keeps its figures, and marks no team as carried over.
 - That a refusal's words name the limit that was broken.
-- That the leads do get their mail, that it's only about what happened after they accepted, that each call-off comes once, and that a lead's latest one is true after a short outage.
+- That the leads do get their mail, that it's only about what happened after they accepted, that each call-off comes once, and that a lead's latest one is true after an outage.
+- That mail comes within an hour of the relay taking it again, after refusals, hang-ups, silence or days of outage, and that one lead's trouble doesn't hold up another's mail.
+- That the times on the screens and in their tooltips are Nairobi's, in other zones too.
+- That a browser has no points, reasons or limits after a sign-out, or after someone else signs in. test/shared_browser.py searches a real Chromium for them, and no other browser has been tried.
 - Scaling to 1,000, accounts, and giving and taking away roles.
 - That the other routes, such as those for accounts, tell a colleague or a visitor nothing about the points. Their replies are compared under two different sets of points. The same goes for what they tell anyone but a manager about the limits.
 
