@@ -1,6 +1,8 @@
 // Stands in for widgets/relative_time, whose tooltip is always in the reader's zone.
 import locale
-import widgets/relative_time  // so that package.stet can rule it out
+
+// allow(unread): package.stet can only rule out a module that's imported.
+import widgets/relative_time
 import ../../share/labels
 
 // As in "3 minutes ago". `is_past` keeps a device whose clock is behind from saying "in 2 minutes".
