@@ -75,6 +75,8 @@ class Tab:
     def use(self, label, script):
         """Runs the script on `it`, the control that has this label or id, once there is one."""
         until(f"there's a control for '{label}'", lambda: self.run(f"""(() => {{
+          // A screen that the server drew may drop a press until the page's script has taken over.
+          if (document.readyState != "complete" || document.body.ariaBusy) return false
           const found = [...document.querySelectorAll("button:enabled, a, label")].find(it =>
             it.checkVisibility({{visibilityProperty: true}})
               && [it.id, it.ariaLabel, it.innerText.split("\\n")[0]].includes({json.dumps(label)}))
@@ -175,7 +177,7 @@ def check(browser, desk, name, work, signs_out):
         expect_nothing("after a sign-out")
     else:
         browser.send("Storage.clearCookies")  # as when the session's cookie expires
-        desk.click("Your account")
+        desk.run("document.querySelector('a.me')?.click()")  # It finds out at its next request.
 
     desk.sign_in("colleague")
     expect_nothing("after a colleague signs in")
