@@ -11,7 +11,7 @@ Sign in as the admin, and invite three leads and a manager. With `SMTP=log`, the
 
 Once a lead has accepted, they're mailed each announcement, and told of each call-off once. A mail can come twice only if a crash or a lost confirmation leaves it unknown whether the relay took it. Mail that the relay refuses or can't take is tried again about every ten minutes, across restarts, **until the pause's window ends.** After that, neither its announcement nor its call-off is mailed, so a lead whose mail fails until then never hears of it. Only the server's log shows that mail is failing.
 
-**A late rating.** A team that first rates a week on its Sunday can only put points on the last hours, and carried over, those make the rest look painless. So the manager is warned if a team's carried-over points were last saved after their week began, have nothing on the hours that had begun by then, and the window has one of those hours. The rule goes by the last save alone. One point on an hour that had begun means no warning at all, as when a team rates late and saves again after one of its hours has begun. And a team that rated in time does draw the warning if it changes its points in mid-week, before any hour that has points has begun. The ranking still counts those hours as no pain, and the record doesn't mention it.
+**A late rating.** A team that first rates a week on its Sunday can only put points on the last hours, and carried over, those make the rest look painless. So the manager is warned if a team's carried-over points were last saved after their week began, have nothing on the hours that had begun by then, and the window has one of those hours. The rule goes by the last save alone. One point on an hour that had begun means no warning at all, as when a team rates late and saves again after one of its hours has begun. And a team that rated in time does draw the warning if it changes its points in mid-week, before any hour that has points has begun. The warning asks for no extra reason, the ranking still counts those hours as no pain, and the record doesn't mention it.
 
 **A shared browser.** Signing out erases a lead's unsaved points, and the browser then has no points, reasons or limits. So does someone else's signing in after a session has expired. **In a browser that nobody signs out of,** the session lasts up to 30 days, and anyone there can use it. A lead's unsaved points stay in its storage in plain text, with the saved points and reasons that they began from. They stay after the session expires too, until the app is next opened afresh or someone else signs in. A tab that's left open keeps what it had loaded until then, though it hides it. A manager's unsent message or call-off reason, which are meant for everyone, can stay with their tab even after a sign-out. The app can't wipe the traces that erased data may leave in the browser's own files.
 
