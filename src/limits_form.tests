@@ -130,6 +130,30 @@ test "a form that was opened before another manager's changes is refused, and ke
   })
 }
 
+test "limits that another manager clears hold up an open announcement and an open form"
+    with test_tabs {
+  play(() => {
+    (ann, (bo, _)) = (crew_in_vendor_week().manager, invited("bo", :manager))
+    set_limits(ann, night_crew())
+    (announcing, limiting) = (ann.open_tab("/ranking"), ann.open_tab("/ranking"))
+    announcing.click("Announce this window")
+    open_form(limiting)
+    limiting.type("Hours of notice", "48")
+    expect announcing.is_enabled("Announce") and limiting.is_visible("Clear limits")
+
+    set_limits(bo, none)
+    wait(5s)
+    expect announcing.texts(css("dialog .alert"))
+      == ["The limits have just changed, so this ranking is out of date."]
+    expect announcing.is_disabled("Announce")
+    expect limiting.is_visible("The limits were cleared after you opened this form.")
+    expect limiting.value("Hours of notice") == "48" and not limiting.is_visible("Clear limits")
+
+    for step in ["Go on with what I typed", "Save limits"] { limiting.click(step) }
+    expect saved_limits(bo) == night_crew(notice: 48)
+  })
+}
+
 test "saving limits doesn't accept a lead's new points" with test_tabs {
   play(() => {
     crew = new_crew()

@@ -1,3 +1,4 @@
+import test_tabs { css }
 import server/rules
 import server/saved_state
 import server/scenarios {
@@ -9,7 +10,7 @@ import ./fussy_relay { FussyRelay, Step, Trouble, Troubles, play_with_fussy_rela
 import ./main { play, play_with }
 import ./people { invited, send_invitation }
 import ./points { next_week, this_week }
-import ./sample_week { new_crew }
+import ./sample_week { crew_in_vendor_week, new_crew }
 import ./state
 
 fn mails_to(name: Str, since: Checkpoint) -> List<Text> {
@@ -36,6 +37,31 @@ test "each lead who hasn't left is mailed an announcement and its calling off" w
         "Pause announced: Tue 9 Mar, 02:00–06:00, Nairobi time. Database upgrade.",
         "Pause called off: Tue 9 Mar, 02:00–06:00, Nairobi time. Not ready.",
       ]
+    }
+  })
+}
+
+test "a pause that's under way is still planned, and its call-off is mailed"
+    with scenarios, test_tabs {
+  play(() => {
+    manager = crew_in_vendor_week().manager
+    announce_today(manager)
+    wait(2h)
+    (notices, ranking) =
+      (manager.open_tab("/announcements"), manager.open_tab("/ranking?week={this_week}"))
+    expect notices.texts(css(".stage")) == ["Under way"]
+    expect ranking.texts(css(".planned")) == ["A pause is planned for Mon 1 Mar, 13:00–17:00."]
+    expect not ranking.is_visible("Announce this window")
+
+    since = checkpoint()
+    notices.click("Call off")
+    notices.type("Why?", "Done early.")
+    notices.click("Call it off")
+    wait(20s)
+    expect ranking.is_visible("Announce this window") and ranking.count(css(".planned")) == 0
+    for lead in leads {
+      expect mails_to(lead, since)
+        == ["Pause called off: Mon 1 Mar, 13:00–17:00, Nairobi time. Done early."]
     }
   })
 }
@@ -302,6 +328,30 @@ test "a pause that's replaced during an outage has its reason mailed once" with 
     expect mails.size <= 2
     expect mails.count(call => call.body.contains("Not ready.")) == 1
     expect subjects_to("bo", since).last() == "Pause announced: Wed 10 Mar, 02:00–06:00"
+  })
+}
+
+test "a call-off that's held up comes as a second mail about the pause that replaces it"
+    with scenarios {
+  play(() => {
+    (manager, at_first) = (crew_in_vendor_week().manager, checkpoint())
+    announce_saturday(manager)
+    wait(20s)
+    for lead in leads { expect subjects_to(lead, at_first) == [saturday_is_on] }
+
+    since = checkpoint()
+    set_peer("smtp", :down)
+    manager.send(Server.announcing.call_off(next_week, 1, "Not ready."))
+    manager.send(announcement(loaded(manager, 69)))
+    wait(20s)
+    set_peer("smtp", :ok)
+    wait(1h)
+    wednesday_is_on = "Pause announced: Wed 10 Mar, 21:00 – Thu 01:00"
+    replaces = "It replaces an earlier announcement for Sat 13 Mar, 02:00–06:00, which was called off: Not ready."
+    for lead in leads {
+      expect subjects_to(lead, since) == [wednesday_is_on, wednesday_is_on]
+      expect since.outgoing_calls("MAIL {lead}").count(call => call.body.contains(replaces)) == 1
+    }
   })
 }
 

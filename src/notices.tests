@@ -3,7 +3,7 @@ import test_tabs { css }
 import server/scenarios { kill, move_clock, start, wait }
 import ../share/fits { agents_with_top_ups_at, vendor_week }
 import ../share/limits { night_crew }
-import ../share/spreads { Spread }
+import ../share/spreads { Spread, ratings_of }
 import ../share/teams { Team }
 import ./access { fake_insider }
 import ./account { joined, signed_in }
@@ -38,6 +38,23 @@ test "an announcement keeps its figures when the points change, and says what's 
     )
     crew.manager.send(Server.announcing.call_off(next_week, 1, "It's market day."))
     wait(5s)
+    expect tab.count(css(".alert.warning")) == 0
+  })
+}
+
+test "a window that ranks higher once the points change gets a notice, and not a warning"
+    with test_tabs {
+  play(() => {
+    crew = crew_in_vendor_week()
+    crew.manager.send(announcement(loaded(crew.manager, 46)))
+    rate(crew.bills, :bills, ratings_of([(104, 10, 100, "Rent day")]))
+
+    tab = crew.manager.open_tab("/announcements")
+    expect tab.is_visible("Tue 9 Mar, 22:00 – Wed 02:00") and tab.is_visible("Ranked 77 of 165")
+    expect tab.texts(css(".pains strong")) == ["0", "20", "40"]
+    expect tab.texts(css(".alert")) == [
+      "Points have changed since. This window now ranks 6 of 165, and its worst-hit team takes 20.",
+    ]
     expect tab.count(css(".alert.warning")) == 0
   })
 }

@@ -1,10 +1,11 @@
-import test_tabs { open_tab }
+import test_tabs { css, open_tab }
 import server/scenarios { TestClient, anonymous, checkpoint }
-import ./account { mailed_code, signed_in }
+import ./account { mailed_code, sign_in_by_form, signed_in }
 import ./main { play }
 import ./people
 import ./reset
 import ./roles { Role }
+import ./sample_week { crew_in_vendor_week }
 
 // Returns someone whom the admin has invited and who has accepted, and their account's id.
 pub fn invited(name: Str, role: Role = :colleague) -> (TestClient, Text) {
@@ -50,6 +51,46 @@ test "an admin invites another, demotes them, and disables them" with scenarios,
     office.click("Change ann@example.com")
     office.click("Disable account")
     expect ann.send(Server.people.list()) fails e and e.kind is :signed_out
+  })
+}
+
+test "a withdrawn invitation's link is refused, and its address can be invited again"
+    with scenarios, test_tabs {
+  play(() => {
+    _ = crew_in_vendor_week()
+    withdrawn = send_invitation("di", :merchants_lead)
+    office = signed_in("admin").open_tab("/people")
+    for step in ["Change di@example.com", "Withdraw invitation"] { office.click(step) }
+    expect not office.screen().contains("di@example.com")
+    expect withdrawn.accept() fails _
+
+    again = send_invitation("di", :bills_lead)
+    expect withdrawn.accept() fails _
+    again.accept()
+    expect signed_in("di").send(Server.account.me()).role == :bills_lead
+  })
+}
+
+test "a disabled lead's points still count, and are there once they're enabled"
+    with scenarios, test_tabs {
+  play(() => {
+    manager = crew_in_vendor_week().manager
+    (office, desk) = (signed_in("admin").open_tab("/people"), open_tab("/", browser: "halima"))
+    for step in ["Change halima@example.com", "Disable account"] { office.click(step) }
+    sign_in_by_form(desk, "halima", "a-password")
+    expect desk.is_visible("That account has been disabled.")
+    expect office.texts(css(".alert")) == ["Roles to fill: Bill payments lead."]
+
+    ranking = manager.open_tab("/ranking")
+    ranking.click(css("#hour-46"))
+    expect ranking.texts(css(".window h2")) == ["Tue 9 Mar, 22:00 – Wed 02:00"]
+    expect ranking.texts(css(".pains strong")) == ["0", "20", "40"]
+    expect ranking.texts(css(".readiness li"))[2].starts_with("Bill payments Rated by Halima")
+
+    for step in ["Change halima@example.com", "Enable account"] { office.click(step) }
+    expect office.count(css(".alert")) == 0
+    sign_in_by_form(desk, "halima", "a-password")
+    expect desk.texts(css(".meter")) == ["1,000 of 1,000 points Saved"]
   })
 }
 

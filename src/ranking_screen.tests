@@ -1,8 +1,9 @@
 // Reading the ranking through the page. The figures were worked out by hand from sample_week.tests.
 import test_tabs { BrowserTab, css }
 import server/scenarios { move_clock, wait }
-import ../share/limits { limits_of, night_crew, weekend_crew }
+import ../share/limits { Shift, limits_of, night_crew, weekend_crew }
 import ./account { joined, signed_in }
+import ./announcing { within_limits }
 import ./limiting { set_limits }
 import ./main { play }
 import ./points { market_from, rate }
@@ -184,6 +185,46 @@ test "the best that fits is shown with the best overall, on bars of one scale" w
 
     expect verdict(tab)
       == "The worst-hit team takes 40 here, against 20 in the best window overall."
+  })
+}
+
+test "a window that's both the best that fits and the best overall is shown once" with test_tabs {
+  play(() => {
+    manager = crew_in_vendor_week().manager
+    set_limits(manager, limits_of([Shift { days: [2], from: 20, until: 5 }]))
+    tab = manager.open_tab("/ranking")
+    expect tab.texts(css(".window h2")) == ["Wed 10 Mar, 21:00 – Thu 01:00"]
+    expect tab.is_visible("1st of 6 that fit") and tab.is_visible("1st of 165 overall")
+    expect tab.count(css(".rival")) == 0
+
+    tab.click("Wed 10 Mar, 20:00–24:00")
+    expect tab.texts(css(".window > .pains strong")) == ["10", "20", "0"]
+    expect tab.is_visible("6th of 6 that fit") and tab.is_visible("13th of 165 overall")
+    expect tab.texts(css(".rival h3"))
+      == ["Best that fits, and best overall Wed 10 Mar, 21:00 – Thu 01:00"]
+    expect tab.texts(css(".rival .pains strong")) == ["0", "20", "0"]
+    expect verdict(tab)
+      == "The worst hit is the same as in the best window overall, but the total is 30, against 20."
+  })
+}
+
+test "the card and the server name only the first limit that a window breaks" with test_tabs {
+  play(() => {
+    manager = crew_in_vendor_week().manager
+    shifts = [Shift { days: [2], from: 20, until: 5 }]
+    for (wanted, fault) in [
+      (limits_of(shifts, notice: 200, deadline: 24), "gives too little notice"),
+      (limits_of(shifts, deadline: 24), "ends after the deadline"),
+      (limits_of(shifts), "is outside the crew's shifts"),
+    ] {
+      set_limits(manager, wanted)
+      tab = manager.open_tab("/ranking")
+      tab.click(css("#hour-22"))
+      expect tab.texts(css(".window h2")) == ["Mon 8 Mar, 22:00 – Tue 02:00"]
+      expect tab.texts(css(".window .alert")) == ["This window {fault}, so it can't be announced."]
+      expect manager.send(within_limits(manager, 22, why: "It's urgent.")) fails e
+        and e.message == "That window {fault}. Choose another, or change the limits first."
+    }
   })
 }
 
