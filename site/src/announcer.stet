@@ -3,26 +3,18 @@ import icons { Icon }
 import router
 import widgets/dialog
 import widgets/toasts
-import ../../share/assessments { Assessment }
-import ../../share/fits { Fit }
 import ../../share/labels
 import ../../share/spreads
-import ../../share/teams { ByTeam, Team }
-import ../../share/weeks { Hour, Length }
+import ../../share/teams { Team }
+import ../../share/weeks { Hour }
 import ../../src/announcing { Choice }
 import ../../src/points { WeekPoints }
-import ./window_card { FitBadges, RankBadge, Standing, TeamPains }
+import ./window_card { TeamPains }
+import ./window_report { Badges, Report }
 
 // What the manager was looking at when they pressed the button. It doesn't follow later changes, so
 // they can't announce something other than what they read.
-data Proposal {
-  choice: Choice,
-  limits_revision: Int,
-  assessment: Assessment,
-  carried: ByTeam<Bool>,
-  late_teams: List<Team>,
-  fit: Fit?,
-}
+data Proposal { choice: Choice, limits_revision: Int, report: Report, late_teams: List<Team> }
 
 // What the manager has typed. It outlasts the dialog, which they have to close to see a new
 // ranking.
@@ -30,10 +22,7 @@ pub data Words { message: Text = "", why_not_best: Text = "" }
 
 pub view Announcer(
   rated: WeekPoints,
-  length: Length,
-  assessment: Assessment,
-  carried: ByTeam<Bool>,
-  standing: Standing,
+  report: Report,
   has_pause: Bool,
   edit loaded: WeekPoints,
   edit words: Words,
@@ -43,14 +32,12 @@ pub view Announcer(
 
   fn propose() {
     on.begin()
-    (week, start) = (rated.calendar.week, assessment.window.start)
+    (week, start, length) = (report.week, report.assessment.window.start, report.length)
     @proposal = Proposal {
       choice: Choice { week, revision: @loaded.revision, start, length },
       limits_revision: @loaded.limits.revision,
-      assessment,
-      carried,
+      report,
       late_teams: too_late_for(rated, start),
-      fit: if standing is :fits(fit) { fit } else { none },
     }
   }
 
@@ -61,7 +48,7 @@ pub view Announcer(
       "{what_changed(@loaded, rated)} after you loaded this ranking, so it has been worked out again."
     </p>
     <button on.click={@loaded = rated}>"Use the new ranking"</button>
-  } else if standing is not :breaks(_, _) {
+  } else if report.standing is not :breaks(_, _) {
     <button class="primary" on.click={propose()}>
       <Icon name={icons.megaphone}/>"Announce this window"
     </button>
@@ -106,42 +93,37 @@ fn names(some_teams: [Team]) -> Text { some_teams.map(team => team.label).join("
 view AnnounceDialog(proposal: Proposal, edit words: Words, latest: WeekPoints, on.close) {
   live has_new_points = proposal.choice.revision != latest.revision
   live is_stale = @has_new_points or proposal.limits_revision != latest.limits.revision
-  live choice = proposal.choice
-  live assessment = proposal.assessment
-  live carried_teams = Team.all.filter(team => proposal.carried.get(team))
-  live unrated = Team.all.filter(team => @assessment.causes.get(team) is none)
+  live report = proposal.report
+  live carried_teams = Team.all.filter(team => @report.carried.get(team))
+  live unrated = Team.all.filter(team => @report.assessment.causes.get(team) is none)
 
   <dialog.AlertDialog aria-label="Announce a pause" on.close={on.close()}>
     <form
       on.submit={
         // allow(unchecked-edit): the fields start from what was typed, and replace nothing saved.
         await Server.announcing.announce(
-          @choice,
+          proposal.choice,
           form,
           limits_revision: proposal.limits_revision,
-          carried: proposal.carried,
+          carried: @report.carried,
         )
         toasts.show("The pause is announced.", kind: :success)
         router.push("/announcements")
       }
     >
       <hgroup>
-        <h2>"Pause on {labels.window(@choice.week, @choice.start, @choice.length)}?"</h2>
-        if proposal.fit is some(fit) {
-          <p class="row"><FitBadges assessment={@assessment} fit={fit}/></p>
-        } else {
-          <p><RankBadge assessment={@assessment}/></p>
-        }
+        <h2>"Pause on {@report.title()}?"</h2>
+        <p class="row"><Badges report={@report}/></p>
       </hgroup>
-      <TeamPains week={@choice.week} assessment={@assessment} carried={proposal.carried}/>
+      <TeamPains report={@report}/>
       if not @carried_teams.is_empty() {
         <p class="alert">
-          "Points are carried over from {labels.week_before(@choice.week)} for: {names(@carried_teams)}."
+          "Points are carried over from {labels.week_before(@report.week)} for: {names(@carried_teams)}."
         </p>
       }
       if not proposal.late_teams.is_empty() {
         <p class="alert warning">
-          "{names(proposal.late_teams)} rated {labels.week_before(@choice.week)} late, so their points may miss these hours. This window may hurt them badly."
+          "{names(proposal.late_teams)} rated {labels.week_before(@report.week)} late, so their points may miss these hours. This window may hurt them badly."
         </p>
       }
       if not @unrated.is_empty() {
@@ -149,7 +131,7 @@ view AnnounceDialog(proposal: Proposal, edit words: Words, latest: WeekPoints, o
           "No points yet from: {names(@unrated)}. This window may hurt them badly."
         </p>
       }
-      if (proposal.fit?.place else @assessment.rank) > 1 {
+      if @report.passes_over_best() {
         <label>
           "Why not the least painful window?"
           // A colleague mayn't read this, so it's kept off the device, as limits are.

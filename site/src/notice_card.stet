@@ -2,15 +2,16 @@
 import icons { Icon }
 import widgets/dialog
 import widgets/toasts
+import ../../share/assessments { Assessment }
 import ../../share/fits { Fit }
 import ../../share/labels
-import ../../share/teams { Team }
 import ../../share/weeks
 import ../../src/announcing
 import ../../src/notices { Grounds, Notice }
 import ./limits_summary { LimitsSummary }
 import ./nairobi_time { RelativeTime }
-import ./window_card { ComparedPains, FitBadges, RankBadge, TeamPains }
+import ./window_card { ComparedPains }
+import ./window_report { Badges, Report }
 
 pub fn is_current(notice: Notice) -> Bool { notice.stage is :ahead | :under_way }
 
@@ -89,57 +90,34 @@ view StageBadge(notice: Notice) {
 }
 
 view GroundsPanel(notice: Notice, grounds: Grounds) {
-  if grounds.fit is some(fit) {
-    <GroundsWithLimits notice={notice} grounds={grounds} fit={fit}/>
-  } else {
-    <PlainGrounds notice={notice} grounds={grounds}/>
-  }
-}
+  live report = report_on(grounds.assessment, grounds.fit)
 
-view GroundsWithLimits(notice: Notice, grounds: Grounds, fit: Fit) {
+  fn report_on(assessment: Assessment, fit: Fit?) -> Report {
+    Report {
+      week: notice.week,
+      length: notice.length,
+      assessment,
+      carried: grounds.carried,
+      standing: window_report.recorded_standing(fit),
+    }
+  }
+
   <div class="stack grounds">
     <div class="row">
-      <FitBadges assessment={grounds.assessment} fit={fit} verb="fitted"/>
-      <span class="muted">{window_card.verdict(grounds.assessment, has_limits: true)}</span>
+      <Badges report={@report} verb="fitted"/>
+      <span class="muted">{@report.verdict()}</span>
     </div>
-    <LimitsSummary limits={fit.limits}/>
-    if fit.place > 1 {
-      <p><strong>"Why not the best that fitted: "</strong>{grounds.why_not_best}</p>
+    if @report.standing is :fits(fit) { <LimitsSummary limits={fit.limits}/> }
+    if @report.passes_over_best() {
+      the_best = if @report.standing is :unlimited { "the best" } else { "the best that fitted" }
+      <p><strong>"Why not {the_best}: "</strong>{grounds.why_not_best}</p>
     }
-    <ComparedPains
-      week={notice.week}
-      length={notice.length}
-      assessment={grounds.assessment}
-      carried={grounds.carried}
-      best_fit={fit.best}
-    />
+    <ComparedPains report={@report}/>
   </div>
-  if grounds.reassessment is some(latest) and grounds.new_fit is some(new_fit) {
-    pains =
-      Team.all.map(team => "{team.label} {latest.window.pain.get(team).with_commas()}").join(", ")
-    <p
-      class="alert"
-      class.warning={latest.rank > grounds.assessment.rank or new_fit.place > fit.place}
-    >
-      "Points have changed since. This window is now {window_card.place_among(new_fit)} that fit and {window_card.overall_rank(latest)}. Its pain is now: {pains}."
-    </p>
-  }
-}
-
-view PlainGrounds(notice: Notice, grounds: Grounds) {
-  <div class="stack grounds">
-    <div class="row">
-      <RankBadge assessment={grounds.assessment}/>
-      <span class="muted">{window_card.verdict(grounds.assessment)}</span>
-    </div>
-    if grounds.assessment.rank > 1 {
-      <p><strong>"Why not the best: "</strong>{grounds.why_not_best}</p>
-    }
-    <TeamPains week={notice.week} assessment={grounds.assessment} carried={grounds.carried}/>
-  </div>
-  if grounds.reassessment is some(latest) {
-    <p class="alert" class.warning={latest.rank > grounds.assessment.rank}>
-      "Points have changed since. This window now ranks {latest.rank} of {latest.window_count}, and its worst-hit team takes {latest.window.worst()}."
+  if grounds.reassessment is some(reassessment) {
+    latest = report_on(reassessment, grounds.new_fit)
+    <p class="alert" class.warning={latest.has_fallen_since(@report)}>
+      "Points have changed since. {latest.new_ranking()}"
     </p>
   }
 }

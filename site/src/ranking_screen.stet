@@ -20,7 +20,8 @@ import ./notice_card
 import ./pain_map { PainMap }
 import ./ranking_table { RankingTable }
 import ./week_picker { WeekPicker }
-import ./window_card { Standing, WindowCard }
+import ./window_card { WindowCard }
+import ./window_report { Report, Standing }
 
 view RankingScreen(edit week: Week? = none, edit hours: Length = 4) at "/ranking" in Shell {
   var has_begun_work = false
@@ -165,25 +166,20 @@ view Ranking(rated: WeekPoints, length: Length, may_announce: Bool, has_pause: B
     <NothingFits terms={terms} length={length} hours_begun={rated.calendar.hours_begun}/>
   }
   if @ranked.get(@place) is some(chosen) {
-    assessment = assessments.assess(@ratings, length, @ranked, @place)
-    standing = standing_of(chosen.start)
+    report = Report {
+      week: rated.calendar.week,
+      length,
+      assessment: assessments.assess(@ratings, length, @ranked, @place),
+      carried: @carried,
+      standing: standing_of(chosen.start),
+    }
     <div class="ranking">
       <aside id="chosen-window" tabindex="-1">
-        <WindowCard
-          week={rated.calendar.week}
-          length={length}
-          assessment={assessment}
-          carried={@carried}
-          standing={standing}
-          on.reset={@picked = none}
-        >
+        <WindowCard report={report} on.reset={@picked = none}>
           if may_announce and rated.calendar.is_open() {
             <Announcer
               rated={rated}
-              length={length}
-              assessment={assessment}
-              carried={@carried}
-              standing={standing}
+              report={report}
               has_pause={has_pause}
               loaded={edit @loaded}
               words={edit @words}
