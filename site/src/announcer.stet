@@ -9,6 +9,7 @@ import ../../share/teams { Team }
 import ../../share/weeks { Hour }
 import ../../src/announcing { Choice }
 import ../../src/points { WeekPoints }
+import ./week_points
 import ./window_card { TeamPains }
 import ./window_report { Badges, Report }
 
@@ -67,7 +68,7 @@ pub view Announcer(
 fn too_late_for(rated: WeekPoints, start: Hour) -> List<Team> {
   own_week = weeks.week_before(rated.calendar.week)
   Team.all.filter(team => {
-    saved = rated.teams[Int(team)].saved else return false
+    saved = week_points.of_team(rated, team) else return false
     saved.is_carried and spreads.was_too_late(saved.spread, own_week, saved.saved_at, start)
   })
 }

@@ -10,6 +10,7 @@ import ../../src/points
 import ./rating_form { RatingForm }
 import ./selection { Selection }
 import ./team_points { PointsGrid, ReasonList }
+import ./week_points
 
 // If the `saved` points are carried over, they can be saved as they are.
 pub view PointsEditor(
@@ -68,7 +69,7 @@ pub view PointsEditor(
     <div class="row">
       if @spent == 0
           and @week_before is some(earlier)
-          and earlier.teams[Int(team)].saved is some(sheet)
+          and week_points.of_team(earlier, team) is some(sheet)
           and not sheet.is_carried {
         <button type="button" on.click={show(sheet.spread)}>"Copy the week before"</button>
       }

@@ -12,6 +12,7 @@ import ./nairobi_time { RelativeTime }
 import ./points_editor { PointsEditor }
 import ./team_points { PointsViewer }
 import ./week_picker { WeekPicker }
+import ./week_points
 
 view PointsScreen(edit week: Week? = none, edit team: Team? = none) at "/points" in Shell {
   var has_unsaved = false
@@ -21,7 +22,7 @@ view PointsScreen(edit week: Week? = none, edit team: Team? = none) at "/points"
   live held = held_week.hold(@latest, @has_unsaved, on.turn: @week = value)
   live rated = @held.rated
   live shown = @team else @me.rights.led_team else Team.agents
-  live saved = @rated.teams[Int(@shown)].saved
+  live saved = week_points.of_team(@rated, @shown)
   live ratings = spreads.or_unrated(@saved?.spread)
 
   <title>"{@shown.label}: pain points"</title>

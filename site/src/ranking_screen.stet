@@ -5,8 +5,6 @@ import ../../share/fits
 import ../../share/labels
 import ../../share/limits { Terms }
 import ../../share/ranking
-import ../../share/spreads
-import ../../share/teams
 import ../../share/weeks { Hour, Length, Week }
 import ../../src/account
 import ../../src/notices
@@ -20,6 +18,7 @@ import ./notice_card
 import ./pain_map { PainMap }
 import ./ranking_table { RankingTable }
 import ./week_picker { WeekPicker }
+import ./week_points
 import ./window_card { WindowCard }
 import ./window_report { Report, Standing }
 
@@ -120,8 +119,7 @@ view Ranking(rated: WeekPoints, length: Length, may_announce: Bool, has_pause: B
   // only counts as loaded again once they say that they've seen it.
   var loaded = rated
 
-  live ratings = teams.for_each(team => spreads.or_unrated(rated.teams[Int(team)].saved?.spread))
-  live carried = teams.for_each(team => rated.teams[Int(team)].saved?.is_carried == true)
+  live ratings = week_points.ratings(rated)
   live ranked = ranking.rank(@ratings, length, rated.calendar.hours_begun)
   live terms = rated.limits.terms
   live fitting = if @terms is some(terms) { fits.narrow(terms, @ranked, length) } else { @ranked }
@@ -170,7 +168,7 @@ view Ranking(rated: WeekPoints, length: Length, may_announce: Bool, has_pause: B
       week: rated.calendar.week,
       length,
       assessment: assessments.assess(@ratings, length, @ranked, @place),
-      carried: @carried,
+      carried: week_points.carried(rated),
       standing: standing_of(chosen.start),
     }
     <div class="ranking">
