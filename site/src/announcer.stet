@@ -9,13 +9,19 @@ import ../../share/teams { Team }
 import ../../share/weeks { Hour }
 import ../../src/announcing { Choice }
 import ../../src/points { WeekPoints }
+import ./acceptance { Revisions }
 import ./week_points
 import ./window_card { TeamPains }
 import ./window_report { Badges, Report }
 
 // What the manager was looking at when they pressed the button. It doesn't follow later changes, so
 // they can't announce something other than what they read.
-data Proposal { choice: Choice, limits_revision: Int, report: Report, late_teams: List<Team> }
+data Proposal { report: Report, revisions: Revisions, late_teams: List<Team> }
+
+fn Proposal.choice(self) -> Choice {
+  Report { week, length, assessment, .. } = @report
+  Choice { week, revision: @revisions.points, start: assessment.window.start, length }
+}
 
 // What the manager has typed. It outlasts the dialog, which they have to close to see a new
 // ranking.
@@ -25,7 +31,7 @@ pub view Announcer(
   rated: WeekPoints,
   report: Report,
   has_pause: Bool,
-  edit loaded: WeekPoints,
+  accepted: acceptance.track,
   edit words: Words,
   on.begin,
 ) {
@@ -33,22 +39,17 @@ pub view Announcer(
 
   fn propose() {
     on.begin()
-    (week, start, length) = (report.week, report.assessment.window.start, report.length)
-    @proposal = Proposal {
-      choice: Choice { week, revision: @loaded.revision, start, length },
-      limits_revision: @loaded.limits.revision,
-      report,
-      late_teams: too_late_for(rated, start),
-    }
+    late_teams = too_late_for(rated, report.assessment.window.start)
+    @proposal = Proposal { report, revisions: accepted.revisions, late_teams }
   }
 
   if has_pause {
     <p class="muted">"To announce another window in this week, call off the one that's planned."</p>
-  } else if (@loaded.revision, @loaded.limits.revision) != (rated.revision, rated.limits.revision) {
+  } else if accepted.news is some(news) {
     <p class="alert warning" role="alert">
-      "{what_changed(@loaded, rated)} after you loaded this ranking, so it has been worked out again."
+      "{news} after you loaded this ranking, so it has been worked out again."
     </p>
-    <button on.click={@loaded = rated}>"Use the new ranking"</button>
+    <button on.click={accepted.accept_latest()}>"Use the new ranking"</button>
   } else if report.standing is not :breaks(_, _) {
     <button class="primary" on.click={propose()}>
       <Icon name={icons.megaphone}/>"Announce this window"
@@ -73,27 +74,11 @@ fn too_late_for(rated: WeekPoints, start: Hour) -> List<Team> {
   })
 }
 
-fn what_changed(loaded: WeekPoints, latest: WeekPoints) -> Text {
-  if loaded.revision == latest.revision { return "The limits changed" }
-  points = "{who_changed(loaded, latest)} changed their points"
-  if loaded.limits.revision == latest.limits.revision {
-    points
-  } else {
-    "{points} and the limits changed"
-  }
-}
-
-// As in "Merchants and Bill payments". Points that were put back count, since `saved_at` differs.
-fn who_changed(loaded: WeekPoints, latest: WeekPoints) -> Text {
-  changed = latest.teams.filter(entry => not loaded.teams.has(entry))
-  changed.map(entry => entry.team.label).join(" and ")
-}
-
 fn names(some_teams: [Team]) -> Text { some_teams.map(team => team.label).join(", ") }
 
 view AnnounceDialog(proposal: Proposal, edit words: Words, latest: WeekPoints, on.close) {
-  live has_new_points = proposal.choice.revision != latest.revision
-  live is_stale = @has_new_points or proposal.limits_revision != latest.limits.revision
+  live change = proposal.revisions.change_in(latest)
+  live is_stale = @change is not none
   live report = proposal.report
   live carried_teams = Team.all.filter(team => @report.carried.get(team))
   live unrated = Team.all.filter(team => @report.assessment.causes.get(team) is none)
@@ -103,9 +88,9 @@ view AnnounceDialog(proposal: Proposal, edit words: Words, latest: WeekPoints, o
       on.submit={
         // allow(unchecked-edit): the fields start from what was typed, and replace nothing saved.
         await Server.announcing.announce(
-          proposal.choice,
+          proposal.choice(),
           form,
-          limits_revision: proposal.limits_revision,
+          limits_revision: proposal.revisions.limits,
           carried: @report.carried,
         )
         toasts.show("The pause is announced.", kind: :success)
@@ -157,7 +142,7 @@ view AnnounceDialog(proposal: Proposal, edit words: Words, latest: WeekPoints, o
       </label>
       if @is_stale {
         <p class="alert warning" role="alert">
-          if @has_new_points { "Points" } else { "The limits" }
+          if @change == :limits { "The limits" } else { "Points" }
           " have just changed, so this ranking is out of date."
         </p>
       }

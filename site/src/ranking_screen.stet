@@ -9,6 +9,7 @@ import ../../share/weeks { Hour, Length, Week }
 import ../../src/account
 import ../../src/notices
 import ../../src/points { WeekPoints }
+import ./acceptance
 import ./announcer { Announcer, Words }
 import ./held_week
 import ./layout { Shell }
@@ -115,10 +116,7 @@ view Ranking(rated: WeekPoints, length: Length, may_announce: Bool, has_pause: B
   var shows_all = false
   var words = Words {}
 
-  // The ranking follows other people's changes by itself, which the manager may not notice. So it
-  // only counts as loaded again once they say that they've seen it.
-  var loaded = rated
-
+  live accepted = acceptance.track(rated)
   live ratings = week_points.ratings(rated)
   live ranked = ranking.rank(@ratings, length, rated.calendar.hours_begun)
   live terms = rated.limits.terms
@@ -157,7 +155,7 @@ view Ranking(rated: WeekPoints, length: Length, may_announce: Bool, has_pause: B
       calendar={rated.calendar}
       latest={rated.limits}
       on.begin={on.begin()}
-      on.saved={@loaded.limits.revision = value}
+      on.saved={@accepted.accept_own_limits(value)}
     />
   }
   if @terms is some(terms) and @fitting.is_empty() {
@@ -179,7 +177,7 @@ view Ranking(rated: WeekPoints, length: Length, may_announce: Bool, has_pause: B
               rated={rated}
               report={report}
               has_pause={has_pause}
-              loaded={edit @loaded}
+              accepted={@accepted}
               words={edit @words}
               on.begin={on.begin()}
             />
