@@ -1,11 +1,7 @@
-// Ranks the windows for a pause of some length. The page works the ranking out from one reading of
-// the points, so it follows the length at once.
-import ../../share/assessments
-import ../../share/fits
+// The screen where a manager enters a pause's length, and chooses a window for it.
 import ../../share/labels
 import ../../share/limits { Terms }
-import ../../share/ranking
-import ../../share/weeks { Hour, Length, Week }
+import ../../share/weeks { Length, Week }
 import ../../src/account
 import ../../src/notices
 import ../../src/points { WeekPoints }
@@ -17,11 +13,11 @@ import ./limits_panel { LimitsPanel }
 import ./nairobi_time { RelativeTime }
 import ./notice_card
 import ./pain_map { PainMap }
+import ./picking
+import ./ranked_week
 import ./ranking_table { RankingTable }
 import ./week_picker { WeekPicker }
-import ./week_points
 import ./window_card { WindowCard }
-import ./window_report { Report, Standing }
 
 view RankingScreen(edit week: Week? = none, edit hours: Length = 4) at "/ranking" in Shell {
   var has_begun_work = false
@@ -110,45 +106,13 @@ view Readiness(rated: WeekPoints) {
 }
 
 view Ranking(rated: WeekPoints, length: Length, may_announce: Bool, has_pause: Bool, on.begin) {
-  // The start and the length of a window that was picked, and whether it fitted. If either of the
-  // last two changes, the screen goes back to the best window.
-  var picked: (Int, Int, Bool)? = none
   var shows_all = false
   var words = Words {}
 
+  live windows = ranked_week.rank(rated, length)
+  live chosen = picking.choose(@windows, length, rated.calendar.hours_begun)
+  live report = @windows.report_at(@chosen.place)
   live accepted = acceptance.track(rated)
-  live ratings = week_points.ratings(rated)
-  live ranked = ranking.rank(@ratings, length, rated.calendar.hours_begun)
-  live terms = rated.limits.terms
-  live fitting = if @terms is some(terms) { fits.narrow(terms, @ranked, length) } else { @ranked }
-
-  // If nothing fits, the card shows the best overall, and why that won't do.
-  live best_place = @ranked.find_where(window => @fitting.first() == window) else 0
-  live place = @ranked.find_where(window => @picked == as_pick(window.start)) else @best_place
-
-  // The layout goes by the device's clock. If that's fast, it asks before the hour has turned, and
-  // a window would go on being suggested with too little notice.
-  task follow_the_servers_clock {
-    restart on @terms
-
-    read_at = @terms?.announced_at else return
-    await sleep(read_at.round_up(1h) - read_at + 1s)
-    Server.refresh()
-  }
-
-  fn as_pick(start: Int) -> (Int, Int, Bool) {
-    (start, length, @fitting.any(window => window.start == start))
-  }
-
-  fn pick(hour: Int) {
-    @picked = as_pick(hour.clamp(rated.calendar.hours_begun, weeks.hours_per_week - length))
-  }
-
-  fn standing_of(start: Hour) -> Standing {
-    current = @terms else return :unlimited
-    if current.broken_by(start, length) is some(limit) { return :breaks(limit, @fitting.first()) }
-    :fits(fits.among(current, @fitting, start) else panic("it breaks no limit"))
-  }
 
   if may_announce {
     <LimitsPanel
@@ -158,20 +122,17 @@ view Ranking(rated: WeekPoints, length: Length, may_announce: Bool, has_pause: B
       on.saved={@accepted.accept_own_limits(value)}
     />
   }
-  if @terms is some(terms) and @fitting.is_empty() {
-    <NothingFits terms={terms} length={length} hours_begun={rated.calendar.hours_begun}/>
-  }
-  if @ranked.get(@place) is some(chosen) {
-    report = Report {
-      week: rated.calendar.week,
-      length,
-      assessment: assessments.assess(@ratings, length, @ranked, @place),
-      carried: week_points.carried(rated),
-      standing: standing_of(chosen.start),
+  if @windows.terms is some(terms) {
+    <FollowServersClock terms={terms}/>
+    if @windows.fitting.is_empty() {
+      <NothingFits terms={terms} length={length} hours_begun={rated.calendar.hours_begun}/>
     }
+  }
+  if @report is some(report) {
+    start = report.assessment.window.start
     <div class="ranking">
       <aside id="chosen-window" tabindex="-1">
-        <WindowCard report={report} on.reset={@picked = none}>
+        <WindowCard report={report} on.reset={@chosen.reset()}>
           if may_announce and rated.calendar.is_open() {
             <Announcer
               rated={rated}
@@ -186,32 +147,44 @@ view Ranking(rated: WeekPoints, length: Length, may_announce: Bool, has_pause: B
       </aside>
       <PainMap
         calendar={rated.calendar}
-        ratings={@ratings}
-        terms={@terms}
-        start={chosen.start}
+        ratings={@windows.ratings}
+        terms={@windows.terms}
+        start={start}
         length={length}
         on.pick={
-          pick(value)
+          @chosen.pick(value)
           Window.scroll_into_view("chosen-window")
         }
       />
       <RankingTable
-        key="{length} {@terms is none}"
+        key="{length} {@windows.terms is none}"
         week={rated.calendar.week}
-        ranked={@ranked}
-        fitting={if @terms is none { none } else { @fitting }}
+        ranked={@windows.ranked}
+        fitting={if @windows.terms is none { none } else { @windows.fitting }}
         shows_all={edit @shows_all}
-        ratings={@ratings}
+        ratings={@windows.ratings}
         length={length}
-        chosen_start={chosen.start}
+        chosen_start={start}
         on.pick={
-          pick(value)
+          @chosen.pick(value)
           Window.focus("chosen-window")
         }
       />
     </div>
   } else {
     <p class="empty">"No {length}-hour window is left in this week."</p>
+  }
+}
+
+// The layout asks again on the hour, by the device's clock. If that's fast, it asks before the hour
+// has turned, and a window would go on being suggested with too little notice.
+view FollowServersClock(terms: Terms) {
+  task refresh_on_the_hour {
+    restart on terms
+
+    read_at = terms.announced_at
+    await sleep(read_at.round_up(1h) - read_at + 1s)
+    Server.refresh()
   }
 }
 
