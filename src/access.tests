@@ -4,8 +4,8 @@ import server/scenarios { anonymous }
 import server/two_worlds
 import ../share/limits { night_crew }
 import ../share/spreads
-import ./account { joined, signed_in }
-import ./announcing { announcement, loaded }
+import ./account { new_colleague, signed_in }
+import ./announcing { announcement, choose_window }
 import ./limiting { set_limits }
 import ./main { play }
 import ./people { invited }
@@ -44,7 +44,7 @@ test "only an admin can tell what a member's email address is" with scenarios {
 test "a colleague can't tell where a team has put its points" with scenarios {
   set_time_limit(5m)
   two_worlds.run(play, worlds => {
-    ((ann, _), bo) = (invited("ann", :agents_lead), joined("bo"))
+    ((ann, _), bo) = (invited("ann", :agents_lead), new_colleague("bo"))
     _ = worlds.secretly_either(
       owner: ann,
       outsiders: [bo, anonymous()],
@@ -53,7 +53,7 @@ test "a colleague can't tell where a team has put its points" with scenarios {
     )
 
     (manager, _) = invited("cy", :manager)
-    choice = loaded(manager, 8)
+    choice = choose_window(manager, 8)
     expect bo.send(announcement(choice)) fails e and e.kind is :forbidden
     expect anonymous().send(announcement(choice)) fails e and e.kind is :signed_out
     manager.send(announcement(choice))
@@ -70,7 +70,7 @@ test "nobody but a manager can tell that a week has limits" with scenarios {
   set_time_limit(5m)
   two_worlds.run(play, worlds => {
     ((ann, _), (lead, _)) = (invited("ann", :manager), invited("bo", :agents_lead))
-    outsiders = [lead, signed_in("admin"), joined("mal"), anonymous()]
+    outsiders = [lead, signed_in("admin"), new_colleague("mal"), anonymous()]
     _ = worlds.secretly(
       owner: ann,
       outsiders: outsiders,
@@ -82,7 +82,7 @@ test "nobody but a manager can tell that a week has limits" with scenarios {
       expect outsider.send(Server.limiting.set(next_week, 1, none)) fails e
         and e.kind is :forbidden | :signed_out
       _ = outsider.post_call(first_save(market_from(22)))
-      _ = outsider.post_call(announcement(loaded(lead, 69)))
+      _ = outsider.post_call(announcement(choose_window(lead, 69)))
     }
   })
 }
@@ -92,8 +92,8 @@ test "someone who loses their role loses its rights at once, in the same session
   play(() => {
     ((lead, lead_id), (manager, manager_id)) =
       (invited("ann", :agents_lead), invited("bo", :manager))
-    choice = loaded(manager, 99, this_week)
-    manager.send(announcement(loaded(manager, 99)))
+    choice = choose_window(manager, 99, this_week)
+    manager.send(announcement(choose_window(manager, 99)))
     for id in [lead_id, manager_id] {
       signed_in("admin").send(Server.people.set_role(id, :colleague))
     }
@@ -117,7 +117,7 @@ test "a visitor can't read the announcements" with scenarios {
 
 // This is called for each of two users, on one server.
 fn set_up_users(name: Str) -> Customer {
-  (user, signed_out, admin) = (joined(name), joined("old-{name}"), signed_in("admin"))
+  (user, signed_out, admin) = (new_colleague(name), new_colleague("old-{name}"), signed_in("admin"))
   expect signed_out.post("/_calls/sign_out", "").status() == 204
   (manager, _) = invited("manager-{name}", :manager)
   (lead, _) = invited("lead-{name}", :agents_lead)
@@ -126,7 +126,7 @@ fn set_up_users(name: Str) -> Customer {
   // A week has room for one pause, so each set-up takes a different week.
   week = if name == access_test.names[0] { this_week } else { next_week }
   rate(lead, :agents, market_from(128), week)
-  manager.send(announcement(loaded(manager, 99, week)))
+  manager.send(announcement(choose_window(manager, 99, week)))
   manager.send(Server.announcing.call_off(week, 1, "Not ready."))
   set_limits(manager, night_crew(), week)
   Customer {

@@ -1,4 +1,4 @@
-// Scenes get their users from `joined` and `signed_in`, and from people.tests.
+// Scenes get their users from `new_colleague` and `signed_in`, and from people.tests.
 import test_tabs { BrowserTab, css, open_tab }
 import server/scenarios {
   Checkpoint, Reply, TestClient, anonymous, as_user, becomes_true, checkpoint, last_as_reply, wait,
@@ -8,7 +8,7 @@ import ./people { invited }
 
 // `Server.FILE.NAME(…)` makes the call that the page would. A client's `send` sends it and returns
 // the result, or fails as it would on the page. `post_call` returns the whole reply.
-pub fn joined(name: Str) -> TestClient { invited(name, :colleague).0 }
+pub fn new_colleague(name: Str) -> TestClient { invited(name, :colleague).0 }
 
 // Returns the code in the newest mail to them, which starts with that or with a link that ends in
 // it.
@@ -33,7 +33,7 @@ pub fn sign_in_by_form(tab: BrowserTab, name: Str, password: Str) {
 
 test "signing in takes the right password, which its owner can change" with scenarios, test_tabs {
   play(() => {
-    (_, tab) = (joined("ann"), open_tab("/"))
+    (_, tab) = (new_colleague("ann"), open_tab("/"))
     sign_in_by_form(tab, "ann", "a-wrong-one")
     expect tab.is_visible("Those details don't match an account.")
     sign_in_by_form(tab, "ann", "a-password")

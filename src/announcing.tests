@@ -4,7 +4,7 @@ import tasks
 import server/scenarios { TestClient, anonymous, kill, move_clock, start, stored_rows, wait }
 import ../share/limits { limits_of, night_crew }
 import ../share/spreads { ratings_of }
-import ./account { joined, signed_in }
+import ./account { new_colleague, signed_in }
 import ./limiting { limits_revision, saved_limits, set_limits }
 import ./main { play }
 import ./people { invited }
@@ -15,7 +15,7 @@ import ./notices
 with scenarios
 
 // Loads the ranking, and chooses four hours from it.
-pub fn loaded(reader: TestClient, hour: Hour, week: Week = next_week) -> Choice {
+pub fn choose_window(reader: TestClient, hour: Hour, week: Week = next_week) -> Choice {
   Choice {
     week,
     revision: reader.send(Server.points.of_week(week)).revision,
@@ -31,7 +31,7 @@ pub fn announcement(choice: Choice) -> ExportCall<()> {
 // Loads next week's ranking with its limits, and chooses four hours from it.
 pub fn within_limits(manager: TestClient, hour: Hour, why: Str = "") -> ExportCall<()> {
   Server.announcing.announce(
-    loaded(manager, hour),
+    choose_window(manager, hour),
     "Database upgrade.",
     why,
     limits_revision: limits_revision(manager),
@@ -44,7 +44,7 @@ test "an announcement is refused after any change to the points, even across a r
   play(() => {
     Crew { agents, bills, manager, .. } = new_crew()
     rate(agents, :agents, market_from(8))
-    choice = loaded(manager, 0)
+    choice = choose_window(manager, 0)
     match each("first rating", "moved", "new reason", "put back") {
       "first rating" => rate(bills, :bills, market_from(100))
       "moved" => rate(agents, :agents, market_from(9))
@@ -58,7 +58,7 @@ test "an announcement is refused after any change to the points, even across a r
     start([])
     expect manager.send(announcement(choice)) fails e and e.message == stale
     expect stored_rows("pauses").is_empty()
-    manager.send(announcement(loaded(manager, 0)))
+    manager.send(announcement(choose_window(manager, 0)))
   })
 }
 
@@ -66,7 +66,7 @@ test "saving the same points, or another week's, doesn't refuse an announcement"
   play(() => {
     Crew { agents, manager, .. } = new_crew()
     rate(agents, :agents, market_from(8))
-    choice = loaded(manager, 0)
+    choice = choose_window(manager, 0)
     rate(agents, :agents, market_from(8))
     rate(agents, :agents, market_from(100), this_week)
     manager.send(announcement(choice))
@@ -77,7 +77,7 @@ test "an announcement is refused after any change to the points that are carried
   play(() => {
     Crew { agents, bills, manager, .. } = new_crew()
     rate(agents, :agents, market_from(100), this_week)
-    choice = loaded(manager, 0)
+    choice = choose_window(manager, 0)
     match each("newly carried", "moved", "new reason", "saved as they are", "put back") {
       "newly carried" => rate(bills, :bills, market_from(100), this_week)
       "moved" => rate(agents, :agents, market_from(101), this_week)
@@ -96,7 +96,7 @@ test "an announcement is refused unless the manager was told whose points are ca
   play(() => {
     Crew { bills, manager, .. } = new_crew()
     rate(bills, :bills, market_from(100), this_week)
-    choice = loaded(manager, 0)
+    choice = choose_window(manager, 0)
 
     // The first is what a page from an earlier release sends.
     for call in [
@@ -116,8 +116,8 @@ test "an announcement is refused unless the manager was told whose points are ca
 test "nobody but a manager can announce" {
   play(() => {
     crew = new_crew()
-    call = announcement(loaded(crew.manager, 0))
-    for other in [crew.bills, signed_in("admin"), joined("mal")] {
+    call = announcement(choose_window(crew.manager, 0))
+    for other in [crew.bills, signed_in("admin"), new_colleague("mal")] {
       expect other.send(call) fails e and e.message.starts_with("Only an operations manager")
     }
 
@@ -128,31 +128,32 @@ test "nobody but a manager can announce" {
 test "any window but the best needs a reason" {
   play(() => {
     manager = crew_that_has_rated().manager
-    expect manager.send(Server.announcing.announce(loaded(manager, 75), "", " ")) fails e
+    expect manager.send(Server.announcing.announce(choose_window(manager, 75), "", " ")) fails e
       and e.message == "Say why the least painful window won't do."
-    manager.send(Server.announcing.announce(loaded(manager, 74), "", ""))
+    manager.send(Server.announcing.announce(choose_window(manager, 74), "", ""))
   })
 }
 
 test "a window can't be announced once it has begun, or too far ahead" {
   play(() => {
     (manager, _) = invited("ann", :manager)
-    choice = loaded(manager, 13, this_week)
+    choice = choose_window(manager, 13, this_week)
     wait(1h)
-    for late in [choice, loaded(manager, 99, weeks.week_before(this_week))] {
+    for late in [choice, choose_window(manager, 99, weeks.week_before(this_week))] {
       expect manager.send(announcement(late)) fails e and e.message.contains("already begun")
     }
 
-    expect manager.send(announcement(loaded(manager, 0, weeks.week_after(next_week)))) fails e
-      and e.message == "A pause can only be announced for this week or next week."
+    expect manager.send(
+      announcement(choose_window(manager, 0, weeks.week_after(next_week)))
+    ) fails e and e.message == "A pause can only be announced for this week or next week."
   })
 }
 
 test "a week can have a second pause once the first has ended" {
   play(() => {
     (manager, _) = invited("ann", :manager)
-    manager.send(announcement(loaded(manager, 13, this_week)))
-    second = announcement(loaded(manager, 99, this_week))
+    manager.send(announcement(choose_window(manager, 13, this_week)))
+    second = announcement(choose_window(manager, 99, this_week))
     wait(4h)
     expect manager.send(second) fails e and e.message.contains("already been announced")
     wait(1h)
@@ -163,9 +164,9 @@ test "a week can have a second pause once the first has ended" {
 test "a pause that's under way again, since the clock was set back, refuses another" {
   play(() => {
     (manager, _) = invited("ann", :manager)
-    manager.send(announcement(loaded(manager, 13, this_week)))
+    manager.send(announcement(choose_window(manager, 13, this_week)))
     wait(5h)
-    later = announcement(loaded(manager, 99, this_week))
+    later = announcement(choose_window(manager, 99, this_week))
     manager.send(later)
     manager.send(Server.announcing.call_off(this_week, 2, "Not ready."))
     move_clock(-10m)
@@ -176,9 +177,12 @@ test "a pause that's under way again, since the clock was set back, refuses anot
 test "only a manager can call off a pause, once, and before it's over" {
   play(() => {
     Crew { bills, manager, .. } = new_crew()
-    for week in [this_week, next_week] { manager.send(announcement(loaded(manager, 13, week))) }
+    for week in [this_week, next_week] {
+      manager.send(announcement(choose_window(manager, 13, week)))
+    }
+
     calling_off = Server.announcing.call_off(next_week, 1, "Not ready.")
-    for other in [bills, signed_in("admin"), joined("mal")] {
+    for other in [bills, signed_in("admin"), new_colleague("mal")] {
       expect other.send(calling_off) fails e and e.kind is :forbidden
     }
 
@@ -194,7 +198,7 @@ test "only a manager can call off a pause, once, and before it's over" {
 test "of three managers who announce at once, one succeeds" {
   play(() => {
     managers = ["ann", "bo", "cy"].map(name => invited(name, :manager).0)
-    choices = List.filled_by(3, i => loaded(managers[i], i * 24))
+    choices = List.filled_by(3, i => choose_window(managers[i], i * 24))
     replies = simulate(
       only: [],
       () => tasks.map_index(3, i => managers[i].post_call(announcement(choices[i]))),
@@ -208,7 +212,7 @@ test "an announcement that races a save is refused, or has the figures that were
   play(() => {
     ((manager, _), (lead, _)) = (invited("ann", :manager), invited("bo", :agents_lead))
     var racers = [
-      manager.new_call(announcement(loaded(manager, 0))),
+      manager.new_call(announcement(choose_window(manager, 0))),
       lead.new_call(first_save(market_from(0))),
     ]
     if each(false, true) { racers.reverse() }
@@ -228,7 +232,7 @@ test "an announcement that races a save for the week before is refused, or has w
   play(() => {
     ((manager, _), (lead, _)) = (invited("ann", :manager), invited("bo", :agents_lead))
     var racers = [
-      manager.new_call(announcement(loaded(manager, 100))),
+      manager.new_call(announcement(choose_window(manager, 100))),
       lead.new_call(first_save(market_from(100), week: this_week)),
     ]
     if each(false, true) { racers.reverse() }
@@ -249,7 +253,7 @@ test "an announcement that races a save for the week before is refused, or has w
 test "an announcement is recorded once, even if the server crashes or its disk fails" {
   play(() => {
     (manager, _) = invited("ann", :manager)
-    call = announcement(loaded(manager, 0))
+    call = announcement(choose_window(manager, 0))
     same_call = manager.with_header("idempotency-key", "first-announcement")
     _ = simulate(() => same_call.post_call(call))
     same_call.send(call)
@@ -282,7 +286,7 @@ test "a window that doesn't fit is refused whatever the reason, and the limit is
       // The second call comes from a ranking that was loaded before there were any limits.
       for call in [
         within_limits(manager, hour, why: "It's urgent."),
-        announcement(loaded(manager, hour)),
+        announcement(choose_window(manager, hour)),
       ] {
         expect manager.send(call) fails e and e.message.starts_with("That window {fault}.")
       }

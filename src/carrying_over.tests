@@ -5,17 +5,17 @@ import ../share/fits { vendor_week }
 import ../share/labels
 import ../share/limits { night_crew }
 import ../share/spreads { ratings_of }
-import ./account { joined, signed_in }
+import ./account { new_colleague, signed_in }
 import ./limiting { set_limits }
 import ./main { play }
 import ./points { counted_points, next_week, rate, saved_ratings }
+import ./ranking_screen { rows }
 import ./sample_week { Crew, crew_in_missed_week, missed_week }
 
 with scenarios
 
 const carried_bills = "Bill payments Carried over from the week of 8 Mar"
 
-fn rows(tab: BrowserTab) -> List<Text> { tab.texts(css("tbody tr")) }
 fn readiness(tab: BrowserTab) -> List<Text> { tab.texts(css(".readiness li")) }
 
 test "carried-over points count in the ranking and on the map, and are marked" with test_tabs {
@@ -129,7 +129,7 @@ test "the record says whose points were carried over, but not to a colleague" wi
     start([])
     expect_first_figures(crew.agents.open_tab("/announcements"))
 
-    tab = joined("mal").open_tab("/announcements")
+    tab = new_colleague("mal").open_tab("/announcements")
     tab.click("Copy the notice")
     expect tab.copied()
       == "Our service will be paused for maintenance on Tue 16 Mar, 22:00 – Wed 02:00 EAT. Balances are safe."

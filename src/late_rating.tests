@@ -4,20 +4,12 @@ import server/scenarios { move_clock }
 import ../share/spreads { Ratings, ratings_of }
 import ./main { play }
 import ./points { rate, this_week }
-import ./sample_week { Crew, daily, missed_week, new_crew }
+import ./sample_week { crew_without_bills, missed_week, new_crew }
 
 with scenarios
 
 const carried = "Points are carried over from the week of 1 Mar for: Bill payments."
 const late = "Bill payments rated the week of 1 Mar late, so their points may miss these hours. This window may hurt them badly."
-
-// The agents and the merchants rate the week of 8 March.
-fn crew_without_bills() -> Crew {
-  crew = new_crew()
-  rate(crew.agents, :agents, ratings_of(daily(7, 14, 10, "Cash") + [(24, 4, 5, "Top-ups")]))
-  rate(crew.merchants, :merchants, ratings_of([(0, 168, 5, "Shops"), (116, 8, 25, "Bars")]))
-  crew
-}
 
 fn sunday_night() -> Ratings { ratings_of([(164, 4, 250, "Power tokens")]) }
 

@@ -2,7 +2,7 @@
 import tasks
 import server/scenarios { TestClient, anonymous, kill, start, stored_rows }
 import ../share/limits { night_crew }
-import ./account { joined, signed_in }
+import ./account { new_colleague, signed_in }
 import ./main { play }
 import ./people { invited }
 import ./points { next_week, this_week }
@@ -43,7 +43,7 @@ test "nobody but a manager can save or clear the limits" {
     (manager, _) = invited("ann", :manager)
     set_limits(manager, night_crew())
     call = Server.limiting.set(next_week, 1, each(none, some(night_crew(notice: 2))))
-    for other in [invited("bo", :bills_lead).0, signed_in("admin"), joined("mal")] {
+    for other in [invited("bo", :bills_lead).0, signed_in("admin"), new_colleague("mal")] {
       expect other.send(call) fails e
         and e.message == "Only an operations manager can change a week's limits."
     }

@@ -5,7 +5,7 @@ import server/scenarios {
   Checkpoint, PeerResponse, TestClient, checkpoint, kill, set_peer, start, wait,
 }
 import ./account { signed_in }
-import ./announcing { announcement, loaded }
+import ./announcing { announcement, choose_window }
 import ./fussy_relay { FussyRelay, Step, Trouble, Troubles, play_with_fussy_relay }
 import ./main { play, play_with }
 import ./people { invited, send_invitation }
@@ -26,7 +26,7 @@ test "each lead who hasn't left is mailed an announcement and its calling off" w
     (crew, (_, leaver_id)) = (new_crew(), invited("leaver", :agents_lead))
     signed_in("admin").send(Server.people.set_disabled(leaver_id, true))
     since = checkpoint()
-    crew.manager.send(announcement(loaded(crew.manager, 26)))
+    crew.manager.send(announcement(choose_window(crew.manager, 26)))
     wait(20s)
     crew.manager.send(Server.announcing.call_off(next_week, 1, "Not ready."))
     wait(20s)
@@ -69,11 +69,11 @@ test "a pause that's under way is still planned, and its call-off is mailed"
 test "a week's second announcement is mailed with its own window" with scenarios {
   play(() => {
     manager = new_crew().manager
-    manager.send(announcement(loaded(manager, 26)))
+    manager.send(announcement(choose_window(manager, 26)))
     manager.send(Server.announcing.call_off(next_week, 1, "Not ready."))
     wait(20s)
     since = checkpoint()
-    manager.send(announcement(loaded(manager, 50)))
+    manager.send(announcement(choose_window(manager, 50)))
     wait(20s)
     expect mails_to("kamau", since)
       == ["Pause announced: Wed 10 Mar, 02:00–06:00, Nairobi time. Database upgrade."]
@@ -86,7 +86,7 @@ test "mail outlasts an outage and a crash, and never announces a pause that's be
     manager = new_crew().manager
     since = checkpoint()
     set_peer("smtp", :down)
-    manager.send(announcement(loaded(manager, 26)))
+    manager.send(announcement(choose_window(manager, 26)))
     wait(20s)
     is_called_off = each(false, true)
     if is_called_off {
@@ -110,11 +110,11 @@ test "a window that's called off and announced again during an outage is last he
     ((manager, _), _) = (invited("ann", :manager), invited("bo", :agents_lead))
     since = checkpoint()
     set_peer("smtp", :down)
-    manager.send(announcement(loaded(manager, 26)))
+    manager.send(announcement(choose_window(manager, 26)))
     wait(20s)
     manager.send(Server.announcing.call_off(next_week, 1, "The message was wrong."))
     wait(20s)
-    manager.send(announcement(loaded(manager, 26)))
+    manager.send(announcement(choose_window(manager, 26)))
     set_peer("smtp", :ok)
     wait(10m)
     expect mails_to("bo", since).last()
@@ -136,7 +136,7 @@ fn mail_after(turns: Turns) -> List<Text> {
     set_peer("smtp", response_of(turn.relay), optional: true)
     number = i / 2 + 1
     if i % 2 == 0 {
-      choice = loaded(manager, 26 + Int(turn.is_moved))
+      choice = choose_window(manager, 26 + Int(turn.is_moved))
       manager.send(Server.announcing.announce(choice, "Message {number}.", "The vendor's choice."))
     } else {
       manager.send(Server.announcing.call_off(next_week, number, "Reason {number}."))
@@ -186,7 +186,7 @@ test "a call-off's mail waits until a slow relay has confirmed the announcement'
     ((manager, _), _) = (invited("ann", :manager), invited("bo", :agents_lead))
     since = checkpoint()
     set_peer("smtp", :slow(10s))
-    manager.send(announcement(loaded(manager, 26)))
+    manager.send(announcement(choose_window(manager, 26)))
     wait(1s)
     manager.send(Server.announcing.call_off(next_week, 1, "Not ready."))
     wait(5s)
@@ -201,7 +201,7 @@ test "a lead who is disabled while their mail waits isn't sent it" with scenario
     ((manager, _), (_, leaver_id)) = (invited("ann", :manager), invited("bo", :agents_lead))
     since = checkpoint()
     set_peer("smtp", :down)
-    manager.send(announcement(loaded(manager, 26)))
+    manager.send(announcement(choose_window(manager, 26)))
     wait(20s)
     signed_in("admin").send(Server.people.set_disabled(leaver_id, true))
     manager.send(Server.announcing.call_off(next_week, 1, "Bo leaked the date."))
@@ -216,7 +216,7 @@ test "waiting mail goes to just those who still lead a team when it's sent" with
     ((manager, _), (_, id)) = (invited("ann", :manager), invited("bo", :agents_lead))
     (admin, since) = (signed_in("admin"), checkpoint())
     set_peer("smtp", :down)
-    manager.send(announcement(loaded(manager, 26)))
+    manager.send(announcement(choose_window(manager, 26)))
     if each(false, true) {
       manager.send(Server.announcing.call_off(next_week, 1, "Not ready."))
     }
@@ -238,7 +238,7 @@ test "a lead who accepts after an announcement is mailed only its calling off" w
     ((manager, _), _) = (invited("ann", :manager), invited("bo", :agents_lead))
     since = checkpoint()
     di = send_invitation("di", :merchants_lead)
-    manager.send(announcement(loaded(manager, 26)))
+    manager.send(announcement(choose_window(manager, 26)))
     wait(20s)
     expect subjects_to("bo", since) == ["Pause announced: Tue 9 Mar, 02:00–06:00"]
     expect subjects_to("di", since) == ["You're invited"]
@@ -259,7 +259,7 @@ test "a lead whose invitation has expired is mailed nothing about a pause" with 
     wait(24h * 8)
 
     week = Week.of(next_week.plus_days(7) else never) else never
-    manager.send(announcement(loaded(manager, 26, week)))
+    manager.send(announcement(choose_window(manager, 26, week)))
     wait(20s)
     manager.send(Server.announcing.call_off(week, 1, "Not ready."))
     wait(10m)
@@ -281,9 +281,13 @@ test "a lead is mailed just what happens after they accept, however late the mai
     for step in 0..4 {
       if step == accepts_at { di.accept() }
       match step {
-        0 => manager.send(Server.announcing.announce(loaded(manager, 26), "First.", "Vendor."))
+        0 => manager.send(
+          Server.announcing.announce(choose_window(manager, 26), "First.", "Vendor.")
+        )
         1 => manager.send(Server.announcing.call_off(next_week, 1, "Not ready."))
-        2 => manager.send(Server.announcing.announce(loaded(manager, 50), "Second.", "Vendor."))
+        2 => manager.send(
+          Server.announcing.announce(choose_window(manager, 50), "Second.", "Vendor.")
+        )
         else => set_peer("smtp", :ok, optional: true)
       }
 
@@ -302,7 +306,7 @@ test "a lead is mailed just what happens after they accept, however late the mai
 fn call_off_in_outage() -> TestClient {
   ((manager, _), _) = (invited("ann", :manager), invited("bo", :agents_lead))
   set_peer("smtp", :down)
-  manager.send(announcement(loaded(manager, 26)))
+  manager.send(announcement(choose_window(manager, 26)))
   wait(20s)
   manager.send(Server.announcing.call_off(next_week, 1, "Not ready."))
   manager
@@ -321,7 +325,7 @@ test "a pause that's announced and called off during an outage is mailed once" w
 test "a pause that's replaced during an outage has its reason mailed once" with scenarios {
   play(() => {
     (manager, since) = (call_off_in_outage(), checkpoint())
-    manager.send(announcement(loaded(manager, 50)))
+    manager.send(announcement(choose_window(manager, 50)))
     set_peer("smtp", :ok)
     wait(20m)
     mails = since.outgoing_calls("MAIL bo")
@@ -342,7 +346,7 @@ test "a call-off that's held up comes as a second mail about the pause that repl
     since = checkpoint()
     set_peer("smtp", :down)
     manager.send(Server.announcing.call_off(next_week, 1, "Not ready."))
-    manager.send(announcement(loaded(manager, 69)))
+    manager.send(announcement(choose_window(manager, 69)))
     wait(20s)
     set_peer("smtp", :ok)
     wait(1h)
@@ -380,7 +384,7 @@ test "a mail is abandoned if it stops being wanted while the relay keeps it wait
     // The fake relay is only slow after it has taken a mail, so this scene plays the relay itself.
     start(["SMTP=127.0.0.1:2525"])
     scenarios.listen_at("relay", 2525)
-    manager.send(announcement(loaded(manager, 26)))
+    manager.send(announcement(choose_window(manager, 26)))
     wait(5s)
     change = each("nothing", "called off", "disabled", "over")
     if change == "called off" {
@@ -445,7 +449,7 @@ test "mail that an earlier release left waiting goes out, to leads who have acce
     with scenarios {
   play_with(queue_earlier_mail, () => {
     (manager, _) = invited("ann", :manager)
-    manager.send(announcement(loaded(manager, 26)))
+    manager.send(announcement(choose_window(manager, 26)))
     is_called_off = each(false, true)
     if is_called_off {
       manager.send(Server.announcing.call_off(next_week, 1, "Not ready."))
@@ -465,7 +469,9 @@ test "mail that an earlier release left waiting goes out, to leads who have acce
 }
 
 // Announces Saturday 13 March, from 02:00 to 06:00.
-fn announce_saturday(manager: TestClient) { manager.send(announcement(loaded(manager, 122))) }
+fn announce_saturday(manager: TestClient) {
+  manager.send(announcement(choose_window(manager, 122)))
+}
 
 const leads: [Str] = ["achieng", "kamau", "halima"]
 const saturday_is_on = "Pause announced: Sat 13 Mar, 02:00–06:00"
@@ -579,7 +585,9 @@ test "nothing that a manager writes keeps their mail from coming" (words: state.
   play(() => {
     ((manager, _), _) = (invited("ann", :manager), invited("bo", :agents_lead))
     since = checkpoint()
-    manager.send(Server.announcing.announce(loaded(manager, 122), words, "The vendor's choice."))
+    manager.send(
+      Server.announcing.announce(choose_window(manager, 122), words, "The vendor's choice.")
+    )
     wait(5s)
     expect subjects_to("bo", since) == [saturday_is_on]
   })
@@ -587,7 +595,7 @@ test "nothing that a manager writes keeps their mail from coming" (words: state.
 
 // Announces today, Monday 1 March, from 13:00 to 17:00.
 fn announce_today(manager: TestClient) {
-  manager.send(announcement(loaded(manager, 13, this_week)))
+  manager.send(announcement(choose_window(manager, 13, this_week)))
 }
 
 test "a late announcement is mailed during its window, but not after it" with scenarios {
@@ -609,7 +617,7 @@ test "a late announcement is mailed during its window, but not after it" with sc
 test "a call-off's mail doesn't announce a replacement that has ended" with scenarios {
   play(() => {
     manager = new_crew().manager
-    manager.send(announcement(loaded(manager, 122, this_week)))
+    manager.send(announcement(choose_window(manager, 122, this_week)))
     wait(20s)
     since = checkpoint()
     set_peer("smtp", :down)
@@ -637,9 +645,17 @@ test "whenever the relay comes back, a lead hears of just the pauses that haven'
     set_peer("smtp", :down)
     for step in 0..step_count {
       manager.send(match step {
-        0 => Server.announcing.announce(loaded(manager, first, this_week), "1st is on.", "Vendor.")
+        0 => Server.announcing.announce(
+          choose_window(manager, first, this_week),
+          "1st is on.",
+          "Vendor.",
+        )
         1 => Server.announcing.call_off(this_week, 1, "1st is off.")
-        2 => Server.announcing.announce(loaded(manager, second, this_week), "2nd is on.", "Vendor.")
+        2 => Server.announcing.announce(
+          choose_window(manager, second, this_week),
+          "2nd is on.",
+          "Vendor.",
+        )
         else => Server.announcing.call_off(this_week, 2, "2nd is off.")
       })
     }

@@ -6,8 +6,8 @@ import ../share/limits { night_crew }
 import ../share/spreads { Spread, ratings_of }
 import ../share/teams { Team }
 import ./access { fake_insider }
-import ./account { joined, signed_in }
-import ./announcing { Choice, announcement, loaded, within_limits }
+import ./account { new_colleague, signed_in }
+import ./announcing { Choice, announcement, choose_window, within_limits }
 import ./limiting { set_limits }
 import ./main { play }
 import ./points { market_from, next_week, rate, this_week }
@@ -20,7 +20,7 @@ test "an announcement keeps its figures when the points change, and says what's 
     with test_tabs {
   play(() => {
     crew = crew_that_has_rated()
-    crew.manager.send(announcement(loaded(crew.manager, 75)))
+    crew.manager.send(announcement(choose_window(crew.manager, 75)))
     rate(crew.merchants, :merchants, market_from(72))
     kill()
     start([])
@@ -46,7 +46,7 @@ test "a window that ranks higher once the points change gets a notice, and not a
     with test_tabs {
   play(() => {
     crew = crew_in_vendor_week()
-    crew.manager.send(announcement(loaded(crew.manager, 46)))
+    crew.manager.send(announcement(choose_window(crew.manager, 46)))
     rate(crew.bills, :bills, ratings_of([(104, 10, 100, "Rent day")]))
 
     tab = crew.manager.open_tab("/announcements")
@@ -62,7 +62,11 @@ test "a window that ranks higher once the points change gets a notice, and not a
 test "a window is ranked again at its own length, among those that are left" {
   play(() => {
     crew = new_crew()
-    crew.manager.send(announcement(Choice { ..loaded(crew.manager, 100, this_week), length: 10 }))
+    crew.manager.send(announcement(Choice {
+      ..choose_window(crew.manager, 100, this_week),
+      length: 10,
+    }))
+
     wait(7h)
     rate(crew.agents, :agents, market_from(100), this_week)
 
@@ -76,10 +80,10 @@ test "a window is ranked again at its own length, among those that are left" {
 
 test "an invited colleague sees when the pause is, but not what it was based on" with test_tabs {
   play(() => {
-    tab = joined("mal").open_tab("/")
+    tab = new_colleague("mal").open_tab("/")
     expect tab.is_visible("No pause is planned.")
     manager = crew_that_has_rated().manager
-    manager.send(announcement(loaded(manager, 75)))
+    manager.send(announcement(choose_window(manager, 75)))
     wait(5s)
     tab.click("Copy the notice")
     expect tab.copied()
@@ -97,8 +101,8 @@ test "an invited colleague sees when the pause is, but not what it was based on"
 test "the soonest pause comes first, until it's over" with test_tabs {
   play(() => {
     manager = new_crew().manager
-    manager.send(announcement(loaded(manager, 0)))
-    manager.send(announcement(loaded(manager, 13, this_week)))
+    manager.send(announcement(choose_window(manager, 0)))
+    manager.send(announcement(choose_window(manager, 13, this_week)))
     tab = manager.open_tab("/announcements")
     wait(30m)
     tab.reload()
@@ -134,7 +138,7 @@ test "a lead or an admin reads the limits in the record, which clearing them doe
       wait(5s)
     }
 
-    colleagues_tab = joined("mal").open_tab("/announcements")
+    colleagues_tab = new_colleague("mal").open_tab("/announcements")
     expect colleagues_tab.is_visible("Tue 9 Mar, 22:00 – Wed 02:00")
       and colleagues_tab.is_visible("Database upgrade.")
     expect not colleagues_tab.received_text().contains("Vendor on site.")

@@ -4,7 +4,7 @@ import tasks
 import time
 import server/scenarios { TestClient, anonymous, kill, move_clock, start, wait }
 import ../share/spreads { ratings_of }
-import ./account { joined, signed_in }
+import ./account { new_colleague, signed_in }
 import ./main { play }
 import ./people { invited }
 
@@ -37,7 +37,7 @@ pub fn market_from(hour: Int) -> Ratings { ratings_of([(hour, 10, 100, "Market d
 
 test "someone who has just joined is told why they can't see the points" with scenarios {
   play(() => {
-    expect joined("mal").send(Server.points.of_week(none)) fails e
+    expect new_colleague("mal").send(Server.points.of_week(none)) fails e
       and e.message.contains("Ask an admin for a role.")
   })
 }
@@ -61,7 +61,7 @@ test "nobody but its lead can save a team's points" with scenarios {
       invited("bo", :merchants_lead).0,
       invited("cy", :manager).0,
       signed_in("admin"),
-      joined("mal"),
+      new_colleague("mal"),
     ]
     for other in others {
       expect other.send(saving) fails e

@@ -2,7 +2,7 @@
 import test_tabs { BrowserTab, css }
 import server/scenarios { move_clock, wait }
 import ../share/limits { Shift, limits_of, night_crew, weekend_crew }
-import ./account { joined, signed_in }
+import ./account { new_colleague, signed_in }
 import ./announcing { within_limits }
 import ./limiting { set_limits }
 import ./main { play }
@@ -11,7 +11,7 @@ import ./sample_week { crew_in_vendor_week, crew_that_has_rated, new_crew }
 
 with scenarios
 
-fn rows(tab: BrowserTab) -> List<Text> { tab.texts(css("tbody tr")) }
+pub fn rows(tab: BrowserTab) -> List<Text> { tab.texts(css("tbody tr")) }
 fn verdict(tab: BrowserTab) -> Text { tab.texts(css(".verdict"))[0] }
 
 test "the windows are listed in order, with each team's pain" with test_tabs {
@@ -102,7 +102,7 @@ test "only the windows that haven't begun are ranked" with test_tabs {
 
 test "a colleague who follows a link to the ranking is told why they can't see it" with test_tabs {
   play(() => {
-    expect joined("mal").open_tab("/ranking").has_text(css("h1"), "Ask an admin for a role.")
+    expect new_colleague("mal").open_tab("/ranking").has_text(css("h1"), "Ask an admin for a role.")
   })
 }
 
@@ -279,7 +279,7 @@ test "a lead and an admin keep the whole ranking, and only managers are sent the
   play(() => {
     crew = crew_in_vendor_week()
     set_limits(crew.manager, night_crew())
-    for i, reader in [crew.agents, signed_in("admin"), joined("mal")] {
+    for i, reader in [crew.agents, signed_in("admin"), new_colleague("mal")] {
       tab = reader.open_tab("/ranking")
       if i < 2 {
         expect tab.is_visible("Least painful of 165") and tab.count(css(".ruled-out")) == 0

@@ -29,14 +29,20 @@ pub fn crew_that_has_rated() -> Crew {
 
 // The scenes about limits use the owner's points, which are in share/fits.tests.
 pub fn crew_in_vendor_week() -> Crew {
-  crew = new_crew()
-  rate(crew.agents, :agents, vendor_week().agents)
-  rate(crew.merchants, :merchants, vendor_week().merchants)
+  crew = crew_without_bills()
   rate(crew.bills, :bills, vendor_week().bills)
   crew
 }
 
-pub fn daily(start: Int, length: Int, points: Int, reason: Str) -> List<(Int, Int, Int, Str)> {
+// The same, but the bills' lead hasn't rated the week.
+pub fn crew_without_bills() -> Crew {
+  crew = new_crew()
+  rate(crew.agents, :agents, vendor_week().agents)
+  rate(crew.merchants, :merchants, vendor_week().merchants)
+  crew
+}
+
+fn daily(start: Int, length: Int, points: Int, reason: Str) -> List<(Int, Int, Int, Str)> {
   List.filled_by(7, day => (day * 24 + start, length, points, reason))
 }
 

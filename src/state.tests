@@ -3,10 +3,11 @@
 import ../share/limits { night_crew }
 import ../share/spreads { ratings_of }
 
+// These tests happen in the week of 8 March, which is `next_week` to the scenes.
 const week = time.Date { year: 2027, month: 3, day: 8 }
-const last_week = time.Date { year: 2027, month: 3, day: 1 }
-const two_weeks_ago = time.Date { year: 2027, month: 2, day: 22 }
-const next_week = time.Date { year: 2027, month: 3, day: 15 }
+const week_before = time.Date { year: 2027, month: 3, day: 1 }
+const two_weeks_before = time.Date { year: 2027, month: 2, day: 22 }
+const week_after = time.Date { year: 2027, month: 3, day: 15 }
 
 // It's Tuesday at 09:30, so the last hour that has begun is number 33.
 fn sample_time() -> Moment { weeks.moment_at(week, 33) + 30m }
@@ -103,7 +104,7 @@ test "only a team's own lead changes its points" {
   expect is_allowed(role, current => put_points(edit current, :bills, 50)) == (role == :bills_lead)
   expect is_allowed(role, current => {
     current.sheets.remove((week, "agents"))
-    for counted in [week, next_week] { current.revisions.put(counted, 2) }
+    for counted in [week, week_after] { current.revisions.put(counted, 2) }
   }) == (role == :agents_lead)
 }
 
@@ -115,7 +116,7 @@ test "an hour that has begun keeps its points" {
 
 test "an hour that has begun keeps the points that were carried over to it" {
   var before = State {}
-  put_points(edit before, :bills, 33, monday: last_week)
+  put_points(edit before, :bills, 33, monday: week_before)
   expect is_allowed_from(before, :bills_lead, current => put_points(edit current, :bills, 33))
   expect broken_rule(before, :bills_lead, current => put_points(edit current, :bills, 34))
     == "an hour that has begun keeps its points"
@@ -123,11 +124,11 @@ test "an hour that has begun keeps the points that were carried over to it" {
 
 test "points can't be carried onto an hour that has begun, by saving them for a week that's over" {
   var before = State {}
-  put_points(edit before, :bills, 33, monday: two_weeks_ago)
+  put_points(edit before, :bills, 33, monday: two_weeks_before)
   expect broken_rule(
     before,
     :bills_lead,
-    current => put_points(edit current, :bills, 33, monday: last_week),
+    current => put_points(edit current, :bills, 33, monday: week_before),
   ) == "an hour that has begun keeps its points"
 }
 
@@ -135,8 +136,11 @@ test "a team counts with its own points, or else its own for the week before, or
   (has_own, has_last) = (each(false, true), each(false, true))
   var sample = State {}
   put_points(edit sample, :agents, 0)
-  for monday in [two_weeks_ago, next_week] { put_points(edit sample, :bills, 1, monday: monday) }
-  if has_last { put_points(edit sample, :bills, 2, monday: last_week) }
+  for monday in [two_weeks_before, week_after] {
+    put_points(edit sample, :bills, 1, monday: monday)
+  }
+
+  if has_last { put_points(edit sample, :bills, 2, monday: week_before) }
   if has_own { put_points(edit sample, :bills, 3) }
 
   hours: List<Int> = if has_own { [3] } else if has_last { [2] } else { [] }
@@ -155,10 +159,10 @@ test "every change to a week's points is counted" {
 test "a change to points is counted in the next week too, unless the team has rated that" {
   var before = sample_state(2)
   has_rated_next = each(false, true)
-  if has_rated_next { put_points(edit before, :agents, 9, monday: next_week) }
+  if has_rated_next { put_points(edit before, :agents, 9, monday: week_after) }
   expect has_rated_next == is_allowed_from(before, :agents_lead, current => {
     put_points(edit current, :agents, 50)
-    current.revisions.put(next_week, before.revision(next_week))
+    current.revisions.put(week_after, before.revision(week_after))
   })
 }
 
@@ -220,7 +224,7 @@ test "an announcement records which teams' points were carried over" {
   // The agents have rated both weeks, the bills team just the one before, and the merchants
   // neither.
   var before = sample_state(2)
-  for team in [Team.agents, Team.bills] { put_points(edit before, team, 50, monday: last_week) }
+  for team in [Team.agents, Team.bills] { put_points(edit before, team, 50, monday: week_before) }
   carried = ByTeam {
     agents: each(false, true),
     merchants: each(false, true),
