@@ -1,7 +1,7 @@
 // These scenes call the server directly, as anyone could.
 import calls { ExportCall }
 import tasks
-import server/scenarios { TestClient, anonymous, kill, move_clock, start, stored_rows, wait }
+import server/scenarios { Call, TestClient, anonymous, kill, move_clock, start, stored_rows, wait }
 import ../share/limits { limits_of, night_crew }
 import ../share/spreads { ratings_of }
 import ./account { new_colleague, signed_in }
@@ -10,7 +10,7 @@ import ./main { play }
 import ./people { invited }
 import ./points { first_save, market_from, next_week, rate, saved_ratings, this_week }
 import ./sample_week { Crew, crew_in_vendor_week, crew_that_has_rated, new_crew }
-import ./notices
+import ./notices { Grounds }
 
 with scenarios
 
@@ -208,45 +208,58 @@ test "of three managers who announce at once, one succeeds" {
   })
 }
 
+// Sends an announcement and someone else's change at once, in either order. Returns what the
+// announcement was based on, or none if it got this refusal.
+fn race(manager: TestClient, announcing: ExportCall<()>, change: Call, refusal: Str) -> Grounds? {
+  var racers = [manager.new_call(announcing), change]
+  if each(false, true) { racers.reverse() }
+  replies = simulate(only: [], () => tasks.map_index(2, i => racers[i].send()))
+
+  recorded = manager.send(Server.notices.list())
+  if replies.any(reply => reply.contains(refusal)) {
+    expect recorded.is_empty()
+    return none
+  }
+
+  expect recorded.size == 1
+  recorded[0].grounds else panic("a manager sees them")
+}
+
 test "an announcement that races a save is refused, or has the figures that were loaded" {
   play(() => {
     ((manager, _), (lead, _)) = (invited("ann", :manager), invited("bo", :agents_lead))
-    var racers = [
-      manager.new_call(announcement(choose_window(manager, 0))),
-      lead.new_call(first_save(market_from(0))),
-    ]
-    if each(false, true) { racers.reverse() }
-    replies = simulate(only: [], () => tasks.map_index(2, i => racers[i].send()))
+    saving = lead.new_call(first_save(market_from(0)))
+    if race(manager, announcement(choose_window(manager, 0)), saving, stale) is some(grounds) {
+      expect grounds.assessment.window.pain.agents == 0
+    }
 
     expect saved_ratings(lead, :agents) == market_from(0)
-    notices = manager.send(Server.notices.list())
-    if replies.any(reply => reply.contains(stale)) {
-      expect notices.is_empty()
-    } else {
-      expect notices.size == 1 and notices[0].grounds?.assessment.window.pain.agents == 0
-    }
   })
 }
 
 test "an announcement that races a save for the week before is refused, or has what was loaded" {
   play(() => {
     ((manager, _), (lead, _)) = (invited("ann", :manager), invited("bo", :agents_lead))
-    var racers = [
-      manager.new_call(announcement(choose_window(manager, 100))),
-      lead.new_call(first_save(market_from(100), week: this_week)),
-    ]
-    if each(false, true) { racers.reverse() }
-    replies = simulate(only: [], () => tasks.map_index(2, i => racers[i].send()))
-
-    expect saved_ratings(lead, :agents, this_week) == market_from(100)
-    notices = manager.send(Server.notices.list())
-    if replies.any(reply => reply.contains(stale)) {
-      expect notices.is_empty()
-    } else {
-      grounds = notices[0].grounds else panic("a manager sees them")
+    saving = lead.new_call(first_save(market_from(100), week: this_week))
+    if race(manager, announcement(choose_window(manager, 100)), saving, stale) is some(grounds) {
       expect grounds.assessment.window.pain.agents == 0
       expect grounds.reassessment?.window.pain.agents == 400
     }
+
+    expect saved_ratings(lead, :agents, this_week) == market_from(100)
+  })
+}
+
+test "an announcement that races new limits is refused, or records those that were loaded" {
+  play(() => {
+    ((ann, _), (bo, _)) = (invited("ann", :manager), invited("bo", :manager))
+    set_limits(bo, night_crew())
+    limiting = bo.new_call(Server.limiting.set(next_week, 1, night_crew(deadline: 25)))
+    if race(ann, within_limits(ann, 22), limiting, "ends after the deadline") is some(grounds) {
+      expect grounds.fit?.limits == night_crew()
+    }
+
+    expect saved_limits(ann) == night_crew(deadline: 25)
   })
 }
 
@@ -335,26 +348,5 @@ test "an announcement is refused after any change to its week's limits, but not 
     fresh = within_limits(ann, 22, why: "It can't wait.")
     set_limits(bo, limits_of([], deadline: 0), this_week)
     ann.send(fresh)
-  })
-}
-
-test "an announcement that races new limits is refused, or records those that were loaded" {
-  play(() => {
-    ((ann, _), (bo, _)) = (invited("ann", :manager), invited("bo", :manager))
-    set_limits(bo, night_crew())
-    var racers = [
-      ann.new_call(within_limits(ann, 22)),
-      bo.new_call(Server.limiting.set(next_week, 1, night_crew(deadline: 25))),
-    ]
-    if each(false, true) { racers.reverse() }
-    replies = simulate(only: [], () => tasks.map_index(2, i => racers[i].send()))
-
-    expect saved_limits(ann) == night_crew(deadline: 25)
-    notices = ann.send(Server.notices.list())
-    if replies.any(reply => reply.contains("ends after the deadline")) {
-      expect notices.is_empty()
-    } else {
-      expect notices.size == 1 and notices[0].grounds?.fit?.limits == night_crew()
-    }
   })
 }
