@@ -5,7 +5,7 @@ import server/two_worlds
 import ../share/limits { night_crew }
 import ../share/spreads
 import ./account { new_colleague, signed_in }
-import ./announcing { announcement, choose_window }
+import ./announcing { announce_at, announcement, call_off_pause, choose_window }
 import ./limiting { set_limits }
 import ./main { play }
 import ./people { invited }
@@ -93,7 +93,7 @@ test "someone who loses their role loses its rights at once, in the same session
     ((lead, lead_id), (manager, manager_id)) =
       (invited("ann", :agents_lead), invited("bo", :manager))
     choice = choose_window(manager, 99, this_week)
-    manager.send(announcement(choose_window(manager, 99)))
+    announce_at(manager, 99)
     for id in [lead_id, manager_id] {
       signed_in("admin").send(Server.people.set_role(id, :colleague))
     }
@@ -126,8 +126,8 @@ fn set_up_users(name: Str) -> Customer {
   // A week has room for one pause, so each set-up takes a different week.
   week = if name == access_test.names[0] { this_week } else { next_week }
   rate(lead, :agents, market_from(128), week)
-  manager.send(announcement(choose_window(manager, 99, week)))
-  manager.send(Server.announcing.call_off(week, 1, "Not ready."))
+  announce_at(manager, 99, week)
+  call_off_pause(manager, week)
   set_limits(manager, night_crew(), week)
   Customer {
     people: [user],

@@ -4,7 +4,7 @@ import server/scenarios { move_clock, wait }
 import ../share/limits { limits_of, night_crew }
 import ../share/teams { Team }
 import ./account { signed_in }
-import ./announcing { announcement, choose_window }
+import ./announcing { announce_at }
 import ./limiting { set_limits }
 import ./main { play }
 import ./notices
@@ -121,11 +121,7 @@ test "a manager is told if the window begins, or another announces, while they t
     tab = invited("ann", :manager).0.open_tab("/ranking?week={this_week}")
     tab.click("Announce this window")
     refusal = each("already begun", "already been announced")
-    if refusal == "already begun" {
-      wait(61m)
-    } else {
-      bo.send(announcement(choose_window(bo, 99, this_week)))
-    }
+    if refusal == "already begun" { wait(61m) } else { announce_at(bo, 99, this_week) }
 
     tab.click("Announce")
     expect tab.has_text(css("dialog"), refusal)
@@ -144,7 +140,7 @@ test "a lead or an admin sees the ranking, with no button to announce" with test
 test "a manager calls a pause off, which stays on record, and announces another" with test_tabs {
   play(() => {
     crew = new_crew()
-    crew.manager.send(announcement(choose_window(crew.manager, 22)))
+    announce_at(crew.manager, 22)
     (tab, leads_tab) =
       (crew.manager.open_tab("/announcements"), crew.bills.open_tab("/announcements"))
     expect not leads_tab.is_visible(role(:button, "Call off"))
@@ -165,9 +161,9 @@ test "a manager calls a pause off, which stays on record, and announces another"
 test "another manager calls off a week's second pause, and both are named" with test_tabs {
   play(() => {
     (ann, _) = invited("Ann", :manager)
-    ann.send(announcement(choose_window(ann, 13, this_week)))
+    announce_at(ann, 13, this_week)
     wait(5h)
-    ann.send(announcement(choose_window(ann, 99, this_week)))
+    announce_at(ann, 99, this_week)
     tab = invited("Bo", :manager).0.open_tab("/announcements")
     tab.click("Call off")
     tab.type("Why?", "One was enough.")
@@ -216,7 +212,7 @@ test "whatever interrupts a manager, the pause that they go on to announce has t
         for step in ["Announce", "Cancel"] { tab.click(step) }
       }
       "another announces" => {
-        bo.send(announcement(choose_window(bo, 99, this_week)))
+        announce_at(bo, 99, this_week)
         for step in ["Announce", "Cancel"] { tab.click(step) }
         bo.send(Server.announcing.call_off(this_week, 1, "Yours is better."))
       }

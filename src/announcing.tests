@@ -28,6 +28,15 @@ pub fn announcement(choice: Choice) -> ExportCall<()> {
   Server.announcing.announce(choice, "Database upgrade.", "The vendor is only free then.")
 }
 
+// Announces the four hours from `hour` on.
+pub fn announce_at(manager: TestClient, hour: Hour, week: Week = next_week) {
+  manager.send(announcement(choose_window(manager, hour, week)))
+}
+
+pub fn call_off_pause(manager: TestClient, week: Week = next_week, number: Int = 1) {
+  manager.send(Server.announcing.call_off(week, number, "Not ready."))
+}
+
 // Loads next week's ranking with its limits, and chooses four hours from it.
 pub fn within_limits(manager: TestClient, hour: Hour, why: Str = "") -> ExportCall<()> {
   Server.announcing.announce(
@@ -58,7 +67,7 @@ test "an announcement is refused after any change to the points, even across a r
     start([])
     expect manager.send(announcement(choice)) fails e and e.message == stale
     expect stored_rows("pauses").is_empty()
-    manager.send(announcement(choose_window(manager, 0)))
+    announce_at(manager, 0)
   })
 }
 
@@ -152,7 +161,7 @@ test "a window can't be announced once it has begun, or too far ahead" {
 test "a week can have a second pause once the first has ended" {
   play(() => {
     (manager, _) = invited("ann", :manager)
-    manager.send(announcement(choose_window(manager, 13, this_week)))
+    announce_at(manager, 13, this_week)
     second = announcement(choose_window(manager, 99, this_week))
     wait(4h)
     expect manager.send(second) fails e and e.message.contains("already been announced")
@@ -164,11 +173,11 @@ test "a week can have a second pause once the first has ended" {
 test "a pause that's under way again, since the clock was set back, refuses another" {
   play(() => {
     (manager, _) = invited("ann", :manager)
-    manager.send(announcement(choose_window(manager, 13, this_week)))
+    announce_at(manager, 13, this_week)
     wait(5h)
     later = announcement(choose_window(manager, 99, this_week))
     manager.send(later)
-    manager.send(Server.announcing.call_off(this_week, 2, "Not ready."))
+    call_off_pause(manager, this_week, number: 2)
     move_clock(-10m)
     expect manager.send(later) fails e and e.message.contains("already been announced")
   })
@@ -177,9 +186,7 @@ test "a pause that's under way again, since the clock was set back, refuses anot
 test "only a manager can call off a pause, once, and before it's over" {
   play(() => {
     Crew { bills, manager, .. } = new_crew()
-    for week in [this_week, next_week] {
-      manager.send(announcement(choose_window(manager, 13, week)))
-    }
+    for week in [this_week, next_week] { announce_at(manager, 13, week) }
 
     calling_off = Server.announcing.call_off(next_week, 1, "Not ready.")
     for other in [bills, signed_in("admin"), new_colleague("mal")] {

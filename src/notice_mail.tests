@@ -5,13 +5,18 @@ import server/scenarios {
   Checkpoint, PeerResponse, TestClient, checkpoint, kill, set_peer, start, wait,
 }
 import ./account { signed_in }
-import ./announcing { announcement, choose_window }
+import ./announcing { announce_at, call_off_pause, choose_window }
 import ./fussy_relay { FussyRelay, Step, Trouble, Troubles, play_with_fussy_relay }
 import ./main { play, play_with }
 import ./people { invited, send_invitation }
 import ./points { next_week, this_week }
 import ./sample_week { crew_in_vendor_week, new_crew }
 import ./state
+
+// Returns a manager, and the id of Bo, who is the only lead.
+fn invite_manager_and_bo() -> (TestClient, Text) {
+  (invited("ann", :manager).0, invited("bo", :agents_lead).1)
+}
 
 fn mails_to(name: Str, since: Checkpoint) -> List<Text> {
   since.outgoing_calls("MAIL {name}").map(call => Text(call.body.lines()[0]))
@@ -26,9 +31,9 @@ test "each lead who hasn't left is mailed an announcement and its calling off" w
     (crew, (_, leaver_id)) = (new_crew(), invited("leaver", :agents_lead))
     signed_in("admin").send(Server.people.set_disabled(leaver_id, true))
     since = checkpoint()
-    crew.manager.send(announcement(choose_window(crew.manager, 26)))
+    announce_at(crew.manager, 26)
     wait(20s)
-    crew.manager.send(Server.announcing.call_off(next_week, 1, "Not ready."))
+    call_off_pause(crew.manager)
     wait(20s)
 
     expect mails_to("", since).size == 6
@@ -69,11 +74,11 @@ test "a pause that's under way is still planned, and its call-off is mailed"
 test "a week's second announcement is mailed with its own window" with scenarios {
   play(() => {
     manager = new_crew().manager
-    manager.send(announcement(choose_window(manager, 26)))
-    manager.send(Server.announcing.call_off(next_week, 1, "Not ready."))
+    announce_at(manager, 26)
+    call_off_pause(manager)
     wait(20s)
     since = checkpoint()
-    manager.send(announcement(choose_window(manager, 50)))
+    announce_at(manager, 50)
     wait(20s)
     expect mails_to("kamau", since)
       == ["Pause announced: Wed 10 Mar, 02:00–06:00, Nairobi time. Database upgrade."]
@@ -86,12 +91,10 @@ test "mail outlasts an outage and a crash, and never announces a pause that's be
     manager = new_crew().manager
     since = checkpoint()
     set_peer("smtp", :down)
-    manager.send(announcement(choose_window(manager, 26)))
+    announce_at(manager, 26)
     wait(20s)
     is_called_off = each(false, true)
-    if is_called_off {
-      manager.send(Server.announcing.call_off(next_week, 1, "Not ready."))
-    }
+    if is_called_off { call_off_pause(manager) }
 
     kill()
     start([])
@@ -107,14 +110,14 @@ test "mail outlasts an outage and a crash, and never announces a pause that's be
 test "a window that's called off and announced again during an outage is last heard of as announced"
     with scenarios {
   play(() => {
-    ((manager, _), _) = (invited("ann", :manager), invited("bo", :agents_lead))
+    (manager, _) = invite_manager_and_bo()
     since = checkpoint()
     set_peer("smtp", :down)
-    manager.send(announcement(choose_window(manager, 26)))
+    announce_at(manager, 26)
     wait(20s)
     manager.send(Server.announcing.call_off(next_week, 1, "The message was wrong."))
     wait(20s)
-    manager.send(announcement(choose_window(manager, 26)))
+    announce_at(manager, 26)
     set_peer("smtp", :ok)
     wait(10m)
     expect mails_to("bo", since).last()
@@ -130,7 +133,7 @@ type Turns = List<Turn> where 1 <= it.size <= 6
 
 // Plays the turns until all their mail has gone. Returns the lead's, in the order that it came.
 fn mail_after(turns: Turns) -> List<Text> {
-  ((manager, _), _) = (invited("ann", :manager), invited("bo", :agents_lead))
+  (manager, _) = invite_manager_and_bo()
   since = checkpoint()
   for i, turn in turns {
     set_peer("smtp", response_of(turn.relay), optional: true)
@@ -183,12 +186,12 @@ test "however late the mail is, a lead who reads it in order ends up with the tr
 
 test "a call-off's mail waits until a slow relay has confirmed the announcement's" with scenarios {
   play(() => {
-    ((manager, _), _) = (invited("ann", :manager), invited("bo", :agents_lead))
+    (manager, _) = invite_manager_and_bo()
     since = checkpoint()
     set_peer("smtp", :slow(10s))
-    manager.send(announcement(choose_window(manager, 26)))
+    announce_at(manager, 26)
     wait(1s)
-    manager.send(Server.announcing.call_off(next_week, 1, "Not ready."))
+    call_off_pause(manager)
     wait(5s)
     expect mails_to("bo", since).size == 1
     wait(20s)
@@ -198,10 +201,10 @@ test "a call-off's mail waits until a slow relay has confirmed the announcement'
 
 test "a lead who is disabled while their mail waits isn't sent it" with scenarios {
   play(() => {
-    ((manager, _), (_, leaver_id)) = (invited("ann", :manager), invited("bo", :agents_lead))
+    (manager, leaver_id) = invite_manager_and_bo()
     since = checkpoint()
     set_peer("smtp", :down)
-    manager.send(announcement(choose_window(manager, 26)))
+    announce_at(manager, 26)
     wait(20s)
     signed_in("admin").send(Server.people.set_disabled(leaver_id, true))
     manager.send(Server.announcing.call_off(next_week, 1, "Bo leaked the date."))
@@ -213,13 +216,11 @@ test "a lead who is disabled while their mail waits isn't sent it" with scenario
 
 test "waiting mail goes to just those who still lead a team when it's sent" with scenarios {
   play(() => {
-    ((manager, _), (_, id)) = (invited("ann", :manager), invited("bo", :agents_lead))
+    (manager, id) = invite_manager_and_bo()
     (admin, since) = (signed_in("admin"), checkpoint())
     set_peer("smtp", :down)
-    manager.send(announcement(choose_window(manager, 26)))
-    if each(false, true) {
-      manager.send(Server.announcing.call_off(next_week, 1, "Not ready."))
-    }
+    announce_at(manager, 26)
+    if each(false, true) { call_off_pause(manager) }
 
     wait(20s)
 
@@ -235,16 +236,16 @@ test "waiting mail goes to just those who still lead a team when it's sent" with
 
 test "a lead who accepts after an announcement is mailed only its calling off" with scenarios {
   play(() => {
-    ((manager, _), _) = (invited("ann", :manager), invited("bo", :agents_lead))
+    (manager, _) = invite_manager_and_bo()
     since = checkpoint()
     di = send_invitation("di", :merchants_lead)
-    manager.send(announcement(choose_window(manager, 26)))
+    announce_at(manager, 26)
     wait(20s)
     expect subjects_to("bo", since) == ["Pause announced: Tue 9 Mar, 02:00–06:00"]
     expect subjects_to("di", since) == ["You're invited"]
 
     di.accept()
-    manager.send(Server.announcing.call_off(next_week, 1, "Not ready."))
+    call_off_pause(manager)
     wait(10m)
     expect subjects_to("di", since)
       == ["You're invited", "Pause called off: Tue 9 Mar, 02:00–06:00"]
@@ -253,15 +254,15 @@ test "a lead who accepts after an announcement is mailed only its calling off" w
 
 test "a lead whose invitation has expired is mailed nothing about a pause" with scenarios {
   play(() => {
-    ((manager, _), _) = (invited("ann", :manager), invited("bo", :agents_lead))
+    (manager, _) = invite_manager_and_bo()
     since = checkpoint()
     _ = send_invitation("ed", :bills_lead)
     wait(24h * 8)
 
     week = Week.of(next_week.plus_days(7) else never) else never
-    manager.send(announcement(choose_window(manager, 26, week)))
+    announce_at(manager, 26, week)
     wait(20s)
-    manager.send(Server.announcing.call_off(week, 1, "Not ready."))
+    call_off_pause(manager, week)
     wait(10m)
     expect subjects_to("bo", since)
       == ["Pause announced: Tue 16 Mar, 02:00–06:00", "Pause called off: Tue 16 Mar, 02:00–06:00"]
@@ -284,7 +285,7 @@ test "a lead is mailed just what happens after they accept, however late the mai
         0 => manager.send(
           Server.announcing.announce(choose_window(manager, 26), "First.", "Vendor.")
         )
-        1 => manager.send(Server.announcing.call_off(next_week, 1, "Not ready."))
+        1 => call_off_pause(manager)
         2 => manager.send(
           Server.announcing.announce(choose_window(manager, 50), "Second.", "Vendor.")
         )
@@ -304,11 +305,11 @@ test "a lead is mailed just what happens after they accept, however late the mai
 
 // With the relay down, announces Tuesday's pause and calls it off. Returns the manager.
 fn call_off_in_outage() -> TestClient {
-  ((manager, _), _) = (invited("ann", :manager), invited("bo", :agents_lead))
+  (manager, _) = invite_manager_and_bo()
   set_peer("smtp", :down)
-  manager.send(announcement(choose_window(manager, 26)))
+  announce_at(manager, 26)
   wait(20s)
-  manager.send(Server.announcing.call_off(next_week, 1, "Not ready."))
+  call_off_pause(manager)
   manager
 }
 
@@ -325,7 +326,7 @@ test "a pause that's announced and called off during an outage is mailed once" w
 test "a pause that's replaced during an outage has its reason mailed once" with scenarios {
   play(() => {
     (manager, since) = (call_off_in_outage(), checkpoint())
-    manager.send(announcement(choose_window(manager, 50)))
+    announce_at(manager, 50)
     set_peer("smtp", :ok)
     wait(20m)
     mails = since.outgoing_calls("MAIL bo")
@@ -345,8 +346,8 @@ test "a call-off that's held up comes as a second mail about the pause that repl
 
     since = checkpoint()
     set_peer("smtp", :down)
-    manager.send(Server.announcing.call_off(next_week, 1, "Not ready."))
-    manager.send(announcement(choose_window(manager, 69)))
+    call_off_pause(manager)
+    announce_at(manager, 69)
     wait(20s)
     set_peer("smtp", :ok)
     wait(1h)
@@ -379,16 +380,16 @@ test "a lead is told of each call-off exactly once" (drawn: Turns) with scenario
 test "a mail is abandoned if it stops being wanted while the relay keeps it waiting"
     with scenarios {
   play(() => {
-    ((manager, _), (_, id)) = (invited("ann", :manager), invited("bo", :agents_lead))
+    (manager, id) = invite_manager_and_bo()
 
     // The fake relay is only slow after it has taken a mail, so this scene plays the relay itself.
     start(["SMTP=127.0.0.1:2525"])
     scenarios.listen_at("relay", 2525)
-    manager.send(announcement(choose_window(manager, 26)))
+    announce_at(manager, 26)
     wait(5s)
     change = each("nothing", "called off", "disabled", "over")
     if change == "called off" {
-      manager.send(Server.announcing.call_off(next_week, 1, "Not ready."))
+      call_off_pause(manager)
     } else if change == "disabled" {
       signed_in("admin").send(Server.people.set_disabled(id, true))
     } else if change == "over" {
@@ -449,11 +450,9 @@ test "mail that an earlier release left waiting goes out, to leads who have acce
     with scenarios {
   play_with(queue_earlier_mail, () => {
     (manager, _) = invited("ann", :manager)
-    manager.send(announcement(choose_window(manager, 26)))
+    announce_at(manager, 26)
     is_called_off = each(false, true)
-    if is_called_off {
-      manager.send(Server.announcing.call_off(next_week, 1, "Not ready."))
-    }
+    if is_called_off { call_off_pause(manager) }
 
     _ = (invited("bo", :agents_lead), send_invitation("ed", :bills_lead))
     since = checkpoint()
@@ -469,9 +468,7 @@ test "mail that an earlier release left waiting goes out, to leads who have acce
 }
 
 // Announces Saturday 13 March, from 02:00 to 06:00.
-fn announce_saturday(manager: TestClient) {
-  manager.send(announcement(choose_window(manager, 122)))
-}
+fn announce_saturday(manager: TestClient) { announce_at(manager, 122) }
 
 const leads: [Str] = ["achieng", "kamau", "halima"]
 const saturday_is_on = "Pause announced: Sat 13 Mar, 02:00–06:00"
@@ -487,7 +484,7 @@ test "mail that's refused for a few seconds still comes, and holds up nobody els
     over_limit = "550 Domain example.com has exceeded the max emails per hour"
     FussyRelay.set("achieng", :recipient, :refusal("552 5.2.2 Mailbox full"))
     FussyRelay.set("kamau", :recipient, :refusal(over_limit))
-    manager.send(Server.announcing.call_off(next_week, 1, "Not ready."))
+    call_off_pause(manager)
     wait(8s)
     expect leads.map(lead => subjects_to(lead, since)) == [[], [], [saturday_is_off]]
 
@@ -506,11 +503,7 @@ test "mail outlasts a restart and an outage of 100 hours" with scenarios {
     wait(20s)
     since = checkpoint()
     set_peer("smtp", :down)
-    if is_called_off {
-      manager.send(Server.announcing.call_off(next_week, 1, "Not ready."))
-    } else {
-      announce_saturday(manager)
-    }
+    if is_called_off { call_off_pause(manager) } else { announce_saturday(manager) }
 
     start([])
     wait(100h)
@@ -547,7 +540,7 @@ test "however a lead's mail fails, it comes once the relay takes it, and the oth
     wait(5s)
     expect subjects_to("halima", since) == [saturday_is_on]
 
-    manager.send(Server.announcing.call_off(next_week, 1, "Not ready."))
+    call_off_pause(manager)
     wait(5s)
     expect subjects_to("halima", since) == [saturday_is_on, saturday_is_off]
 
@@ -583,7 +576,7 @@ test "mail to an address with an accent waits for a relay that can take one"
 test "nothing that a manager writes keeps their mail from coming" (words: state.Note)
     with scenarios {
   play(() => {
-    ((manager, _), _) = (invited("ann", :manager), invited("bo", :agents_lead))
+    (manager, _) = invite_manager_and_bo()
     since = checkpoint()
     manager.send(
       Server.announcing.announce(choose_window(manager, 122), words, "The vendor's choice.")
@@ -594,9 +587,7 @@ test "nothing that a manager writes keeps their mail from coming" (words: state.
 }
 
 // Announces today, Monday 1 March, from 13:00 to 17:00.
-fn announce_today(manager: TestClient) {
-  manager.send(announcement(choose_window(manager, 13, this_week)))
-}
+fn announce_today(manager: TestClient) { announce_at(manager, 13, this_week) }
 
 test "a late announcement is mailed during its window, but not after it" with scenarios {
   play(() => {
@@ -617,11 +608,11 @@ test "a late announcement is mailed during its window, but not after it" with sc
 test "a call-off's mail doesn't announce a replacement that has ended" with scenarios {
   play(() => {
     manager = new_crew().manager
-    manager.send(announcement(choose_window(manager, 122, this_week)))
+    announce_at(manager, 122, this_week)
     wait(20s)
     since = checkpoint()
     set_peer("smtp", :down)
-    manager.send(Server.announcing.call_off(this_week, 1, "Not ready."))
+    call_off_pause(manager, this_week)
     announce_today(manager)
     wait(7h)
     set_peer("smtp", :ok)
@@ -638,7 +629,7 @@ test "whenever the relay comes back, a lead hears of just the pauses that haven'
     with scenarios {
   set_time_limit(2m)
   play(() => {
-    ((manager, _), _) = (invited("ann", :manager), invited("bo", :agents_lead))
+    (manager, _) = invite_manager_and_bo()
     (first, second) = each((13, 19), (19, 13))
     (step_count, back_at) = (each(1..=4), each(16, 17, 22, 23))
     since = checkpoint()

@@ -7,7 +7,7 @@ import ../share/spreads { Spread, ratings_of }
 import ../share/teams { Team }
 import ./access { fake_insider }
 import ./account { new_colleague, signed_in }
-import ./announcing { Choice, announcement, choose_window, within_limits }
+import ./announcing { Choice, announce_at, announcement, choose_window, within_limits }
 import ./limiting { set_limits }
 import ./main { play }
 import ./points { market_from, next_week, rate, this_week }
@@ -20,7 +20,7 @@ test "an announcement keeps its figures when the points change, and says what's 
     with test_tabs {
   play(() => {
     crew = crew_that_has_rated()
-    crew.manager.send(announcement(choose_window(crew.manager, 75)))
+    announce_at(crew.manager, 75)
     rate(crew.merchants, :merchants, market_from(72))
     kill()
     start([])
@@ -46,7 +46,7 @@ test "a window that ranks higher once the points change gets a notice, and not a
     with test_tabs {
   play(() => {
     crew = crew_in_vendor_week()
-    crew.manager.send(announcement(choose_window(crew.manager, 46)))
+    announce_at(crew.manager, 46)
     rate(crew.bills, :bills, ratings_of([(104, 10, 100, "Rent day")]))
 
     tab = crew.manager.open_tab("/announcements")
@@ -83,7 +83,7 @@ test "an invited colleague sees when the pause is, but not what it was based on"
     tab = new_colleague("mal").open_tab("/")
     expect tab.is_visible("No pause is planned.")
     manager = crew_that_has_rated().manager
-    manager.send(announcement(choose_window(manager, 75)))
+    announce_at(manager, 75)
     wait(5s)
     tab.click("Copy the notice")
     expect tab.copied()
@@ -101,8 +101,8 @@ test "an invited colleague sees when the pause is, but not what it was based on"
 test "the soonest pause comes first, until it's over" with test_tabs {
   play(() => {
     manager = new_crew().manager
-    manager.send(announcement(choose_window(manager, 0)))
-    manager.send(announcement(choose_window(manager, 13, this_week)))
+    announce_at(manager, 0)
+    announce_at(manager, 13, this_week)
     tab = manager.open_tab("/announcements")
     wait(30m)
     tab.reload()

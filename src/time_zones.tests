@@ -3,7 +3,7 @@ import test_tabs { BrowserTab, css, open_blank_tab }
 import server/scenarios
 import server/scenarios { move_clock, wait }
 import ./account { sign_in_by_form }
-import ./announcing { announcement, choose_window }
+import ./announcing { announce_at, call_off_pause }
 import ./main { play }
 import ./points { market_from, next_week, rate, this_week }
 import ./sample_week { new_crew }
@@ -22,7 +22,7 @@ test "a tooltip gives Nairobi's date and time" with test_tabs {
   play(() => {
     crew = new_crew()
     rate(crew.agents, :agents, market_from(128))
-    crew.manager.send(announcement(choose_window(crew.manager, 0)))
+    announce_at(crew.manager, 0)
     tab = device_in(each("Europe/London", "America/Los_Angeles"), "achieng")
     expect tab.attribute(css(".stage time"), "title") == "8 Mar 2027 at 00:00"
     expect tab.texts(css(".stage")) == ["Starts in 6 days"]
@@ -47,9 +47,9 @@ test "every screen reads the same in any zone as it does in Nairobi" with test_t
   play(() => {
     crew = new_crew()
     rate(crew.agents, :agents, market_from(128))
-    crew.manager.send(announcement(choose_window(crew.manager, 26)))
-    crew.manager.send(Server.announcing.call_off(next_week, 1, "Not ready."))
-    crew.manager.send(announcement(choose_window(crew.manager, 0)))
+    announce_at(crew.manager, 26)
+    call_off_pause(crew.manager)
+    announce_at(crew.manager, 0)
     (name, zone) = each(("achieng", "Pacific/Pago_Pago"), ("wanjiru", "Pacific/Kiritimati"))
     move_clock(90m)
     (here, away) = (device_in("Africa/Nairobi", name), device_in(zone, name))
@@ -64,7 +64,7 @@ test "the words for a time keep up with the clock, and with a new save" with tes
   play(() => {
     crew = new_crew()
     rate(crew.agents, :agents, market_from(128))
-    crew.manager.send(announcement(choose_window(crew.manager, 13, this_week)))
+    announce_at(crew.manager, 13, this_week)
     (points, notices) = (crew.agents.open_tab("/points"), crew.agents.open_tab("/announcements"))
     expect points.texts(css("time")) + notices.texts(css("time")) == ["now", "in 59 minutes"]
     wait(3m + 5s)
