@@ -114,7 +114,12 @@ export mutation announce(
   saved = access.week_limits(db, access.planner(user), choice.week)
   current = saved.terms(choice.week, tx.now)
   check_limits(choice, current, limits_revision != saved.revision)
-  check_choice(choice, calendar, db.revision(choice.week), db.has_pause_ahead(choice.week, tx.now))
+  check_choice(
+    choice,
+    calendar,
+    db.revision(choice.week),
+    db.has_planned_pause(choice.week, tx.now),
+  )
   if carried != db.carried(choice.week) {
     fail calls.invalid(
       "Nothing was announced, because this ranking doesn't show which points are carried over. Reload the page."
@@ -158,7 +163,7 @@ spec fn is_good(
   terms = limits.terms(week, now)
   weeks.is_this_week_or_next(week, now)
     and not weeks.has_come(week, start, now)
-    and not db.has_pause_ahead(week, now)
+    and not db.has_planned_pause(week, now)
     and revision == db.revision(week)
     and limits_revision == limits.revision
     and carried == db.carried(week)
@@ -187,12 +192,12 @@ fn check_limits(choice: Choice, current: Terms?, have_changed: Bool) {
   }
 }
 
-fn check_choice(choice: Choice, calendar: Calendar, revision: Int, has_pause_ahead: Bool) {
+fn check_choice(choice: Choice, calendar: Calendar, revision: Int, has_planned_pause: Bool) {
   claim succeeds
     == (calendar.is_open()
       and choice.start >= calendar.hours_begun
       and choice.revision == revision
-      and not has_pause_ahead)
+      and not has_planned_pause)
 
   if choice.start < calendar.hours_begun {
     fail calls.invalid("That window has already begun. Choose a later one.")
@@ -202,7 +207,7 @@ fn check_choice(choice: Choice, calendar: Calendar, revision: Int, has_pause_ahe
     fail calls.invalid("A pause can only be announced for this week or next week.")
   }
 
-  if has_pause_ahead {
+  if has_planned_pause {
     fail calls.invalid("A pause has already been announced for that week. Call it off first.")
   }
 
@@ -256,7 +261,7 @@ export mutation call_off(
 ) {
   claim succeeds
     == (user.role == Role.manager.rank
-      and (old db).is_ahead(week, number, old tx.now)
+      and (old db).is_planned(week, number, old tx.now)
       and not reason.is_blank())
   claim if succeeds {
     db.pauses.row((week, number))?.call_off == CallOff { made_by: user.id, at: old tx.now, reason }
@@ -271,7 +276,7 @@ export mutation call_off(
     fail calls.invalid("That pause has already been called off.")
   }
 
-  if not db.is_ahead(week, number, tx.now) { fail calls.invalid("That pause is already over.") }
+  if not db.is_planned(week, number, tx.now) { fail calls.invalid("That pause is already over.") }
   if reason.is_blank() {
     fail calls.invalid("Say why it's being called off.", field: "reason")
   }

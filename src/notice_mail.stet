@@ -81,7 +81,7 @@ fn news_for(db: State, delivery: Delivery, now: Moment) -> (Pause, Pause?)? {
   // It never has a lead prepare for a replacement that's off or over.
   claim if result is some((pause, replacement)) {
     identical(some(pause), recorded)
-      and if replacement is some(planned) { planned.is_pending(delivery.week, now) }
+      and if replacement is some(planned) { planned.is_planned(delivery.week, now) }
   }
 
   pause = try db.pauses.get((delivery.week, delivery.number))
@@ -113,11 +113,12 @@ fn mail_lead(letter: Letter, is_still_right: fn() -> Bool) {
   jobs.require_sent(mail.try_send_smtp_if(mailer.relay, "", message, () => is_still_right()))
 }
 
-// The newest of the week's later pauses that hasn't ended or been called off.
+// The newest of the week's later pauses that's planned.
 fn replacement_for(db: State, delivery: Delivery, now: Moment) -> Pause? {
   Delivery { week, number, .. } = delivery
-  later = db.pauses.all().under(week).after((week, number)).values()
-  later.last_where(pause => pause.call_off is none and not pause.has_ended(week, now))
+  later = db.pauses.all().under(week).after((week, number)).keys()
+  (_, newest) = try later.last_where(key => db.is_planned(week, key.1, now))
+  db.pauses.get((week, newest))
 }
 
 fn wording(week: Week, pause: Pause, replacement: Pause?) -> (Text, Text) {

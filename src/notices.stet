@@ -12,6 +12,7 @@ import ./announcing
 import ./roles
 import ./state { Pause, State, inside }
 
+// A planned pause is `ahead` until it begins, and then `under_way`. Open tabs know these names.
 pub type Stage = ahead | under_way | over | called_off(at: Moment, reason: Text)
 
 // This much is for everyone who has an account. A colleague gets no `grounds`.
@@ -91,14 +92,14 @@ spec fn shows(notice: Notice, user: User, row: Row, now: Moment) -> Bool {
 }
 
 fn stage_of(week: Week, pause: Pause, now: Moment) -> Stage {
-  claim (result is :ahead | :under_way) == pause.is_pending(week, now)
+  claim (result is :ahead | :under_way) == pause.is_planned(week, now)
   claim (result is :called_off(_, _)) == (pause.call_off is not none)
   claim (result is :ahead)
     == (pause.call_off is none and not weeks.has_come(week, pause.start, now))
 
   if pause.call_off is some(call_off) { return :called_off(call_off.at, call_off.reason) }
   if now < weeks.moment_at(week, pause.start) { return :ahead }
-  if now < weeks.moment_at(week, pause.start + pause.length) { :under_way } else { :over }
+  if pause.has_ended(week, now) { :over } else { :under_way }
 }
 
 fn grounds_for(db: State, reader: Insider, calendar: Calendar, pause: Pause) -> Grounds {

@@ -83,12 +83,11 @@ fn announced_in_time(before: State, after: State, now: Moment) -> Bool {
   })
 }
 
-// A week's pauses are numbered in order, and each waits until all the earlier ones are out of the
-// way.
+// A week's pauses are numbered in order, and each waits until none of the earlier ones is planned.
 fn one_at_a_time(before: State, after: State, now: Moment) -> Bool {
   after.pauses.all_changes(before.pauses, (key, old_pause, _) => {
     count = before.pauses.count_under(key.0)
-    old_pause is not none or (key.1 == count + 1 and not before.has_pause_ahead(key.0, now))
+    old_pause is not none or (key.1 == count + 1 and not before.has_planned_pause(key.0, now))
   })
 }
 
@@ -142,12 +141,12 @@ fn decision_for(pause: Pause) -> Decision {
   pause.decision.read(private_rows.read_as(pause.decision.owner)) else never
 }
 
-// All that can happen to a pause is that it's called off, while it's still ahead.
+// All that can happen to a pause is that it's called off, while it's planned.
 fn record_is_fixed(before: State, after: State, now: Moment) -> Bool {
   after.pauses.all_changes(before.pauses, (key, old_pause, new_pause) => {
     announced = old_pause else return true
     changed = new_pause else return false
-    before.is_ahead(key.0, key.1, now) and Pause { ..changed, call_off: none } == announced
+    before.is_planned(key.0, key.1, now) and Pause { ..changed, call_off: none } == announced
   })
 }
 

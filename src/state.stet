@@ -64,8 +64,9 @@ pub fn Pause.has_ended(self, week: time.Date, now: Moment) -> Bool {
   now >= weeks.moment_at(week, @start + @length)
 }
 
-// What claims mean by a pause that's ahead. They don't use the code's `is_ahead`.
-pub spec fn Pause.is_pending(self, week: time.Date, now: Moment) -> Bool {
+// A pause is planned until it ends or is called off, so one that's under way still is. This is for
+// claims, and the code has `State.is_planned`, so that one slip can't change both.
+pub spec fn Pause.is_planned(self, week: time.Date, now: Moment) -> Bool {
   @call_off is none and not weeks.has_come(week, @start + @length, now)
 }
 
@@ -109,21 +110,21 @@ pub fn State.carried(self, week: time.Date) -> ByTeam<Bool> {
   })
 }
 
-// Whether there's such a pause, and it hasn't ended or been called off.
-pub fn State.is_ahead(self, week: time.Date, number: Int, now: Moment) -> Bool {
-  claim result == (@pauses.row((week, number)) is some(pause) and pause.is_pending(week, now))
+// Whether there's such a pause, and it's planned.
+pub fn State.is_planned(self, week: time.Date, number: Int, now: Moment) -> Bool {
+  claim result == (@pauses.row((week, number)) is some(pause) and pause.is_planned(week, now))
 
   pause = @pauses.get((week, number)) else return false
   pause.call_off is none and not pause.has_ended(week, now)
 }
 
-// Whether any of the week's pauses is ahead. It needn't be the last, since a clock can be set back.
-pub fn State.has_pause_ahead(self, week: time.Date, now: Moment) -> Bool {
+// The planned one needn't be the week's last pause, since a clock can be set back.
+pub fn State.has_planned_pause(self, week: time.Date, now: Moment) -> Bool {
   claim result == any number: Int {
-    @pauses.row((week, number)) is some(pause) and pause.is_pending(week, now)
+    @pauses.row((week, number)) is some(pause) and pause.is_planned(week, now)
   }
 
-  @pauses.keys_in(:under(week)).any(key => @is_ahead(week, key.1, now))
+  @pauses.keys_in(:under(week)).any(key => @is_planned(week, key.1, now))
 }
 
 pub const database = saved_state.Database<State>.new()
@@ -206,9 +207,9 @@ pub State is saved_state.Stored {
     )
     proved require kept_in_time
 
-    kept_one_ahead =
-      tx.keeps_rule("a week has one pause ahead at a time", one_at_a_time(before, after, tx.now))
-    proved require kept_one_ahead
+    kept_one_planned =
+      tx.keeps_rule("a week has one planned pause at a time", one_at_a_time(before, after, tx.now))
+    proved require kept_one_planned
 
     kept_figures = tx.keeps_rule(
       "an announcement's figures come from the saved points",

@@ -299,7 +299,7 @@ test "with limits, any window but the best that fits has a reason" {
     == "any window but the best has a reason"
 }
 
-test "a week has one pause ahead at a time" {
+test "a week has one planned pause at a time" {
   expect is_allowed(:manager, pause_start: 31, current => put_pause(edit current, 2, 50))
   expect not is_allowed(
     :manager,
@@ -320,8 +320,8 @@ test "only a manager calls off a pause, and not once it has ended" {
   expect not is_allowed(role, pause_start: 31, current => call_off(edit current, 1))
 }
 
-test "an earlier pause that's still ahead counts, and not just the week's last one" {
-  // The first pause is ahead again if the clock is set back after the second is called off.
+test "an earlier pause that's still planned counts, and not just the week's last one" {
+  // The first pause is planned again if the clock is set back after the second is called off.
   var before = sample_state(32)
   put_pause(edit before, 2, 99)
   call_off(edit before, 2)

@@ -30,7 +30,7 @@ pub data Words { message: Text = "", why_not_best: Text = "" }
 pub view Announcer(
   rated: WeekPoints,
   report: Report,
-  has_pause: Bool,
+  has_planned_pause: Bool,
   accepted: acceptance.track,
   edit words: Words,
   on.begin,
@@ -43,7 +43,7 @@ pub view Announcer(
     @proposal = Proposal { report, revisions: accepted.revisions, late_teams }
   }
 
-  if has_pause {
+  if has_planned_pause {
     <p class="muted">"To announce another window in this week, call off the one that's planned."</p>
   } else if accepted.news is some(news) {
     <p class="alert warning" role="alert">

@@ -13,7 +13,7 @@ import ./nairobi_time { RelativeTime }
 import ./window_card { ComparedPains }
 import ./window_report { Badges, Report }
 
-pub fn is_current(notice: Notice) -> Bool { notice.stage is :ahead | :under_way }
+pub fn is_planned(notice: Notice) -> Bool { notice.stage is :ahead | :under_way }
 
 pub fn title(notice: Notice) -> Text { labels.window(notice.week, notice.start, notice.length) }
 
@@ -41,7 +41,7 @@ pub view NoticeCard(notice: Notice, may_call_off: Bool = false) {
       </p>
     }
     if notice.grounds is some(grounds) {
-      if is_current(notice) {
+      if is_planned(notice) {
         <GroundsPanel notice={notice} grounds={grounds}/>
       } else {
         <details>
@@ -49,7 +49,7 @@ pub view NoticeCard(notice: Notice, may_call_off: Bool = false) {
         </details>
       }
     }
-    if is_current(notice) {
+    if is_planned(notice) {
       <div class="row">
         <button on.click={await copy_for_customers(notice)}>
           <Icon name={icons.clipboard}/>"Copy the notice"

@@ -1,4 +1,4 @@
-// Every announcement, with the pauses that are still to come at the top.
+// Every announcement, with the planned pauses at the top.
 import icons { Icon }
 import ../../src/account
 import ../../src/notices
@@ -8,8 +8,8 @@ import ./notice_card { NoticeCard }
 view NoticesScreen() at "/announcements" in Shell {
   live me = await Server.account.me()
   live announced = await Server.notices.list()
-  live coming = @announced.filter(notice_card.is_current).reversed()
-  live earlier = @announced.filter(notice => not notice_card.is_current(notice))
+  live planned = @announced.filter(notice_card.is_planned).reversed()
+  live earlier = @announced.filter(notice => not notice_card.is_planned(notice))
 
   <title>"Announcements"</title>
   <header>
@@ -21,10 +21,10 @@ view NoticesScreen() at "/announcements" in Shell {
   if not @me.rights.may_see_points {
     <p class="alert">"If you lead a team or plan pauses, ask an admin to give you that role."</p>
   }
-  if @coming.is_empty() {
+  if @planned.is_empty() {
     <div class="empty"><Icon name={icons.calendar_check}/><p>"No pause is planned."</p></div>
   }
-  for notice in @coming key "{notice.week} {notice.number}" {
+  for notice in @planned key "{notice.week} {notice.number}" {
     <NoticeCard notice={notice} may_call_off={@me.rights.may_announce}/>
   }
   if not @earlier.is_empty() {

@@ -28,7 +28,7 @@ view RankingScreen(edit week: Week? = none, edit hours: Length = 4) at "/ranking
   live me = await Server.account.me()
   live announced = await Server.notices.list()
   live planned =
-    @announced.first_where(it => it.week == @rated.calendar.week and notice_card.is_current(it))
+    @announced.first_where(it => it.week == @rated.calendar.week and notice_card.is_planned(it))
 
   // This is none while the field holds something that isn't a length.
   var typed_hours: Length? = @hours
@@ -77,7 +77,7 @@ view RankingScreen(edit week: Week? = none, edit hours: Length = 4) at "/ranking
     rated={@rated}
     length={@hours}
     may_announce={@me.rights.may_announce}
-    has_pause={@planned is not none}
+    has_planned_pause={@planned is not none}
     on.begin={@has_begun_work = true}
   />
 }
@@ -105,7 +105,13 @@ view Readiness(rated: WeekPoints) {
   </ul>
 }
 
-view Ranking(rated: WeekPoints, length: Length, may_announce: Bool, has_pause: Bool, on.begin) {
+view Ranking(
+  rated: WeekPoints,
+  length: Length,
+  may_announce: Bool,
+  has_planned_pause: Bool,
+  on.begin,
+) {
   var shows_all = false
   var words = Words {}
 
@@ -137,7 +143,7 @@ view Ranking(rated: WeekPoints, length: Length, may_announce: Bool, has_pause: B
             <Announcer
               rated={rated}
               report={report}
-              has_pause={has_pause}
+              has_planned_pause={has_planned_pause}
               accepted={@accepted}
               words={edit @words}
               on.begin={on.begin()}
