@@ -8,7 +8,10 @@ import ../../src/points { SavedPoints, WeekPoints }
 pub fn of_team(rated: WeekPoints, team: Team) -> read SavedPoints? { rated.teams[Int(team)].saved }
 
 pub fn ratings(rated: WeekPoints) -> ByTeam<Ratings> {
-  teams.for_each(team => spreads.or_unrated(of_team(rated, team)?.spread))
+  teams.for_each(team => {
+    saved = of_team(rated, team) else return spreads.unrated()
+    saved.spread
+  })
 }
 
 pub fn carried(rated: WeekPoints) -> ByTeam<Bool> {
