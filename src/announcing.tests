@@ -122,6 +122,28 @@ test "an announcement is refused unless the manager was told whose points are ca
   })
 }
 
+test "of several reasons to refuse an announcement, the first is given" {
+  play(() => {
+    Crew { bills, manager, .. } = new_crew()
+    stale_choice = choose_window(manager, 0)
+    rate(bills, :bills, market_from(100), this_week)
+
+    // Neither says that the bills' points are carried over, and the second isn't the best window.
+    expect manager.send(announcement(stale_choice)) fails e and e.message == stale
+    expect manager.send(Server.announcing.announce(choose_window(manager, 100), "", "")) fails e
+      and e.message.contains("which points are carried over")
+
+    carried = ByTeam { ..teams.no_team, bills: true }
+    manager.send(Server.announcing.announce(choose_window(manager, 0), "", "", carried: carried))
+    expect manager.send(announcement(stale_choice)) fails e
+      and e.message.contains("already been announced")
+
+    set_limits(manager, limits_of([], notice: 1))
+    expect manager.send(announcement(stale_choice)) fails e
+      and e.message.contains("the limits changed")
+  })
+}
+
 test "nobody but a manager can announce" {
   play(() => {
     crew = new_crew()
