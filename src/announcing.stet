@@ -81,16 +81,17 @@ export mutation announce(
     }
   }
 
-  // It's within the week's limits as they stand, and records them, with its true place.
-  spec limits = state.limits_in((old db).limits.row(choice.week))
-  spec in_force = limits.terms(choice.week, old tx.now)
+  // It's within the week's limits as they stand, and records them, with its true place. The
+  // claims read them for themselves, so that the code's `limits` and `terms` are checked too.
+  spec true_limits = state.limits_in((old db).limits.row(choice.week))
+  spec true_terms = true_limits.terms(choice.week, old tx.now)
   claim if succeeds {
-    limits_revision == limits.revision and is_within(in_force, choice.start, choice.length)
+    limits_revision == true_limits.revision and is_within(true_terms, choice.start, choice.length)
   }
 
   claim if succeeds and db.pauses.row(key) is some(pause) {
     recorded = inside(pause.decision).fit
-    if in_force is some(terms) {
+    if true_terms is some(terms) {
       recorded is some(fit)
         and fit.is_true(terms, ratings, choice.length, first_start, choice.start)
     } else {
@@ -101,7 +102,7 @@ export mutation announce(
   // No team is hit harder than some team had to be, unless the leads are told why.
   claim if succeeds and why_not_best.is_blank() {
     every other in first_start..=168 - choice.length {
-      if is_within(in_force, other, choice.length) {
+      if is_within(true_terms, other, choice.length) {
         ranking.worst_hit(ratings, choice.length, choice.start)
           <= ranking.worst_hit(ratings, choice.length, other)
       }
@@ -111,26 +112,19 @@ export mutation announce(
   manager = access.manager(user)
   calendar = Calendar(choice.week, tx.now)
   number = db.pauses.count_under(choice.week) + 1
-  saved = access.week_limits(db, access.planner(user), choice.week)
-  current = saved.terms(choice.week, tx.now)
-  check_limits(choice, current, limits_revision != saved.revision)
-  check_choice(
-    choice,
-    calendar,
-    db.revision(choice.week),
-    db.has_planned_pause(choice.week, tx.now),
-  )
-  if carried != db.carried(choice.week) {
-    fail calls.invalid(
-      "Nothing was announced, because this ranking doesn't show which points are carried over. Reload the page."
-    )
-  }
+  limits = access.week_limits(db, access.planner(user), choice.week)
+  terms = limits.terms(choice.week, tx.now)
+
+  // If several of these would refuse it, the manager is told of the first.
+  check_limits(choice, terms, limits_revision != limits.revision)
+  check_timing(choice, calendar, db.has_planned_pause(choice.week, tx.now))
+  check_points(db, choice, carried)
 
   // The figures on record are the server's own, and never the page's.
   assessed = assess(db, manager, calendar, choice.start, choice.length)
   prove assessed is not none  // The claims say nothing of a call that panics.
   assessment = assessed else never
-  fit = place(db, manager, calendar, current, choice.start, choice.length)
+  fit = place(db, manager, calendar, terms, choice.start, choice.length)
   if (fit?.place else assessment.rank) > 1 and why_not_best.is_blank() {
     fail calls.invalid("Say why the least painful window won't do.", field: "why_not_best")
   }
@@ -174,14 +168,14 @@ spec fn is_good(
 }
 
 // A week that has no limits allows every window.
-spec fn is_within(in_force: Terms?, start: Int, length: Int) -> Bool {
-  if in_force is some(terms) { terms.allow(start, length) }
+spec fn is_within(terms: Terms?, start: Int, length: Int) -> Bool {
+  if terms is some(given) { given.allow(start, length) }
 }
 
-fn check_limits(choice: Choice, current: Terms?, have_changed: Bool) {
-  claim succeeds == (is_within(current, choice.start, choice.length) and not have_changed)
+fn check_limits(choice: Choice, terms: Terms?, have_changed: Bool) {
+  claim succeeds == (is_within(terms, choice.start, choice.length) and not have_changed)
 
-  if current?.broken_by(choice.start, choice.length) is some(limit) {
+  if terms?.broken_by(choice.start, choice.length) is some(limit) {
     fail calls.invalid("That window {limit.fault}. Choose another, or change the limits first.")
   }
 
@@ -192,12 +186,9 @@ fn check_limits(choice: Choice, current: Terms?, have_changed: Bool) {
   }
 }
 
-fn check_choice(choice: Choice, calendar: Calendar, revision: Int, has_planned_pause: Bool) {
+fn check_timing(choice: Choice, calendar: Calendar, has_planned_pause: Bool) {
   claim succeeds
-    == (calendar.is_open()
-      and choice.start >= calendar.hours_begun
-      and choice.revision == revision
-      and not has_planned_pause)
+    == (calendar.is_open() and choice.start >= calendar.hours_begun and not has_planned_pause)
 
   if choice.start < calendar.hours_begun {
     fail calls.invalid("That window has already begun. Choose a later one.")
@@ -210,10 +201,22 @@ fn check_choice(choice: Choice, calendar: Calendar, revision: Int, has_planned_p
   if has_planned_pause {
     fail calls.invalid("A pause has already been announced for that week. Call it off first.")
   }
+}
 
-  if choice.revision != revision {
+// The manager has to have seen the latest points, and whose are carried over.
+fn check_points(db: State, choice: Choice, carried: ByTeam<Bool>) {
+  claim succeeds
+    == (choice.revision == db.revision(choice.week) and carried == db.carried(choice.week))
+
+  if choice.revision != db.revision(choice.week) {
     fail calls.invalid(
       "Nothing was announced, because points changed after this ranking was loaded."
+    )
+  }
+
+  if carried != db.carried(choice.week) {
+    fail calls.invalid(
+      "Nothing was announced, because this ranking doesn't show which points are carried over. Reload the page."
     )
   }
 }
