@@ -53,6 +53,7 @@ A window *fits* if it hasn't begun and meets its week's limits. A pause is *plan
 - **At a given moment, a waiting mail is due exactly when** its pause's window hasn't ended, unless it announces a pause that's been called off. Any replacement that's chosen for it is still planned. Reading the clock at each try, and again just before the relay takes the mail, is only tested.
 
 **No change to the saved data can break these rules,** whichever route makes it:
+- Only an admin sets someone else's name.
 - Only a team's own lead changes its points, and never those of an hour that has begun, even if they were carried over to it.
 - Only a manager changes a week's limits, announces a pause or calls one off.
 - Each change to a week's points or limits raises their revision. So does a change to points that are carried over into the week.
@@ -74,7 +75,6 @@ A window *fits* if it hasn't begun and meets its week's limits. A pause is *plan
 ## What's checked
 - A team's points add up to exactly 1,000, and have reasons, because the saved type allows nothing else. That's checked on every save.
 - Limits have a reason and at least one limit, each within its range, because their type allows nothing else.
-- That only an admin sets someone else's name is checked on every change.
 - The points, the limits and the announcements' grounds are private rows, and the compiler checks that only src/access.stet and the rules open them.
 - The compiler checks that only an invitation and the admin setting make an account. It goes by a list of Stet's calls that can make one, in package.stet and src/main.stet, so look at that list when you upgrade Stet. That only an admin can invite is tested.
 - The compiler checks that the page doesn't use the library's usual ways to write a moment in the reader's zone. It goes by a list in package.stet.

@@ -1,6 +1,13 @@
 // The rules that `State.rules` puts to every change. Each compares the State before and after.
 part of state
 
+// ## Names
+
+fn only_own_name(before: State, after: State, user_id: Str, role: Int) -> Bool {
+  after.names.all_changes(before.names, (member_id, _, _) => member_id == user_id)
+    or role >= Role.admin.rank
+}
+
 // ## Points
 
 fn only_own_points(before: State, after: State, role: Int) -> Bool {

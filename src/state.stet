@@ -144,16 +144,25 @@ pub State is saved_state.Stored {
   keeps_jobs = true
   staff_role = Role.admin.rank  // The lowest rank for an export that takes `Staff`.
 
-  // This runs after every change, whichever mutation, job or sign-up made it. If a rule is broken,
-  // nothing is saved.
+  // This runs after every change, whichever mutation, job or sign-up made it. rules.stet has each
+  // rule's check, in the same order.
+  //
+  // Each rule takes two statements. `keeps_rule` runs, and saves nothing if the rule is broken.
+  // `proved require` never runs, but has `stet prove` show that no route or job can break it. The
+  // pair has to be written out here, since in a helper it isn't proved for each route.
   fn rules(before: State, after: State, edit tx: saved_state.Tx) {
-    State { names, sheets: _, revisions: _, pauses: _, limits: _ } = after
+    // A new table won't compile until it's listed here, as a reminder to give it rules.
+    State { names: _, sheets: _, revisions: _, pauses: _, limits: _ } = after
 
-    only_own_name = names.all_changes(before.names, (member_id, _, _) => member_id == tx.user_id)
-    tx.guard_rule(
+    // ## Names
+
+    kept_own_name = tx.keeps_rule(
       "only an admin can set someone else's name",
-      only_own_name or tx.role >= Role.admin.rank,
+      only_own_name(before, after, tx.user_id, tx.role),
     )
+    proved require kept_own_name
+
+    // ## Points
 
     kept_own_points = tx.keeps_rule(
       "only a team's own lead changes its points",
@@ -177,6 +186,8 @@ pub State is saved_state.Stored {
     )
     proved require kept_carried_count
 
+    // ## Limits
+
     kept_limits = tx.keeps_rule(
       "only a manager changes a week's limits",
       only_managers_set_limits(before, after, tx.role),
@@ -188,6 +199,8 @@ pub State is saved_state.Stored {
       limit_changes_are_counted(before, after),
     )
     proved require kept_limits_count
+
+    // ## Pauses
 
     kept_managers = tx.keeps_rule(
       "only a manager announces or calls off a pause",
