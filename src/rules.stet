@@ -73,71 +73,68 @@ fn limit_changes_are_counted(before: State, after: State) -> Bool {
 
 // ## Pauses
 
+// Whether `rule` is true of each pause that this change announces, with its week and its number.
+fn all_new_pauses(before: State, after: State, rule: fn(time.Date, Int, Pause) -> Bool) -> Bool {
+  after.pauses.all_changes(before.pauses, (key, old_pause, new_pause) => {
+    (none, some(pause)) = (old_pause, new_pause) else return true
+    rule(key.0, key.1, pause)
+  })
+}
+
 fn only_by_managers(before: State, after: State, role: Int) -> Bool {
   after.pauses.all_changes(before.pauses, (_, _, _) => role == Role.manager.rank)
 }
 
 fn from_latest_points(before: State, after: State) -> Bool {
-  after.pauses.all_changes(before.pauses, (key, old_pause, new_pause) => {
-    old_pause is not none or new_pause?.revision == after.revision(key.0)
-  })
+  all_new_pauses(before, after, (week, _, pause) => pause.revision == after.revision(week))
 }
 
 fn announced_in_time(before: State, after: State, now: Moment) -> Bool {
-  after.pauses.all_changes(before.pauses, (key, old_pause, new_pause) => {
-    old_pause is not none
-      or (new_pause is some(pause) and now < weeks.moment_at(key.0, pause.start))
-  })
+  all_new_pauses(before, after, (week, _, pause) => now < weeks.moment_at(week, pause.start))
 }
 
 // A week's pauses are numbered in order, and each waits until none of the earlier ones is planned.
 fn one_at_a_time(before: State, after: State, now: Moment) -> Bool {
-  after.pauses.all_changes(before.pauses, (key, old_pause, _) => {
-    count = before.pauses.count_under(key.0)
-    old_pause is not none or (key.1 == count + 1 and not before.has_planned_pause(key.0, now))
+  all_new_pauses(before, after, (week, number, _) => {
+    number == before.pauses.count_under(week) + 1 and not before.has_planned_pause(week, now)
   })
 }
 
 // `of_window` claims what each of the figures means.
 fn figures_are_true(before: State, after: State, now: Moment) -> Bool {
-  after.pauses.all_changes(before.pauses, (key, old_pause, new_pause) => {
-    (none, some(pause)) = (old_pause, new_pause) else return true
-    ratings = week_ratings(after.sheets, key.0)
-    begun = weeks.hours_begun(key.0, now)
+  all_new_pauses(before, after, (week, _, pause) => {
+    ratings = week_ratings(after.sheets, week)
+    begun = weeks.hours_begun(week, now)
     assessments.of_window(ratings, pause.length, begun, pause.start)
       == decision_for(pause).assessment
   })
 }
 
 fn carried_is_true(before: State, after: State) -> Bool {
-  after.pauses.all_changes(before.pauses, (key, old_pause, new_pause) => {
-    (none, some(pause)) = (old_pause, new_pause) else return true
-    decision_for(pause).carried == after.carried(key.0)
+  all_new_pauses(before, after, (week, _, pause) => {
+    decision_for(pause).carried == after.carried(week)
   })
 }
 
 fn announced_within_limits(before: State, after: State, now: Moment) -> Bool {
-  after.pauses.all_changes(before.pauses, (key, old_pause, new_pause) => {
-    (none, some(pause)) = (old_pause, new_pause) else return true
-    terms = limits_in(after.limits.get(key.0)).terms(key.0, now) else return true
+  all_new_pauses(before, after, (week, _, pause) => {
+    terms = limits_in(after.limits.get(week)).terms(week, now) else return true
     terms.broken_by(pause.start, pause.length) is none
   })
 }
 
 fn fit_is_true(before: State, after: State, now: Moment) -> Bool {
-  after.pauses.all_changes(before.pauses, (key, old_pause, new_pause) => {
-    (none, some(pause)) = (old_pause, new_pause) else return true
+  all_new_pauses(before, after, (week, _, pause) => {
     recorded = decision_for(pause).fit
-    terms = limits_in(after.limits.get(key.0)).terms(key.0, now) else return recorded is none
-    ratings = week_ratings(after.sheets, key.0)
-    begun = weeks.hours_begun(key.0, now)
+    terms = limits_in(after.limits.get(week)).terms(week, now) else return recorded is none
+    ratings = week_ratings(after.sheets, week)
+    begun = weeks.hours_begun(week, now)
     fits.of_window(terms, ratings, pause.length, begun, pause.start) == recorded
   })
 }
 
 fn passing_over_is_explained(before: State, after: State) -> Bool {
-  after.pauses.all_changes(before.pauses, (_, old_pause, new_pause) => {
-    (none, some(pause)) = (old_pause, new_pause) else return true
+  all_new_pauses(before, after, (_, _, pause) => {
     decision = decision_for(pause)
     best = decision.fit?.best else decision.assessment.best
     best.start == pause.start or not decision.why_not_best.is_blank()
@@ -158,8 +155,7 @@ fn record_is_fixed(before: State, after: State, now: Moment) -> Bool {
 }
 
 fn announcements_are_signed(before: State, after: State, user_id: Str, now: Moment) -> Bool {
-  after.pauses.all_changes(before.pauses, (_, old_pause, new_pause) => {
-    (none, some(pause)) = (old_pause, new_pause) else return true
+  all_new_pauses(before, after, (_, _, pause) => {
     decision_for(pause).made_by == user_id and pause.announced_at == now
   })
 }
