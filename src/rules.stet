@@ -141,10 +141,6 @@ fn passing_over_is_explained(before: State, after: State) -> Bool {
   })
 }
 
-fn decision_for(pause: Pause) -> Decision {
-  pause.decision.read(private_rows.read_as(pause.decision.owner)) else never
-}
-
 // All that can happen to a pause is that it's called off, while it's planned.
 fn record_is_fixed(before: State, after: State, now: Moment) -> Bool {
   after.pauses.all_changes(before.pauses, (key, old_pause, new_pause) => {

@@ -1,6 +1,8 @@
 // What the server saves, and the rules that it follows. Rows are held in memory, and each change is
 // synced to a log on disk before the reply is sent.
+part counted_sheets
 part rules
+part sealing
 
 import time
 import server/members
@@ -94,20 +96,6 @@ pub fn State.revision(self, week: time.Date) -> Int {
   claim if @revisions.row(week) is some(count) { result == count } else { result == 0 }
 
   @revisions.get(week) else 0
-}
-
-// Whether each team counts with its points for the week before.
-pub fn State.carried(self, week: time.Date) -> ByTeam<Bool> {
-  claim every team: Team {
-    result.get(team)
-      == (@sheets.row((week, team.name)) is none and any earlier: time.Date {
-        weeks.is_week_before(earlier, week) and @sheets.row((earlier, team.name)) is not none
-      })
-  }
-
-  teams.for_each(team => {
-    not @sheets.has((week, team.name)) and counted_sheet(@sheets, week, team.name) is not none
-  })
 }
 
 // Whether there's such a pause, and it's planned.
@@ -275,71 +263,4 @@ pub State is saved_state.Stored {
     kept_reason = tx.keeps_rule("a call-off has a reason", call_offs_are_explained(before, after))
     proved require kept_reason
   }
-}
-
-// The sheet that a team counts with in a week. Carried-over points are never copied into the week's
-// own row, so they follow the week before, and can't be carried a second time.
-pub fn counted_sheet(
-  sheets: store.Table<(time.Date, Text), Private<Sheet>>,
-  week: time.Date,
-  team_name: Str,
-) -> Private<Sheet>? {
-  // The rules, the exports and their claims all call this, so only this claim would notice a slip.
-  claim if sheets.row((week, team_name)) is not none {
-    identical(result, sheets.row((week, team_name)))
-  } else {
-    every earlier: time.Date {
-      if weeks.is_week_before(earlier, week) { identical(result, sheets.row((earlier, team_name))) }
-    }
-  }
-
-  if sheets.get((week, team_name)) is some(own) { return own }
-  sheets.get((try week.plus_days(-7), team_name))
-}
-
-// The claim in main.stet lets only the rules and access.stet call these three.
-pub fn week_ratings(
-  sheets: store.Table<(time.Date, Text), Private<Sheet>>,
-  week: time.Date,
-) -> ByTeam<Ratings> {
-  claim every team: Team {
-    has_ratings(counted_sheet(sheets, week, team.name), result.get(team))
-  }
-
-  teams.for_each(team => ratings_in(counted_sheet(sheets, week, team.name)))
-}
-
-pub fn ratings_in(sheet: Private<Sheet>?) -> Ratings {
-  claim has_ratings(sheet, result)
-
-  stored = sheet else return spreads.unrated()
-  (stored.read(private_rows.read_as(stored.owner)) else never).spread
-}
-
-pub fn limits_in(row: Private<WeekLimits>?) -> WeekLimits {
-  claim if row is some(saved) {
-    identical(result, inside(saved))
-  } else {
-    result.current is none and result.revision == 0
-  }
-
-  stored = row else return WeekLimits { current: none, revision: 0 }
-  stored.read(private_rows.read_as(stored.owner)) else never
-}
-
-// A team that has no sheet has no points on any hour.
-pub spec fn has_ratings(sheet: Private<Sheet>?, ratings: Ratings) -> Bool {
-  saved = sheet else return every rating in ratings { rating.points == 0 }
-  identical(ratings, inside(saved).spread)
-}
-
-pub fn sealed<T: Owned + Copy>(owner: Str, take row: T) -> Private<T> {
-  claim identical(inside(result), old row)
-
-  Private(owner, row)
-}
-
-// Claims may look inside any private row, since they never run.
-pub spec fn inside<T>(stored: Private<T>) -> T {
-  stored.read(private_rows.read_as(stored.owner)) else never
 }
