@@ -14,16 +14,18 @@ pub fn rank(ratings: ByTeam<Ratings>, length: Length, first_start: Int) -> List<
   require 0 <= first_start <= hours_per_week
 
   // Every unbroken window is there once, and nothing else is.
-  claim result.size == max(0, 169 - length - first_start)
+  claim is_permutation(
+    result.map(window => Int(window.start)),
+    range_list(first_start, 169 - length),
+  )
+
+  // These follow from that. They stay because the proofs in assessments.stet and fits.stet fail
+  // without the first, and take a long search without the second.
   claim every start in first_start..=168 - length {
     any window in result { window.start == start }
   }
 
   claim every window in result { first_start <= window.start <= 168 - length }
-  claim is_permutation(
-    result.map(window => Int(window.start)),
-    range_list(first_start, 169 - length),
-  )
 
   // Each has every team's true pain, and they're in the brief's order.
   claim every window in result { window.has_true_pain(ratings, length) }

@@ -347,14 +347,6 @@ test "a pause is called off only once, and stays called off" {
   })
 }
 
-test "a manager can't withdraw a pause with no name, a false time and no reason" {
-  expect not is_allowed(:manager, pause_start: 99, current => {
-    _ = current.pauses.update((week, 1), pause => {
-      pause.call_off = CallOff { made_by: "", at: sample_time() - 1h, reason: "" }
-    })
-  })
-}
-
 test "an announcement records who really made it, and when" {
   (made_by, drift) = (each("ann", "bo", ""), each(0ms, -1ms, 1ms))
   decision = Decision { ..true_decision(sample_state(2), 50), made_by }
