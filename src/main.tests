@@ -5,7 +5,7 @@ import ./account { new_colleague }  // so that stet eval has it
 // Starts the server and runs a scene.
 pub fn play(scene: fn()) { play_with(scenarios.no_other_programs, scene) }
 
-// Put any settings that the server needs here, as in "LIMIT=5".
+// The same, for a scene that also runs a program of its own on the server's data.
 pub fn play_with(other_programs: concurrent fn(Str) -> u8, scene: fn()) {
   settings: [Str] = [
     "ADMIN_EMAIL=admin@example.com",
