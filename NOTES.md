@@ -14,7 +14,7 @@ None.
 | An admin | The same as a lead, and everyone's email address | Invite people, give roles and disable accounts |
 
 1. Every team that has rated a week has spent exactly 1,000 points on it, and each hour with points has a reason.
-2. Nobody sees or does more than the table gives their role, and nobody gets an account unless an admin invited them or the server's settings made them an admin.
+2. Nobody sees or does more than the table gives their role. So only a team's own lead changes its points, and a colleague can't find them out, since they show when agents hold the most cash. Nobody gets an account unless an admin invited them, or the server's settings made them an admin.
 3. A team counts with its own points for a week, or else with its own for the week before, which are then *carried over*, or else with none.
 4. An hour that has begun keeps its points, even if they were carried over, so nobody spends them twice.
 5. The ranking has every unbroken window of the chosen length that hasn't begun, once each, in the order that SPEC.md gives.

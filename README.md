@@ -1,27 +1,39 @@
 # The Least Painful Outage
 
-A web app in which a Kenyan mobile wallet's teams agree on when to pause for maintenance. The leads for cash agents, merchants and bill payments each spread 1,000 pain points over the week's hours, with reasons. If a lead misses a week, their team's points for the week before are carried over. An operations manager enters the pause's length, sees every window ranked so as to protect the worst-hit team, and announces one. Managers can also give a week limits, which are notice, a deadline and the crew's shifts, and the app then suggests the best window that fits them. NOTES.md has the rules.
+This web app helps a Kenyan mobile wallet's teams agree on when to pause their service for maintenance. The leads for cash agents, merchants and bill payments each spread 1,000 pain points over the week's hours, and give their reasons. An operations manager enters the length of the pause. The app ranks every window so as to protect the team that would be hurt most, and records the one that the manager announces.
 
-## Starting it
+If a lead misses a week, their team's points for the week before are carried over. A manager can also give a week limits, which are notice, a deadline and the crew's shifts, and the app then suggests the best window that fits them. NOTES.md has the rules.
+
+## Rate, rank and announce a week
+
+Build the app and start it. It saves in the folder data/, and with `SMTP=log` it prints each mail instead of sending it.
 
     stet build
-    ADMIN_EMAIL=you@example.com ADMIN_PASSWORD=… SMTP=log tmp/main    # then open http://127.0.0.1:8080
+    ADMIN_EMAIL=admin@example.com ADMIN_PASSWORD=a-password SMTP=log tmp/main
 
-Sign in as the admin, and invite three leads and a manager. With `SMTP=log`, their links are printed and not mailed. Nobody can join without an invitation. Invite anyone else as a colleague, who sees only the announcements. Admins can demote or disable each other, and could invite themselves as a lead under a second address.
+1. **Invite the people.** Open http://127.0.0.1:8080, and sign in with that address and password. Invite ann@example.com as the cash agents' lead, bo@example.com as the merchants', cy@example.com as the bill payments', and di@example.com as the operations manager. The server prints a link for each of them.
 
-Once a lead has accepted, they're mailed each announcement, and told of each call-off once. A mail can come twice only if a crash or a lost confirmation leaves it unknown whether the relay took it. Mail that the relay refuses or can't take is tried again about every ten minutes, across restarts, **until the pause's window ends.** After that, neither its announcement nor its call-off is mailed, so a lead whose mail fails until then never hears of it. Only the server's log shows that mail is failing.
+2. **Rate next week.** For each lead in turn, open their link, choose a password and sign in. Fill in the form from their row below, and press "Set points" and then "Save points".
 
-**A late rating.** A team that first rates a week on its Sunday can only put points on the last hours, and carried over, those make the rest look painless. So the manager is warned if a team's carried-over points were last saved after their week began, have nothing on the hours that had begun by then, and the window has one of those hours. The rule goes by the last save alone. One point on an hour that had begun means no warning at all, as when a team rates late and saves again after one of its hours has begun. And a team that rated in time does draw the warning if it changes its points in mid-week, before any hour that has points has begun. The warning asks for no extra reason, the ranking still counts those hours as no pain, and the record doesn't mention it.
+   | Lead | Days | From | Until | Points an hour | Reason |
+   |-|-|-|-|-|-|
+   | ann | Mon to Fri | 08:00 | 18:00 | 20 | Cash in and out |
+   | bo | Sat and Sun | 02:00 | 22:00 | 25 | Market day |
+   | cy | Mon to Fri | 00:00 | 05:00 | 40 | Settlement |
 
-**A shared browser.** Signing out erases a lead's unsaved points, and the browser then has no points, reasons or limits. So does someone else's signing in after a session has expired. **In a browser that nobody signs out of,** the session lasts up to 30 days, and anyone there can use it. A lead's unsaved points stay in its storage in plain text, with the saved points and reasons that they began from. They stay after the session expires too, until the app is next opened afresh or someone else signs in. A tab that's left open keeps what it had loaded until then, though it hides it. A manager's unsent message or call-off reason, which are meant for everyone, can stay with their tab even after a sign-out. The app can't wipe the traces that erased data may leave in the browser's own files.
+3. **Rank the windows.** Open di's link, sign in the same way, and set "Hours to pause" to 12. The ranking begins as below, with next week's dates. The first window wins because no team takes more than 50 in it, though the second has a lower total.
 
-**If you ran an earlier release,** anyone could join it, and those accounts still work. As an admin, look through them under People, and disable any stranger's. Mail that's waiting when you install this release still goes out, and may repeat. The exceptions are a code to join, mail about a pause that has ended or for a lead who still hasn't accepted, and mail that the earlier release had given up on. Unsaved points that it left in a browser after a sign-out are erased when the app is next opened there.
+   | Rank | Window | Cash agents | Merchants | Bill payments | Worst | Total |
+   |-|-|-|-|-|-|-|
+   | 1 | Fri 16:00 – Sat 04:00 | 40 | 50 | 0 | 50 | 90 |
+   | 2 | Fri 15:00 – Sat 03:00 | 60 | 25 | 0 | 60 | 85 |
+   | 3 | Fri 17:00 – Sat 05:00 | 20 | 75 | 0 | 75 | 95 |
 
-Earlier releases' data opens as it is. But an earlier release refuses data that has this one's announcements, so take a backup before you install it. A tab that was left open has to be reloaded before it can announce in a week that has carried-over points, and before it warns of a late rating or erases unsaved points at a sign-out.
-
-While you work on it, use `stet run --watch` and `stet test`, which need Node 22.15 or later. `stet test --scripts` also needs Python 3.9 and Chromium. Run `stet accept` after changing a saved type.
+4. **Announce it.** Press "Announce this window" and then "Announce". The pause is now under Announcements with those figures, and the server prints a mail to each lead.
 
 ## What's proved
+Stet proves the ranking, the server's rules for points, limits and announcements, and what its replies about those give away. Such a proof holds for every input. The page, the accounts and the delivery of mail are only tested.
+
 A window *fits* if it hasn't begun and meets its week's limits. A pause is *planned* until it ends or is called off. A week's points and its limits each have a *revision*, which is a number that goes up whenever they change.
 
 **Points and the ranking**
@@ -80,22 +92,38 @@ A window *fits* if it hasn't begun and meets its week's limits. A pause is *plan
 - The compiler checks that the page doesn't use the library's usual ways to write a moment in the reader's zone. It goes by a list in package.stet.
 
 ## What's only tested
-Everything else. Scenes play several people at once, with races, stale screens, lost replies, crashes and restarts. They cover:
-- All of the page. That includes handing the ranking the points, the limits and the present hour, drawing its answer, telling people whose points are carried over and from which week, turning the form's fields into limits, and sending the window and the revisions that the manager was looking at.
-- Where an announced window ranks after the points change, overall and within its recorded limits, and the names beside an announcement.
-- That an announcement from before points were carried over keeps its figures, and marks no team as carried over.
-- That a refusal's words name the limit that was broken.
-- That the leads do get their mail, that it's only about what happened after they accepted, that each call-off comes once, and that a lead's latest one is true after an outage.
-- That mail comes within an hour of the relay taking it again, after refusals, hang-ups, silence or days of outage, and that one lead's trouble doesn't hold up another's mail.
-- That the times on the screens and in their tooltips are Nairobi's, in other zones too.
-- That a browser has no points, reasons or limits after a sign-out, or after someone else signs in. test/shared_browser.py searches a real Chromium for them, and no other browser has been tried.
-- Scaling to 1,000, accounts, and giving and taking away roles.
-- That the other routes, such as those for accounts, tell a colleague or a visitor nothing about the points. Their replies are compared under two different sets of points. The same goes for what they tell anyone but a manager about the limits.
+Everything else is only tested, mostly by scenes, which play several people at once with races, stale screens, lost replies, crashes and restarts. The tests check these things:
+- The page ranks by the right points, limits and present hour, and draws the answer. It says whose points are carried over and from which week, turns the form's fields into limits, and sends the window and the revisions that the manager was looking at.
+- An announcement names the right people, and shows where its window ranks after the points change, both overall and within its recorded limits.
+- An announcement from before points were carried over keeps its figures, and marks no team as carried over.
+- A refusal's words name the limit that was broken.
+- The leads get their mail, and only about what happened after they accepted. Each call-off comes once, and a lead's latest mail is true after an outage.
+- Mail comes within an hour of the relay taking it again, after refusals, hang-ups, silence or days of outage. One lead's trouble doesn't hold up another's mail.
+- The times on the screens and in their tooltips are Nairobi's, in other zones too.
+- A browser has no points, reasons or limits after a sign-out, or after someone else signs in. test/shared_browser.py searches a real Chromium for them, and no other browser has been tried.
+- Points scale to 1,000, accounts work, and roles can be given and taken away.
+- The other routes, such as those for accounts, tell a colleague or a visitor nothing about the points. Their replies are compared under two different sets of points. The same goes for what they tell anyone but a manager about the limits.
+- The example above goes as it says.
 
-## Reading the code
+## Before you rely on it
+**Accounts.** Nobody can join without an invitation, and the sign-in screen says to ask an admin for one. Invite anyone who isn't a lead or a manager as a colleague, who sees only the announcements. Admins can demote or disable each other, and could invite themselves as a lead under a second address.
+
+**Mail.** Once a lead has accepted, they're mailed each announcement, and told of each call-off once. A mail can come twice only if a crash or a lost confirmation leaves it unknown whether the relay took it. Mail that the relay refuses or can't take is tried again about every ten minutes, across restarts, **until the pause's window ends.** After that, neither its announcement nor its call-off is mailed, so a lead whose mail fails until then never hears of it. Only the server's log shows that mail is failing.
+
+**A late rating.** A team that first rates a week on its Sunday can only put points on the last hours, and carried over, those make the rest look painless. So the manager is warned if a team's carried-over points were last saved after their week began, have nothing on the hours that had begun by then, and the window has one of those hours. The rule goes by the last save alone. One point on an hour that had begun means no warning at all, as when a team rates late and saves again after one of its hours has begun. And a team that rated in time does draw the warning if it changes its points in mid-week, before any hour that has points has begun. The warning asks for no extra reason, the ranking still counts those hours as no pain, and the record doesn't mention it.
+
+**A shared browser.** Signing out erases a lead's unsaved points, and the browser then has no points, reasons or limits. So does someone else's signing in after a session has expired. **In a browser that nobody signs out of,** the session lasts up to 30 days, and anyone there can use it. A lead's unsaved points stay in its storage in plain text, with the saved points and reasons that they began from. They stay after the session expires too, until the app is next opened afresh or someone else signs in. A tab that's left open keeps what it had loaded until then, though it hides it. A manager's unsent message or call-off reason, which are meant for everyone, can stay with their tab even after a sign-out. The app can't wipe the traces that erased data may leave in the browser's own files.
+
+**If you ran an earlier release,** anyone could join it, and those accounts still work. As an admin, look through them under People, and disable any stranger's. Mail that's waiting when you install this release still goes out, and may repeat. The exceptions are a code to join, mail about a pause that has ended or for a lead who still hasn't accepted, and mail that the earlier release had given up on. Unsaved points that it left in a browser after a sign-out are erased when the app is next opened there.
+
+Earlier releases' data opens as it is. But an earlier release refuses data that has this one's announcements, so take a backup before you install it. A tab that was left open has to be reloaded before it can announce in a week that has carried-over points, and before it warns of a late rating or erases unsaved points at a sign-out.
+
+## Working on it
+Use `stet run --watch` and `stet test`, which need Node 22.15 or later, and `stet prove` for the proofs. `stet test --scripts` also needs Python 3.9 and Chromium. Run `stet accept` after changing a saved type.
+
 - share/ has the plain logic that the server and the page both use. Start with ranking.stet, and then limits.stet and fits.stet.
 - src/ is the server. state.stet has the saved data, rules.stet its rules, access.stet who may see and do what, and privacy.stet the proofs about what people can tell. The scenes are here too.
-- site/src/ is the page, which starts in app.stet.
+- site/src/ is the page, which starts in app.stet. window_report.stet has what it says about a window, with limits and without.
 
 The page uses Stet's look, data table, dialogs, tabs, menus, tooltips, toasts and combobox. The grid of hours is drawn by hand, and not by the data table's `grid`. That edits a record's fields as text, one to a cell, while an hour here has points and a reason, and the grid turns on its side on a phone. Its arrow keys don't use widgets/list_keys, which moves along only one axis. A shift's days are seven checkboxes, and not the combobox's MultiSelect, so that they all show at once and a phone needs no keyboard. A time such as "3 minutes ago" doesn't use widgets/relative_time, whose tooltip is in the reader's zone and can't be replaced.
 
