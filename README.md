@@ -32,7 +32,7 @@ Build the app and start it. It saves in the folder data/, and with `SMTP=log` it
 4. **Announce it.** Press "Announce this window" and then "Announce". The pause is now under Announcements with those figures, and the server prints a mail to each lead.
 
 ## What's proved
-Stet proves the ranking, the server's rules for points, limits and announcements, and what its replies about those give away. Such a proof holds for every input. The page, the accounts and the delivery of mail are only tested.
+Stet proves the ranking, the server's rules for points, limits and announcements, and what its replies about those give away. This section says just what that covers, and ends with where it stops. The page, the accounts and the delivery of mail are only tested.
 
 A window *fits* if it hasn't begun and meets its week's limits. A pause is *planned* until it ends or is called off. A week's points and its limits each have a *revision*, which is a number that goes up whenever they change.
 
